@@ -1,0 +1,138 @@
+// What's really so: where each dog and each bone is, and what an action does to them.
+import ./cast { Bone, Dog, bone_count, dog_count }
+import ./yard { Direction, Landmark, Spot }
+
+pub const digs_per_day = 6
+
+pub type Digs = Int where 0 <= it <= digs_per_day
+
+// A buried bone belongs to the dog who buried it last.
+pub type Place = indoors | lying(Landmark) | carried(Dog) | buried(spot: Spot, owner: Dog)
+
+pub type Action = step(Direction) | wait | bury | fake | dig
+
+// What came of an action that was more than walking or waiting.
+pub type Deed =
+  | picked_up(Bone)
+  | buried(Bone)
+  | swapped(left: Bone, found: Bone)  // The hole already held a bone, which the dog came away with.
+  | faked
+  | unearthed(Bone)
+  | found_nothing
+
+// What a dog knows of its own state.
+pub data Body { spot: Spot, carrying: Bone?, digs_left: Digs }
+
+pub type Refusal = blocked | hard_ground | sore_paws | mouth_empty | mouth_full
+
+// This looks only at the dog's own body, so a refusal gives no secret away.
+pub fn Body.refusal(self, action: Action) -> Refusal? {
+  match action {
+    :wait => none
+    :step(direction) => if @spot.step(direction) is none { :blocked } else { none }
+    :bury if @carrying is none => :mouth_empty
+    :dig if @carrying is not none => :mouth_full
+    :bury | :fake | :dig => {
+      if @digs_left == 0 { return :sore_paws }
+      if @spot.is_diggable() { none } else { :hard_ground }
+    }
+  }
+}
+
+// A bone's place is stored here and nowhere else, so it can't be in two places or in none.
+pub type World {
+  places: [Place; bone_count],
+  spots: [Spot; dog_count],
+  digs_left: [Digs; dog_count],
+}
+
+pub fn World.new() -> World {
+  World { places: [:indoors; bone_count], spots: kennels(), digs_left: [digs_per_day; dog_count] }
+}
+
+fn kennels() -> [Spot; dog_count] { [Dog.you.kennel, Dog.mabel.kennel, Dog.otto.kennel] }
+
+pub fn World.place_of(self, bone: Bone) -> Place { @places[Int(bone)] }
+
+pub fn World.spot_of(self, dog: Dog) -> Spot { @spots[Int(dog)] }
+
+pub fn World.body(self, dog: Dog) -> Body {
+  Body { spot: @spot_of(dog), carrying: @carried_by(dog), digs_left: @digs_left[Int(dog)] }
+}
+
+fn World.carried_by(self, dog: Dog) -> Bone? {
+  Bone.all.first_where(bone => @place_of(bone) == :carried(dog))
+}
+
+pub fn World.buried_at(self, spot: Spot) -> Bone? {
+  Bone.all.first_where(bone => @place_of(bone) is :buried(hole, _) and hole == spot)
+}
+
+// Finds that nobody fetches pile up, with the best on top.
+pub fn World.top_find(self, landmark: Landmark) -> Bone? {
+  Bone.all.last_where(bone => @place_of(bone) == :lying(landmark))
+}
+
+pub fn World.score(self, dog: Dog) -> Int {
+  Bone.all.filter(bone => @place_of(bone).owner() == dog).sum(bone => bone.worth)
+}
+
+fn Place.owner(self) -> Dog? {
+  match self {
+    :carried(dog) | :buried(_, dog) => dog
+    :indoors | :lying(_) => none
+  }
+}
+
+// The dogs sleep in their kennels, and keep what they're carrying.
+pub fn World.pass_night(edit self) {
+  @spots = kennels()
+  @digs_left = [digs_per_day; dog_count]
+}
+
+pub fn World.put_out(edit self, bone: Bone, landmark: Landmark) {
+  require @place_of(bone) is :indoors
+
+  @places[Int(bone)] = :lying(landmark)
+}
+
+pub fn World.act(edit self, dog: Dog, action: Action) -> Deed? {
+  require @body(dog).refusal(action) is none
+
+  spot = @spot_of(dog)
+  if action is :bury | :fake | :dig { @digs_left[Int(dog)] -= 1 }
+  match action {
+    :step(direction) => {
+      @spots[Int(dog)] = spot.step(direction) else panic("a blocked step is refused")
+      @pick_up(dog)
+    }
+    :wait => @pick_up(dog)
+    :bury => @bury(dog, spot)
+    :fake => :faked
+    :dig => @dig(dog, spot)
+  }
+}
+
+fn World.pick_up(edit self, dog: Dog) -> Deed? {
+  if @carried_by(dog) is not none { return none }
+  bone = try @top_find(try @spot_of(dog).landmark())
+  @places[Int(bone)] = :carried(dog)
+  :picked_up(bone)
+}
+
+fn World.bury(edit self, dog: Dog, spot: Spot) -> Deed {
+  bone = @carried_by(dog) else panic("a dog with an empty mouth can't bury")
+  in_the_way = @buried_at(spot)
+  @places[Int(bone)] = :buried(spot, dog)
+  found = in_the_way else return :buried(bone)
+  @places[Int(found)] = :carried(dog)
+  :swapped(bone, found)
+}
+
+fn World.dig(edit self, dog: Dog, spot: Spot) -> Deed {
+  require @carried_by(dog) is none
+
+  bone = @buried_at(spot) else return :found_nothing
+  @places[Int(bone)] = :carried(dog)
+  :unearthed(bone)
+}
