@@ -19,6 +19,7 @@ pub type Deed =
   | faked
   | unearthed(Bone)
   | found_nothing
+  | seemed_to_bury  // This is how a burial, a swap or a fake looks to another dog.
 
 // What a dog knows of its own state.
 pub data Body { spot: Spot, carrying: Bone?, digs_left: Digs }

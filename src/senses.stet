@@ -1,0 +1,67 @@
+// What a dog can see. A View is the only way that news of the world reaches a dog.
+import ./cast { Bone, Dog, dog_count }
+import ./clock { Time }
+import ./world { Body, Deed, World }
+import ./yard { Landmark, Spot, has_clear_line }
+
+// From further away than this, a dog can be seen, but not what it's doing.
+pub const watching_range = 5
+
+pub data Event { time: Time, dog: Dog, spot: Spot, deed: Deed }
+
+// A landmark that's in sight, and the find that's on top there.
+pub data Glance { landmark: Landmark, find: Bone? }
+
+pub data View {
+  time: Time,
+  body: Body,
+  others: [Spot?; dog_count],  // Where each other dog is, if it's in sight.
+  glances: List<Glance>,
+  event: Event?,  // What it has just done, or watched another dog do.
+}
+
+pub fn View.spot_of(self, dog: Dog) -> Spot? { @others[Int(dog)] }
+
+pub fn View.dogs_in_sight(self) -> List<Dog> { Dog.all.filter(dog => @spot_of(dog) is not none) }
+
+// Long grass hides a dog from all but its neighbors, so sight isn't always mutual.
+pub fn can_see(from: Spot, to: Spot) -> Bool {
+  has_clear_line(from, to) and (to.ground() is not :long_grass or from.distance(to) <= 1)
+}
+
+pub fn can_watch(from: Spot, to: Spot) -> Bool {
+  can_see(from, to) and from.distance(to) <= watching_range
+}
+
+// Returns what a dog sees of the world, just after the event if there was one.
+pub fn view_of(world: World, viewer: Dog, time: Time, event: Event?) -> View {
+  eye = world.spot_of(viewer)
+  View {
+    time,
+    body: world.body(viewer),
+    others: [
+      sighting(world, viewer, :you),
+      sighting(world, viewer, :mabel),
+      sighting(world, viewer, :otto),
+    ],
+    glances: Landmark.all
+      .filter(landmark => can_see(eye, landmark.spot))
+      .map(landmark => Glance { landmark, find: world.top_find(landmark) }),
+    event: if event is some(happened) { as_seen_by(happened, viewer, eye) } else { none },
+  }
+}
+
+fn sighting(world: World, viewer: Dog, other: Dog) -> Spot? {
+  spot = world.spot_of(other)
+  if other != viewer and can_see(world.spot_of(viewer), spot) { spot } else { none }
+}
+
+fn as_seen_by(event: Event, viewer: Dog, eye: Spot) -> Event? {
+  if event.dog == viewer { return event }
+  if not can_watch(eye, event.spot) { return none }
+  if event.deed is :buried(_) | :swapped(_, _) | :faked {
+    Event { ..event, deed: :seemed_to_bury }
+  } else {
+    event
+  }
+}

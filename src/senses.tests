@@ -1,0 +1,37 @@
+import ./clock
+import ./helpers { at, bring, walk }
+import ./world { Action }
+
+// What Otto, who stands at `lookout`, sees when you do something at H4 with a bone in your mouth.
+fn ottos_view(lookout: Str, action: Action) -> View {
+  var world = World.new()
+  bring(edit world, :you, :ham, "H4")
+  _ = walk(edit world, :otto, lookout)
+  deed = world.act(:you, action) else panic("nothing happened")
+  event = Event { time: clock.start, dog: :you, spot: at("H4"), deed }
+  view_of(world, :otto, clock.start, event)
+}
+
+test "a dog in long grass sees out, and is seen only from next to it" {
+  expect can_see(at("G3"), at("I3")) and not can_see(at("I3"), at("G3"))
+  expect can_see(at("H3"), at("G3")) and can_see(at("G3"), at("G3"))
+}
+
+test "a fake looks just like a burial" {
+  view = ottos_view("G3", :bury)
+  expect view.event?.deed == :seemed_to_bury
+  expect view == ottos_view("G3", :fake)
+}
+
+test "digging can be made out from five squares away, but not from six" {
+  expect ottos_view("C4", :bury).event is not none
+  far = ottos_view("B4", :bury)
+  expect far.event is none and far.spot_of(:you) == at("H4")
+}
+
+test "a hedge hides the dog, the digging and the finds" {
+  view = ottos_view("K4", :bury)
+  expect view.event is none and view.spot_of(:you) is none
+  expect view.glances
+    == [Glance { landmark: :door, find: none }, Glance { landmark: :gate, find: none }]
+}
