@@ -1,0 +1,82 @@
+import ./clock
+import ./helpers { at, walk }
+import ./senses { view_of }
+import ./world { Deed, World }
+
+// Mabel's mind, in a world where the dogs stand still.
+type Scene { world: World, mind: Mind }
+
+fn Scene.new(mabel: Str, you: Str, otto: Str) -> Scene {
+  var world = World.new()
+  for (dog, name) in [(Dog.mabel, mabel), (Dog.you, you), (Dog.otto, otto)] {
+    _ = walk(edit world, dog, name)
+  }
+
+  mind = Mind(view_of(world, :mabel, clock.start, none))
+  Scene { world, mind }
+}
+
+fn Scene.happen(edit self, dog: Dog, deed: Deed) {
+  event = Event { time: clock.start, dog, spot: @world.spot_of(dog), deed }
+  @mind.observe(view_of(@world, :mabel, clock.start, event))
+}
+
+fn Scene.belief(self, name: Str) -> Belief? { @mind.beliefs().get(at(name)) }
+
+test "she counts a far dog whom she can see, and not a near one in the long grass" {
+  var scene = Scene(mabel: "H4", you: "G3", otto: "A4")
+  scene.happen(:mabel, :buried(:ham))
+  expect scene.belief("H4")?.witnesses == [:you, :otto]  // You're right next to her.
+
+  _ = walk(edit scene.world, :mabel, "G5")
+  scene.happen(:mabel, :buried(:rib))
+  expect scene.belief("G5")?.witnesses == []
+}
+
+test "she falls for a fake until she digs it up" {
+  var scene = Scene(mabel: "H4", you: "F4", otto: "C4")
+  scene.happen(:you, :faked)
+  expect scene.belief("F4")
+    == Belief { contents: :some_bone, digger: :you, since: clock.start, witnesses: [:otto] }
+
+  _ = walk(edit scene.world, :mabel, "F4")
+  scene.happen(:mabel, :found_nothing)
+  expect scene.belief("F4")?.contents == :nothing
+}
+
+test "she knows of a raid only if she sees it" {
+  var scene = Scene(mabel: "H4", you: "H4", otto: "O1")
+  scene.happen(:mabel, :buried(:ham))
+  (lookout, expected) = each(("F4", Contents.nothing), ("O9", Contents.known(:ham)))
+  _ = walk(edit scene.world, :mabel, lookout)
+  scene.happen(:you, :unearthed(:ham))
+  expect scene.belief("H4")?.contents == expected
+}
+
+test "seeing her bone come out of another hole tells her that it has moved" {
+  var scene = Scene(mabel: "H4", you: "F4", otto: "O1")
+  scene.happen(:mabel, :buried(:ham))
+  scene.happen(:you, :unearthed(:ham))
+  expect scene.belief("H4") is none
+}
+
+test "faking over her own cache keeps the bone, and adds the witnesses" {
+  var scene = Scene(mabel: "H4", you: "O9", otto: "O1")
+  scene.happen(:mabel, :buried(:ham))
+  _ = walk(edit scene.world, :otto, "F4")
+  scene.happen(:mabel, :faked)
+  expect scene.belief("H4")
+    == Belief { contents: :known(:ham), digger: :mabel, since: clock.start, witnesses: [:otto] }
+}
+
+test "she remembers a find and a dog that have gone out of sight" {
+  var scene = Scene(mabel: "H4", you: "F4", otto: "O1")
+  scene.world.put_out(:ham, :bench)
+  scene.happen(:otto, :faked)
+  _ = walk(edit scene.world, :mabel, "O9")
+  _ = walk(edit scene.world, :you, "H6")
+  scene.happen(:otto, :faked)
+  expect scene.mind.find_at(:bench) == :ham and scene.mind.has_checked_today(:bench)
+  expect scene.mind.last_spot_of(:you) == at("F4")
+  expect scene.mind.journal.is_empty()
+}
