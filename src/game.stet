@@ -1,0 +1,81 @@
+// A week in the yard. This takes the dogs' turns in order, and shows each dog what it can see.
+import random
+import ./cast { Bone, Dog, bone_count, dog_count }
+import ./clock { Day, Time }
+import ./mind { Mind }
+import ./senses { Event, can_watch, view_of }
+import ./world { Action, World }
+import ./yard { Landmark }
+
+const finds_per_day = 3
+
+pub type Phase = turn_of(Dog) | night | over
+
+// Something that happened, and the other dogs who really watched it.
+pub data Record { event: Event, watchers: List<Dog> }
+
+pub type Game {
+  pub readonly world: World,
+  pub readonly time: Time,
+  pub readonly phase: Phase,
+  pub readonly history: List<Record>,
+  minds: [Mind; dog_count],
+  rng: random.Rng,
+}
+
+pub fn Game.new(seed: Int) -> Game {
+  var world = World.new(), rng = random.new(seed)
+  put_out_finds(edit world, edit rng)
+  minds = [waking(world, :you), waking(world, :mabel), waking(world, :otto)]
+  Game { world, time: clock.start, phase: :turn_of(:you), history: [], minds, rng }
+}
+
+fn waking(world: World, dog: Dog) -> Mind { Mind(view_of(world, dog, clock.start, none)) }
+
+// Each of the day's finds goes to a different landmark.
+fn put_out_finds(edit world: World, edit rng: random.Rng) {
+  indoors = Bone.all.filter(bone => world.place_of(bone) is :indoors)
+  landmarks = rng.sample(Landmark.all, finds_per_day)
+  for index, bone in rng.sample(indoors, finds_per_day) { world.put_out(bone, landmarks[index]) }
+}
+
+pub fn Game.mind_of(self, dog: Dog) -> read Mind { @minds[Int(dog)] }
+
+// Takes a dog's turn. Every dog's moves come through here, so the same rules hold for all.
+pub fn Game.play(edit self, dog: Dog, action: Action) {
+  require @phase == :turn_of(dog)
+  require @world.body(dog).refusal(action) is none
+
+  deed = @world.act(dog, action)
+  spot = @world.spot_of(dog)
+  event = deed.map(done => Event { time: @time, dog, spot, deed: done })
+  if event is some(happened) {
+    watchers = Dog.all.filter(other => other != dog and can_watch(@world.spot_of(other), spot))
+    @history.push(Record { event: happened, watchers })
+  }
+
+  (@phase, @time) = after_turn(dog, @time)
+  show(edit @minds, @world, @time, event)
+}
+
+fn after_turn(dog: Dog, now: Time) -> (Phase, Time) {
+  if Dog.all.get(Int(dog) + 1) is some(next_dog) { return (:turn_of(next_dog), now) }
+  next = now.next() else return (:over, now)
+  if next.day == now.day { (:turn_of(:you), next) } else { (:night, now) }
+}
+
+pub fn Game.start_day(edit self) {
+  require @phase is :night
+
+  @time = @time.next() else panic("no night follows the last day")
+  @phase = :turn_of(:you)
+  @world.pass_night()
+  put_out_finds(edit @world, edit @rng)
+  show(edit @minds, @world, @time, none)
+}
+
+fn show(edit minds: [Mind; dog_count], world: World, time: Time, event: Event?) {
+  for dog in Dog.all { minds[Int(dog)].observe(view_of(world, dog, time, event)) }
+}
+
+expect finds_per_day * Day.all.size == bone_count

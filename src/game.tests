@@ -1,0 +1,82 @@
+import ./world { Place }
+import ./yard { Spot, all_spots, has_clear_line }
+
+// Plays a week of restless dogs, and calls `check` on the game before and after each turn. They
+// keep to the middle of the yard, so that they often meet and dig up each other's holes.
+fn each_random_turn(seed: Int, check: fn(Game, Dog, Game)) {
+  var game = Game(seed), rng = random.new(seed + 1)
+  while game.phase is not :over {
+    :turn_of(dog) = game.phase else {
+      game.start_day()
+      continue
+    }
+
+    body = game.world.body(dog)
+    goal = Spot { column: rng.between(5, 8), row: rng.between(3, 6) }
+    var actions: List<Action> = [:wait]
+    if body.spot.direction_to(goal) is some(direction) { actions.grow_by(3, :step(direction)) }
+    if body.spot.distance(goal) <= 3 { actions.extend([:bury, :fake, :dig]) }
+    actions.retain(action => body.refusal(action) is none)
+    before = copy game
+    game.play(dog, rng.choice(actions) else panic("a dog can always wait"))
+    check(before, dog, game)
+  }
+}
+
+// The rule of sight, in the words of the help text.
+fn sees(game: Game, viewer: Dog, other: Dog) -> Bool {
+  (eye, spot) = (game.world.spot_of(viewer), game.world.spot_of(other))
+  is_hidden = spot.ground() == :long_grass and eye.distance(spot) > 1
+  has_clear_line(eye, spot) and not is_hidden
+}
+
+test "a week is seven days of thirty turns, with three new finds a day" {
+  var turns = 0
+  each_random_turn(1, (before, dog, _) => {
+    expect dog == Dog.all[turns % 3]
+    expect before.time == Time { day: Day.all[turns / 90], turn: turns / 3 % 30 }
+    expect Bone.all.count(bone => before.world.place_of(bone) is :indoors) == 18 - turns / 90 * 3
+    turns += 1
+  })
+
+  expect turns == 7 * 30 * 3
+}
+
+test "no mouth or hole ever holds two bones" {
+  each_random_turn(each(0..6), (_, _, game) => {
+    places = Bone.all.map(bone => game.world.place_of(bone))
+    for dog in Dog.all { expect places.count(place => place == :carried(dog)) <= 1 }
+    holes = places.filter_map(place => if place is :buried(spot, _) { some(spot) } else { none })
+    expect Set.of(holes).size == holes.size
+  })
+}
+
+test "beliefs change only by sight, and count only witnesses in sight" {
+  var witnessed = 0, missed = 0
+  for seed in 0..6 {
+    each_random_turn(seed, (before, actor, game) => {
+      for dog in Dog.all {
+        (was, now) = (before.mind_of(dog), game.mind_of(dog))
+        if dog != actor and not sees(game, dog, actor) { expect now.beliefs() == was.beliefs() }
+        for memory in now.journal[was.journal.size..] {
+          expect memory.witnesses.all(witness => sees(game, dog, witness))
+          witnessed += memory.witnesses.size
+          watchers = game.history[game.history.size - 1].watchers
+          missed += watchers.count(other => other != dog and not memory.witnesses.has(other))
+        }
+      }
+    })
+  }
+
+  expect witnessed > 0 and missed > 0
+}
+
+test "the history names just the dogs who remember each event" {
+  each_random_turn(each(0..3), (before, actor, game) => {
+    for record in game.history[before.history.size..] {
+      expect record.watchers == Dog.all.filter(
+        dog => dog != actor and game.mind_of(dog).journal != before.mind_of(dog).journal
+      )
+    }
+  })
+}
