@@ -1,0 +1,214 @@
+// How a computer dog chooses its moves. It's given its own Mind, and never the World.
+import random
+import ./cast { Dog }
+import ./clock { turns_per_day }
+import ./mind { Belief, Mind }
+import ./senses { can_see, can_watch }
+import ./world { Action }
+import ./yard { Landmark, Spot, all_spots, walking_distances }
+
+// With a bone in its mouth, a dog puts up with `patience` turns of being watched before it buries
+// the bone anyway. It fakes only while it has `digs_to_fake` digs left.
+pub table Temper | patience: Int | digs_to_fake: Int {
+  worrier        | 5             | 5
+  rogue          | 2             | 3
+}
+
+// A dog that's fooled this often by another ignores that one's digging for the rest of the day.
+const max_times_fooled = 2
+
+// Digging a bone up is only worthwhile if there's a dig left over to bury it with.
+const digs_to_move_a_bone = 2
+
+type Plan =
+  | idle
+  | hide(Spot)    // Carry the bone there, and bury it.
+  | dig_up(Spot)  // Raid a hole, or rescue a bone that someone saw it bury.
+  | spy(Spot)     // Lie in that long grass.
+
+pub type Brain {
+  dog: Dog,
+  temper: Temper,
+  rng: random.Rng,
+  plan: Plan = :idle,
+  turns_watched: Int = 0,  // This and `has_faked` are about the bone that it's carrying.
+  has_faked: Bool = false,
+}
+
+pub fn Brain.new(dog: Dog, temper: Temper, seed: Int) -> Brain {
+  Brain { dog, temper, rng: random.stream(seed, 1 + Int(dog)) }
+}
+
+pub fn Brain.choose(edit self, mind: Mind) -> Action {
+  body = mind.view.body
+  if mind.view.time.turn == 0 { @plan = :idle }
+  if body.carrying is not none {
+    return if body.digs_left > 0 { @hide_bone(mind) } else { @spy(mind) }
+  }
+
+  @turns_watched = 0
+  @has_faked = false
+  if @next_errand(mind) is some(errand) { @run(errand, body.spot) } else { @spy(mind) }
+}
+
+fn Brain.hide_bone(edit self, mind: Mind) -> Action {
+  here = mind.view.body.spot
+  is_watched = not mind.view.dogs_in_sight().is_empty()
+  is_good_ground = here.is_diggable() and not mind.beliefs().has(here)
+  if is_watched { @turns_watched += 1 }
+
+  if is_good_ground and @wants_to_fake(mind) {
+    @has_faked = true
+    @plan = :idle
+    return :fake
+  }
+
+  has_arrived = @plan == :hide(here)
+  if is_good_ground and ((has_arrived and not is_watched) or @is_in_a_hurry(mind)) {
+    @plan = :idle
+    return :bury
+  }
+
+  hideout = if @plan is :hide(spot) and not has_arrived { spot } else { @pick_hideout(mind) }
+  @plan = :hide(hideout)
+  walk(here, hideout)
+}
+
+// A fake needs an audience.
+fn Brain.wants_to_fake(self, mind: Mind) -> Bool {
+  view = mind.view
+  has_audience =
+    Dog.all.any(dog => view.spot_of(dog) is some(spot) and can_watch(spot, view.body.spot))
+  has_audience and not @has_faked and view.body.digs_left >= @temper.digs_to_fake
+}
+
+// A hurried dog buries in front of anyone, and hopes to move the bone later.
+fn Brain.is_in_a_hurry(self, mind: Mind) -> Bool {
+  @turns_watched > @temper.patience or mind.view.time.turn == turns_per_day - 1
+}
+
+// Picks fresh ground that's near, away from the landmarks, and hidden from where it last saw the
+// others. Some chance is mixed in, so that its hideouts can't be worked out.
+fn Brain.pick_hideout(edit self, mind: Mind) -> Spot {
+  here = mind.view.body.spot
+  (distances, beliefs) = (walking_distances(here), mind.beliefs())
+  others = Dog.all.filter_map(dog => mind.last_spot_of(dog))
+  costs = all_spots().filter(spot => spot.is_diggable() and spot != here).map(spot => {
+    exposure = others.count(other => can_see(other, spot))
+      + Landmark.all.count(landmark => landmark.spot.distance(spot) <= 1)
+    (spot, (beliefs.has(spot), distances[spot] + 5 * exposure + @rng.below(10)))
+  })
+
+  cheapest(costs) else panic("the yard has earth")
+}
+
+type Errand = fetch(Spot) | dig_up(Spot)
+
+fn Brain.next_errand(self, mind: Mind) -> Errand? {
+  holes = @holes_worth_digging(mind)
+
+  // Once it has set out for a hole, it goes on whoever turns up.
+  if @plan is :dig_up(spot) and holes.has(spot) { return :dig_up(spot) }
+
+  distances = walking_distances(mind.view.body.spot)
+  in_sight = mind.view.dogs_in_sight()
+  is_brazen = @temper is :rogue
+  var rescues = List<Spot>(), raids = List<Spot>()
+  for spot, belief in holes {
+    if belief.digger == @dog {
+      if in_sight.is_empty() { rescues.push(spot) }
+    } else if is_brazen or not in_sight.has(belief.digger) {
+      raids.push(spot)
+    }
+  }
+
+  rescue = nearest(rescues, distances).map(spot => Errand.dig_up(spot))
+  raid = nearest(raids, distances).map(spot => Errand.dig_up(spot))
+  forage = nearest(landmarks_to_visit(mind), distances).map(spot => Errand.fetch(spot))
+  match @temper {
+    :worrier => rescue else forage else raid
+    :rogue => raid else rescue else forage
+  }
+}
+
+// These are its own caches that it thinks were witnessed, and the burials that it watched.
+fn Brain.holes_worth_digging(self, mind: Mind) -> Map<Spot, Belief> {
+  if mind.view.body.digs_left < digs_to_move_a_bone { return Map() }
+  var holes = mind.beliefs()
+  holes.retain((_, belief) => match belief.contents {
+    :nothing => false
+    :known(_) => not belief.witnesses.is_empty()
+    :some_bone => @times_fooled_today(mind, belief.digger) < max_times_fooled
+  })
+
+  holes
+}
+
+// Counts the holes that it has found empty today, where it last saw that dog burying.
+fn Brain.times_fooled_today(self, mind: Mind, trickster: Dog) -> Int {
+  var last_diggers = Map<Spot, Dog>(), times = 0
+  for memory in mind.journal {
+    event = memory.event
+    is_letdown = event.dog == @dog and event.deed is :found_nothing
+    if is_letdown and event.time.day == mind.view.time.day {
+      if last_diggers.get(event.spot) == trickster { times += 1 }
+    }
+
+    last_diggers[event.spot] = event.dog
+  }
+
+  times
+}
+
+// It goes for a find that it has seen, or else spends the morning looking for one.
+fn landmarks_to_visit(mind: Mind) -> List<Spot> {
+  stocked = Landmark.all.filter(landmark => mind.find_at(landmark) is not none)
+  if not stocked.is_empty() { return stocked.map(landmark => landmark.spot) }
+  if mind.view.time.turn >= turns_per_day / 2 { return [] }
+  Landmark.all.filter(landmark => not mind.has_checked_today(landmark)).map(each => each.spot)
+}
+
+fn Brain.run(edit self, errand: Errand, here: Spot) -> Action {
+  match errand {
+    :fetch(spot) => {
+      @plan = :idle
+      walk(here, spot)
+    }
+    :dig_up(spot) => {
+      @plan = :dig_up(spot)
+      if here == spot { :dig } else { walk(here, spot) }
+    }
+  }
+}
+
+// Lies in long grass near where it last saw the others, and now and then tries another patch.
+fn Brain.spy(edit self, mind: Mind) -> Action {
+  here = mind.view.body.spot
+  if @plan is :spy(lookout) and (lookout != here or @rng.below(8) > 0) {
+    return walk(here, lookout)
+  }
+
+  distances = walking_distances(here)
+  others = Dog.all.filter_map(dog => mind.last_spot_of(dog))
+  costs = all_spots().filter(spot => spot.ground() is :long_grass).map(spot => {
+    remoteness = others.map(other => other.distance(spot)).min() else 0
+    (spot, distances[spot] + remoteness + @rng.below(8))
+  })
+
+  lookout = cheapest(costs) else panic("the yard has long grass")
+  @plan = :spy(lookout)
+  walk(here, lookout)
+}
+
+fn walk(from: Spot, to: Spot) -> Action {
+  if from.direction_to(to) is some(direction) { :step(direction) } else { :wait }
+}
+
+fn nearest(spots: [Spot], distances: Map<Spot, Int>) -> Spot? {
+  spots.min_by(spot => distances[spot])
+}
+
+fn cheapest<Cost: Ordered + Copy>(costs: [(Spot, Cost)]) -> Spot? {
+  (spot, _) = try costs.min_by(((_, cost)) => cost)
+  spot
+}

@@ -1,0 +1,116 @@
+import ./clock
+import ./helpers { at, bring, self_play }
+import ./senses { Event, view_of }
+import ./world { Deed, World }
+
+// A computer dog on its own, except for you. The clock stands still on Monday evening.
+type Scene { world: World, mind: Mind, brain: Brain }
+
+const evening = clock.Time { day: :monday, turn: 20 }
+
+fn Scene.new(temper: Temper, seed: Int, take world: World) -> Scene {
+  mind = Mind(view_of(world, :mabel, evening, none))
+  Scene { world, mind, brain: Brain(:mabel, temper, seed) }
+}
+
+fn Scene.act(edit self, dog: Dog, action: Action) -> Event? {
+  deed = @world.act(dog, action)
+  event = deed.map(done => Event { time: evening, dog, spot: @world.spot_of(dog), deed: done })
+  @mind.observe(view_of(@world, :mabel, evening, event))
+  event
+}
+
+fn Scene.send_you_to(edit self, name: Str) {
+  _ = helpers.walk(edit @world, :you, name)
+  _ = @act(:you, :wait)
+}
+
+// Lets her have thirty turns, and returns what she did. You may stay on her heels.
+fn Scene.let_her_play(edit self, is_followed: Bool = false) -> List<Event> {
+  var events = List<Event>()
+  for _ in 0..30 {
+    action = @brain.choose(@mind)
+    if @act(:mabel, action) is some(event) { events.push(event) }
+    if is_followed {
+      _ = @act(:you, walk(@world.spot_of(:you), @world.spot_of(:mabel)))
+    }
+  }
+
+  events
+}
+
+// She has the ham bone at G5. Otto is in his kennel, and you're where the test puts you.
+fn with_ham(temper: Temper, seed: Int, your_spot: Str) -> Scene {
+  var world = World.new()
+  bring(edit world, :mabel, :ham, "G5")
+  _ = helpers.walk(edit world, :you, your_spot)
+  Scene(temper, seed, world)
+}
+
+fn deeds(events: [Event]) -> List<Deed> { events.map(event => event.deed) }
+
+test "a dog who was seen burying digs the bone up, and reburies it unobserved" {
+  var scene = with_ham(each(Temper.all), each(0..5), your_spot: "F5")
+  _ = scene.act(:mabel, :bury)
+  scene.send_you_to("O9")
+  expect deeds(scene.let_her_play()) == [:unearthed(:ham), :buried(:ham)]
+  expect scene.world.buried_at(at("G5")) is none
+  expect scene.mind.beliefs().all((_, belief) => belief.witnesses.is_empty())
+}
+
+test "a spy in the long grass doesn't make her move her bone" {
+  var scene = with_ham(each(Temper.all), each(0..5), your_spot: "G3")
+  _ = scene.act(:mabel, :bury)
+  scene.send_you_to("O9")
+  expect scene.let_her_play() == []
+}
+
+test "a dog who is followed fakes first, and in the end buries anyway" {
+  var scene = with_ham(each(Temper.all), each(0..5), your_spot: "F5")
+  expect deeds(scene.let_her_play(is_followed: true)) == [:faked, :buried(:ham)]
+}
+
+// She watches from G3 while you do these things at G5, F5 and F6, and then you leave.
+fn watching_you(temper: Temper, actions: [Action]) -> Scene {
+  var world = World.new()
+  _ = helpers.walk(edit world, :mabel, "G3")
+  bring(edit world, :you, :ham, "G5")
+  var scene = Scene(temper, 1, world)
+  for index, action in actions {
+    scene.send_you_to(["G5", "F5", "F6"][index])
+    _ = scene.act(:you, action)
+  }
+
+  scene.send_you_to("O9")
+  scene
+}
+
+test "a dog raids a burial that it watched" {
+  var scene = watching_you(each(Temper.all), [:fake, :bury])
+  expect deeds(scene.let_her_play()) == [:found_nothing, :unearthed(:ham), :buried(:ham)]
+}
+
+test "a dog who has been fooled twice gives up on that trickster for the day" {
+  var scene = watching_you(each(Temper.all), [:fake, :fake, :bury])
+  expect deeds(scene.let_her_play()) == [:found_nothing, :found_nothing]
+}
+
+// `Game.play` panics at an action that's refused, so this also tests that they choose none.
+test "over a few weeks, each computer dog fakes, raids, is fooled and moves its own bones" {
+  var seen = Set<(Dog, Text)>()
+  for seed in 0..12 {
+    var owners = Map<Spot, Dog>()
+    for record in self_play(seed).history {
+      Event { dog, spot, deed, .. } = record.event
+      match deed {
+        :buried(_) | :swapped(_, _) => owners[spot] = dog
+        :unearthed(_) => seen.add((dog, if owners[spot] == dog { "moves" } else { "raids" }))
+        :faked => seen.add((dog, "fakes"))
+        :found_nothing => seen.add((dog, "is fooled"))
+        :picked_up(_) | :seemed_to_bury => {}
+      }
+    }
+  }
+
+  expect seen.size == 3 * 4
+}
