@@ -1,0 +1,144 @@
+// What you're shown during the week. It's all drawn from your own Mind, so it can't leak a secret.
+import ./cast { Dog }
+import ./clock { turns_per_day }
+import ./mind { Belief, Memory, Mind }
+import ./senses { can_see }
+import ./words { name, names, with_worth }
+import ./yard { Landmark, Spot }
+
+// Draws the yard, with a line of the panel beside each row. Each square is three characters wide,
+// and `mark` gives those that aren't just scenery.
+pub fn draw_yard(panel: [Text], mark: fn(Spot) -> Text?) -> List<Text> {
+  fence = "  +{"---".repeat(yard.width)}+"
+  letters = List.filled_by(yard.width, column => "{Char(u8(Int('A') + column))}")
+  var lines: List<Text> = ["    {letters.join("  ")}", fence]
+  for row in 0..yard.height {
+    var line = "{row + 1} |"
+    for column in 0..yard.width {
+      spot = Spot { column, row }
+      line += mark(spot) else scenery(spot)
+    }
+
+    line += "| {panel.get(row) else ""}"
+    lines.push(line.trim_end())
+  }
+
+  lines.push(fence)
+  lines
+}
+
+fn scenery(spot: Spot) -> Text {
+  match spot.ground() {
+    :hedge => "###"
+    :shed => "[=]"
+    :long_grass => "'''"
+    :earth => if spot.landmark() is none { "   " } else { " + " }
+  }
+}
+
+pub fn look(mind: Mind) -> List<Text> {
+  beliefs = mind.beliefs()
+  draw_yard(panel(mind), spot => mark(mind, beliefs.get(spot), spot)) + [status(mind)]
+}
+
+fn mark(mind: Mind, belief: Belief?, spot: Spot) -> Text? {
+  here = mind.view.body.spot
+  var dogs = if spot == here { "@" } else { "" }
+  for dog in Dog.all {
+    if mind.view.spot_of(dog) == spot { dogs += dog.title[..1] }
+  }
+
+  if dogs.size == 1 { return "({dogs})" }
+  if dogs.size > 1 { return dogs.pad_end(3) }
+  if spot.landmark() is some(landmark) {
+    return if mind.find_at(landmark) is none { none } else { " ! " }
+  }
+
+  if belief is some(hole) {
+    match hole.contents {
+      :known(_) => return if hole.witnesses.is_empty() { " x " } else { " X " }
+      :some_bone => return " ? "
+      :nothing => {}
+    }
+  }
+
+  if spot.ground() is :earth and can_see(here, spot) { " . " } else { none }
+}
+
+fn panel(mind: Mind) -> List<Text> {
+  landmarks = Landmark.all.map(
+    landmark => "{landmark.name.pad_end(5)} {landmark.spot}  {find_report(mind, landmark)}"
+  )
+  dogs = [Dog.mabel, Dog.otto].map(dog => "{dog.title.pad_end(5)} {whereabouts(mind, dog)}")
+  landmarks + [""] + dogs
+}
+
+fn find_report(mind: Mind, landmark: Landmark) -> Text {
+  if mind.find_at(landmark) is some(bone) { return with_worth(bone) }
+  if mind.has_checked_today(landmark) { "nothing" } else { "not checked" }
+}
+
+fn whereabouts(mind: Mind, dog: Dog) -> Text {
+  if mind.view.spot_of(dog) is some(spot) { return "{spot}  IN SIGHT" }
+  if mind.last_spot_of(dog) is some(spot) { "{spot}  when last seen" } else { "not seen today" }
+}
+
+fn status(mind: Mind) -> Text {
+  (time, body) = (mind.view.time, mind.view.body)
+  turns = (turns_per_day - time.turn).with_noun("turn", "turns")
+  digs = body.digs_left.with_noun("dig", "digs")
+  mouth = if body.carrying is some(bone) { "with the {with_worth(bone)}" } else { "empty-mouthed" }
+  cover = if body.spot.ground() is :long_grass { "hidden at" } else { "at" }
+  "{time.day.title}: {turns}, {digs} left. You're {cover} {body.spot}, {mouth}."
+}
+
+// Tells of something that you did or watched.
+pub fn tell(memory: Memory) -> Text {
+  (dog, spot) = (memory.event.dog, memory.event.spot)
+  s = if dog is :you { "" } else { "s" }
+  story = match memory.event.deed {
+    :picked_up(bone) => return "{dog.title} pick{s} up the {with_worth(bone)} at {spot}."
+    :buried(bone) => "bury the {bone.title} at {spot}"
+    :swapped(left, found) => "bury the {left.title} at {spot}, and turn up the {with_worth(found)}"
+    :faked => "make a great show of burying something at {spot}"
+    :seemed_to_bury => "seems to bury something at {spot}"
+    :unearthed(bone) => "dig{s} up the {with_worth(bone)} at {spot}"
+    :found_nothing => "dig{s} at {spot}, and find{s} nothing"
+  }
+
+  audience = if not memory.witnesses.is_empty() {
+    " {names(memory.witnesses)} may have seen."
+  } else if dog is :you {
+    " You see nobody."
+  } else {
+    ""
+  }
+
+  "{dog.title} {story}.{audience}"
+}
+
+// Lists the holes where you believe that there's a bone.
+pub fn notes(mind: Mind) -> List<Text> {
+  var lines = List<Text>()
+  for spot, belief in mind.beliefs() {
+    what = match belief.contents {
+      :known(bone) => "your {with_worth(bone)}"
+      :some_bone => "{name(belief.digger)} seemed to bury something"
+      :nothing => continue
+    }
+
+    audience = if belief.witnesses.is_empty() {
+      ""
+    } else {
+      " {names(belief.witnesses)} may have seen."
+    }
+
+    lines.push("  {spot}  {belief.since}: {what}.{audience}")
+  }
+
+  if lines.is_empty() {
+    ["You know of no buried bones."]
+  } else {
+    ["You believe:"] + lines.sorted()
+  }
+}

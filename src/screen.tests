@@ -1,0 +1,62 @@
+import ./clock
+import ./helpers { at, bring, walk }
+import ./senses { Event, view_of }
+import ./world { Action, World }
+
+fn act(edit world: World, edit mind: Mind, dog: Dog, action: Action) {
+  deed = world.act(dog, action)
+  event = deed.map(done => Event { time: clock.start, dog, spot: world.spot_of(dog), deed: done })
+  mind.observe(view_of(world, :you, clock.start, event))
+}
+
+// You bury one bone alone and another in front of Otto, who then fakes. Mabel hides in the grass.
+fn after_a_busy_morning() -> Mind {
+  var world = World.new()
+  var mind = Mind(view_of(world, :you, clock.start, none))
+  _ = walk(edit world, :mabel, "G3")
+  bring(edit world, :you, :rib, "B9")
+  act(edit world, edit mind, :you, :bury)
+  bring(edit world, :you, :ham, "G5")
+  _ = walk(edit world, :otto, "H4")
+  act(edit world, edit mind, :you, :bury)
+  act(edit world, edit mind, :otto, :fake)
+  world.put_out(:marrow, :door)
+  act(edit world, edit mind, :otto, :step(:n))
+  act(edit world, edit mind, :you, :step(:e))
+  mind
+}
+
+test "the map shows what you see and believe, and not the dog in the grass" {
+  expect look(after_a_busy_morning()).join("\n") == """
+        A  B  C  D  E  F  G  H  I  J  K  L  M  N  O
+      +---------------------------------------------+
+    1 |            ### .  .  !  .       '''         | door  H1  marrowbone (5)
+    2 |   [=][=]   ### .  .  .  .    #########      | bin   A5  nothing
+    3 |   [=][=] .  .  . '''(O)            ###      | gate  O4  not checked
+    4 |       .  .  .  .  .  ? ######             + | bench H6  nothing
+    5 | +       ###### .  X (@) . ###   '''         |
+    6 |         ### .  .  .  +  .  .  .       [=][=]| Mabel not seen today
+    7 |   '''   ### .  .  .  . ''' .  .  .  . [=][=]| Otto  H3  IN SIGHT
+    8 |          .  . [=][=] .  . #########    .    |
+    9 |    x  . '''   [=][=] .  .          '''      |
+      +---------------------------------------------+
+    Monday: 30 turns, 4 digs left. You're at H5, empty-mouthed.
+    """
+}
+
+test "events are told as you saw them" {
+  expect after_a_busy_morning().journal.map(tell) == [
+    "You bury the spare rib at B9. You see nobody.",
+    "You bury the ham bone at G5. Otto may have seen.",
+    "Otto seems to bury something at H4.",
+  ]
+}
+
+test "the notes list your caches and the burials that you watched" {
+  expect notes(after_a_busy_morning()) == [
+    "You believe:",
+    "  B9  Monday morning: your spare rib (2).",
+    "  G5  Monday morning: your ham bone (4). Otto may have seen.",
+    "  H4  Monday morning: Otto seemed to bury something.",
+  ]
+}
