@@ -1,0 +1,37 @@
+// The game's own account of its rules.
+
+pub const welcome = """
+  WHO SAW ME BURY IT
+
+  You share the yard with Mabel, who worries, and Otto, who has no shame. Each
+  dawn, bones turn up at three of the four landmarks (+). Fetch them, hide them,
+  and steal what you see hidden. The richest dog on Sunday night wins.
+
+  Try "go bench" or "go door", then "bury e9", "fake" or "watch". Or "help".
+  """
+
+pub const help = """
+  Commands
+    go c4, go bin    walk to a square or a landmark (you can leave out "go")
+    n, ne, e ...     take one step
+    bury, bury c4    bury your bone here, or walk there and bury it
+    fake, fake c4    pretend to; nobody can see whether you have a bone
+    dig, dig c4      dig up whatever is there
+    follow otto      stay on a dog's heels
+    wait             stay put for a turn
+    watch            stay put until a dog turns up or does something
+    rest             stay put until nightfall
+    (an empty line)  carry on after an interruption, or else wait
+    look, notes      show the yard, or the holes that you know of (no turn)
+    quit             end the week now, and see the reveal
+  The map
+    (@) you    (M) Mabel    (O) Otto    +  a landmark    !  one with a find
+    ### hedge  [=] shed     ''' long grass               .  earth in sight
+    x  your cache    X  one that may have been seen    ?  someone else's?
+  The rules
+    A day has 30 turns and 6 digs. To bury, fake or dig takes one of each.
+    You carry one bone at a time, and pick a find up by stepping on it.
+    Hedges and sheds block the view. In long grass you can see out, but only a
+    dog right next to you can see you. Digging can be made out from 5 squares.
+    A bone counts for the dog who carries it, or who buried it last.
+  """

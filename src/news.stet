@@ -1,0 +1,56 @@
+// What you noticed during one round, and whether it's worth interrupting an order for.
+import ./cast { Dog }
+import ./command { Order }
+import ./mind { Mind }
+import ./screen
+import ./words { with_worth }
+import ./yard { Landmark }
+
+// Each field has the lines that tell of one kind of news.
+pub type News { events: List<Text>, finds: List<Text>, arrivals: List<Text> }
+
+pub fn between(before: Mind, now: Mind, order: Order) -> News {
+  News {
+    events: now.journal[before.journal.size..].map(screen.tell),
+    finds: Landmark.all.filter_map(landmark => landmark_news(before, now, order, landmark)),
+    arrivals: Dog.all.filter_map(dog => arrival(before, now, dog)),
+  }
+}
+
+// A new find is always news, but a bare landmark is news only while you're on your way there.
+fn landmark_news(before: Mind, now: Mind, order: Order, landmark: Landmark) -> Text? {
+  (old_find, find) = (before.find_at(landmark), now.find_at(landmark))
+  if find is some(bone) {
+    return if old_find == bone {
+      none
+    } else {
+      "You spot the {with_worth(bone)} by the {landmark}."
+    }
+  }
+
+  had_hope = old_find is not none or not before.has_checked_today(landmark)
+  is_on_the_way = order == :go(landmark.spot, none) and now.view.body.spot != landmark.spot
+  if is_on_the_way and had_hope and now.has_checked_today(landmark) {
+    "There's nothing by the {landmark}."
+  } else {
+    none
+  }
+}
+
+fn arrival(before: Mind, now: Mind, dog: Dog) -> Text? {
+  spot = try now.view.spot_of(dog)
+  if before.view.spot_of(dog) is none { "{dog.title} comes into sight at {spot}." } else { none }
+}
+
+pub fn News.lines(self) -> List<Text> { @arrivals + @events + @finds }
+
+// An order to dig has to stop at every event, since picking a bone up makes it impossible.
+pub fn News.interrupts(self, order: Order) -> Bool {
+  has_event = not @events.is_empty()
+  match order {
+    :go(_, none) => has_event or not @finds.is_empty()
+    :go(_, some(_)) | :watch => has_event or not @arrivals.is_empty()
+    :follow(_) => has_event
+    :once(_) | :rest => false
+  }
+}

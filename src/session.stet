@@ -1,0 +1,139 @@
+// Your side of the game. This turns each line that you type into turns, and says what you saw.
+import ./brain { Brain }
+import ./cast { Dog }
+import ./command { Order }
+import ./game { Game }
+import ./manual
+import ./mind { Mind }
+import ./news
+import ./screen
+import ./world { Action, Body, Refusal }
+
+pub type Session {
+  game: Game,
+  mabel: Brain,
+  otto: Brain,
+  unfinished: Order? = none,  // An order that was interrupted, which an empty line takes up again.
+  has_quit: Bool = false,
+}
+
+pub fn Session.new(seed: Int) -> Session {
+  Session {
+    game: Game(seed),
+    mabel: Brain(:mabel, :worrier, seed),
+    otto: Brain(:otto, :rogue, seed),
+  }
+}
+
+pub fn Session.is_over(self) -> Bool { @has_quit or @game.phase is :over }
+
+fn Session.mind(self) -> read Mind { @game.mind_of(:you) }
+
+pub fn Session.look(self) -> List<Text> { screen.look(@mind()) }
+
+// Returns the lines to print.
+pub fn Session.respond(edit self, line: Str) -> List<Text> {
+  require not @is_over()
+
+  typed = command.parse(line) else return ["You tilt your head. Type help for the commands."]
+  match typed {
+    :order(order) => @obey(order)
+    :carry_on => @obey(@unfinished else :once(:wait))
+    :look => @look()
+    :notes => screen.notes(@mind())
+    :help => [manual.help]
+    :quit => {
+      @has_quit = true
+      []
+    }
+  }
+}
+
+// Plays turns until the order is done, there's news that you may want to act on, or night falls.
+fn Session.obey(edit self, order: Order) -> List<Text> {
+  if objection(order, @mind()) is some(reason) { return [reason] }
+
+  @unfinished = none
+  var lines = List<Text>()
+  loop {
+    before = copy @mind()
+    action = next_action(order, before)
+    @play_round(action)
+    noticed = news.between(before, @mind(), order)
+    lines.append(noticed.lines())
+    if @game.phase is :over { return lines }
+    if @game.phase is :night {
+      @game.start_day()
+      lines.push("Night falls, and everyone goes to bed. By dawn there are three new finds.")
+      break
+    }
+
+    if is_done(order, action, @mind()) { break }
+    if noticed.interrupts(order) {
+      if objection(order, @mind()) is none {
+        @unfinished = order
+        lines.push("You prick up your ears. (An empty line carries on.)")
+      }
+
+      break
+    }
+  }
+
+  lines + [""] + @look()
+}
+
+fn Session.play_round(edit self, your_action: Action) {
+  for dog in Dog.all {
+    action = match dog {
+      :you => your_action
+      :mabel => @mabel.choose(@game.mind_of(:mabel))
+      :otto => @otto.choose(@game.mind_of(:otto))
+    }
+
+    // allow(slow-guard): checking that a move is legal only looks at 21 bones.
+    @game.play(dog, action)
+  }
+}
+
+// Says why an order can't be carried out, before it has cost a turn.
+fn objection(order: Order, mind: Mind) -> Text? {
+  body = mind.view.body
+  match order {
+    :once(action) => explain(try body.refusal(action))
+    :go(goal, _) if goal.is_solid() => "There's a {goal.ground()} at {goal}."
+    :go(goal, some(action)) => explain(try Body { ..body, spot: goal }.refusal(action))
+    :follow(dog) if mind.last_spot_of(dog) is none => "You haven't seen {dog.title} today."
+    :go(_, none) | :follow(_) | :watch | :rest => none
+  }
+}
+
+table explain(refusal: Refusal) -> Str {
+  :blocked     => "You can't go that way."
+  :hard_ground => "You can't dig in long grass, or in the paving at a landmark."
+  :sore_paws   => "Your paws are too sore to dig again today."
+  :mouth_empty => "You have nothing to bury. You could fake it."
+  :mouth_full  => "Your mouth is full. Bury that first."
+}
+
+fn next_action(order: Order, mind: Mind) -> Action {
+  here = mind.view.body.spot
+  (goal, on_arrival) = match order {
+    :once(action) => return action
+    :watch | :rest => return :wait
+    :go(spot, then) => (spot, then else :wait)
+    :follow(dog) => (mind.last_spot_of(dog) else panic("it was seen today"), Action.wait)
+  }
+
+  if here.direction_to(goal) is some(direction) { :step(direction) } else { on_arrival }
+}
+
+fn is_done(order: Order, last_action: Action, mind: Mind) -> Bool {
+  here = mind.view.body.spot
+  match order {
+    :once(_) => true
+    :go(goal, none) => here == goal
+    :go(_, some(action)) => last_action == action
+    :follow(dog) => mind.view.spot_of(dog) is none and mind.last_spot_of(dog) == here
+    :watch | :rest => false
+  }
+}

@@ -1,0 +1,80 @@
+import ./clock
+import ./helpers { at }
+import ./yard { Direction, Landmark, Spot }
+
+// Types each line in turn, and returns what the last one printed before the map.
+fn Session.reply_to(edit self, lines: [Str]) -> List<Text> {
+  var reply = List<Text>()
+  for line in lines { reply = @respond(line) }
+  copy reply[..reply.find("") else reply.size]
+}
+
+test "a line that can't be obeyed says why, and costs no turn" {
+  (line, reason) = each(
+    ("woof", "You tilt your head. Type help for the commands."),
+    ("s", "You can't go that way."),
+    ("go b2", "There's a shed at B2."),
+    ("bury c4", "You have nothing to bury. You could fake it."),
+    ("dig bin", "You can't dig in long grass, or in the paving at a landmark."),
+    ("follow otto", "You haven't seen Otto today."),
+    ("notes", "You know of no buried bones."),
+  )
+  var session = Session(3)
+  expect session.respond(line) == [reason]
+  expect session.game.time == clock.start
+}
+
+test "news interrupts a walk, and an empty line carries on" {
+  var session = Session(3)
+  expect session.reply_to(["go door"]) == [
+    "You spot the soup bone (2) by the gate.",
+    "You prick up your ears. (An empty line carries on.)",
+  ]
+  expect session.reply_to(["", ""]).has("You pick up the pig's trotter (2) at H1.")
+  expect session.respond("dig") == ["Your mouth is full. Bury that first."]
+}
+
+test "a walk to a landmark stops when you see that it's bare" {
+  var session = Session(3)
+  expect session.reply_to(["go bin", ""]).has("There's nothing by the bin.")
+  expect session.mind().view.body.spot != at("A5")
+}
+
+test "an order to dig is dropped if you pick up a bone on the way" {
+  var session = Session(3)
+  reply = session.reply_to(["go h2", "", "", "go g1", "dig i1"])
+  expect reply.has("You pick up the pig's trotter (2) at H1.")
+  expect session.unfinished is none
+}
+
+test "seven rests end the week" {
+  var session = Session(each(0..3))
+  for _ in 0..7 {
+    expect not session.is_over()
+    _ = session.respond("rest")
+  }
+
+  expect session.is_over()
+}
+
+type Line = bare(Verb) | at(Verb, Spot) | to(Verb, Landmark) | step(Direction) | follow(Dog) | empty
+type Verb = go | bury | fake | dig | wait | watch | look | notes
+
+fn Line.text(self) -> Text {
+  match self {
+    :bare(verb) => verb.name
+    :at(verb, spot) => "{verb} {spot}"
+    :to(verb, landmark) => "{verb} {landmark}"
+    :step(direction) => direction.name
+    :follow(dog) => "follow {dog}"
+    :empty => ""
+  }
+}
+
+test "no commands crash the game, or print a line that's too wide" (seed: Int, lines: List<Line>) {
+  var session = Session(seed)
+  for line in lines {
+    if session.is_over() { break }
+    expect session.respond(line.text()).all(printed => printed.size <= 100)
+  }
+}
