@@ -1,7 +1,7 @@
 import ./brain { Brain }
 import ./game { Game }
 import ./cast { Bone, Dog }
-import ./world { Deed, World }
+import ./world { Action, Deed, World }
 import ./yard { Spot }
 
 pub fn at(name: Str) -> Spot { Spot.parse(name) else panic("no such square") }
@@ -40,5 +40,44 @@ pub fn self_play(seed: Int) -> Game {
     }
   }
 
+  game
+}
+
+// Lets the dogs wait until it's this one's turn, and then has it act.
+pub fn take_turn(edit game: Game, dog: Dog, action: Action) {
+  while game.phase != :turn_of(dog) {
+    if game.phase is :turn_of(other) { game.play(other, :wait) } else { game.start_day() }
+  }
+
+  game.play(dog, action)
+}
+
+pub fn go(edit game: Game, dog: Dog, name: Str) {
+  while game.world.spot_of(dog).direction_to(at(name)) is some(direction) {
+    take_turn(edit game, dog, :step(direction))
+  }
+}
+
+// On Monday of week 3, you bury the trotter at G5, in front of Otto, who is hidden in the grass.
+// On Tuesday he takes it to K9. On Wednesday he fakes a burial in front of you, with Mabel far off.
+pub fn after_a_theft() -> Game {
+  var game = Game(3)
+  go(edit game, :you, "H1")
+  go(edit game, :otto, "G3")
+  go(edit game, :you, "G5")
+  take_turn(edit game, :you, :bury)
+  while game.phase is not :night { take_turn(edit game, :otto, :wait) }
+  game.start_day()
+  go(edit game, :you, "E9")
+  go(edit game, :otto, "G5")
+  take_turn(edit game, :otto, :dig)
+  go(edit game, :otto, "K9")
+  take_turn(edit game, :otto, :bury)
+  while game.phase is not :night { take_turn(edit game, :otto, :wait) }
+  game.start_day()
+  go(edit game, :mabel, "A4")
+  go(edit game, :you, "H4")
+  go(edit game, :otto, "G4")
+  take_turn(edit game, :otto, :fake)
   game
 }

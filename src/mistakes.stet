@@ -1,0 +1,57 @@
+// Sets what each dog believes beside what's really so.
+import ./cast { Bone, Dog }
+import ./game { Game, Record }
+import ./mind { Contents, Memory, Mind }
+import ./world { World }
+import ./yard { Landmark, Spot, all_spots }
+
+// The holes that don't hold what the dog thinks they do.
+pub fn wrong_holes(world: World, dog: Dog, mind: Mind) -> List<Spot> {
+  beliefs = mind.beliefs()
+  all_spots().filter(
+    spot => beliefs.get(spot) is some(belief) and not is_right(world, dog, spot, belief.contents)
+  )
+}
+
+// A dog knows which bone is in a hole only by burying it, so it also takes the bone for its own.
+fn is_right(world: World, dog: Dog, spot: Spot, contents: Contents) -> Bool {
+  match contents {
+    :nothing => world.buried_at(spot) is none
+    :some_bone => world.buried_at(spot) is not none
+    :known(bone) => world.place_of(bone) == :buried(spot, dog)
+  }
+}
+
+// The finds that the dog thinks are still lying there, though they've been fetched.
+pub fn vanished_finds(world: World, mind: Mind) -> List<(Landmark, Bone)> {
+  Landmark.all.filter_map(landmark => {
+    bone = try mind.find_at(landmark)
+    if world.place_of(bone) == :lying(landmark) { none } else { (landmark, bone) }
+  })
+}
+
+// Where one dog was wrong about what another had seen of the digging.
+pub data Misjudged { overlooked: List<Spot>, imagined: List<Spot> }
+
+pub fn misjudged(game: Game, dog: Dog, witness: Dog) -> Misjudged {
+  require witness != dog
+
+  var found = Misjudged { overlooked: [], imagined: [] }
+  for memory in game.mind_of(dog).journal {
+    if memory.event.deed is :picked_up(_) { continue }
+    was_counted = memory.witnesses.has(witness)
+    was_watching = record_of(game, memory).watchers.has(witness)
+    if was_watching and not was_counted { found.overlooked.push_unique(memory.event.spot) }
+    if was_counted and not was_watching { found.imagined.push_unique(memory.event.spot) }
+  }
+
+  found
+}
+
+// A dog acts once in a turn, so the time and the dog are enough to find an event by.
+fn record_of(game: Game, memory: Memory) -> read Record {
+  event = memory.event
+  game.history.first_where(
+    record => record.event.time == event.time and record.event.dog == event.dog
+  ) else panic("dogs only remember what happened")
+}

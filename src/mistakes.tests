@@ -1,0 +1,44 @@
+import ./helpers { after_a_theft, at, go, self_play, take_turn }
+
+fn holes_of(game: Game, dog: Dog) -> List<Spot> { wrong_holes(game.world, dog, game.mind_of(dog)) }
+
+test "a fake and an unseen theft leave you with two wrong holes, and the thief with none" {
+  game = after_a_theft()
+  expect holes_of(game, :you) == [at("G4"), at("G5")]
+  expect holes_of(game, :otto) == [] and holes_of(game, :mabel) == []
+}
+
+test "seeing a hole dug open puts a mistake right" {
+  var game = after_a_theft()
+  take_turn(edit game, :otto, :dig)
+  expect holes_of(game, :you) == [at("G5")]
+}
+
+test "you overlooked the dog in the grass, and counted the one who was too far off" {
+  game = after_a_theft()
+  expect misjudged(game, :you, :otto) == Misjudged { overlooked: [at("G5")], imagined: [] }
+  expect misjudged(game, :you, :mabel) == Misjudged { overlooked: [], imagined: [at("G4")] }
+}
+
+test "a find that's fetched behind your back has vanished" {
+  var game = Game(3)
+  go(edit game, :you, "K9")
+  expect vanished_finds(game.world, game.mind_of(:you)) == []
+  go(edit game, :otto, "H1")
+  expect vanished_finds(game.world, game.mind_of(:you)) == [(Landmark.door, Bone.trotter)]
+}
+
+// This goes by the history alone. A dog can't be wrong about a hole if it saw the last digging
+// there, and saw that for what it was.
+test "a dog is right about each hole that it last dug itself, or last saw dug open" {
+  game = self_play(each(0..4))
+  var last_digs = Map<Spot, Record>()
+  for record in game.history { last_digs[record.event.spot] = record }
+  for dog in Dog.all {
+    for spot in holes_of(game, dog) {
+      last = last_digs[spot]
+      if last.event.dog == dog { expect last.event.deed is :faked }
+      if last.watchers.has(dog) { expect last.event.deed is :faked }
+    }
+  }
+}
