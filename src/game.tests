@@ -1,27 +1,5 @@
-import ./world { Place }
+import ./helpers { each_random_turn }
 import ./yard { Spot, all_spots, has_clear_line }
-
-// Plays a week of restless dogs, and calls `check` on the game before and after each turn. They
-// keep to the middle of the yard, so that they often meet and dig up each other's holes.
-fn each_random_turn(seed: Int, check: fn(Game, Dog, Game)) {
-  var game = Game(seed), rng = random.new(seed + 1)
-  while game.phase is not :over {
-    :turn_of(dog) = game.phase else {
-      game.start_day()
-      continue
-    }
-
-    body = game.world.body(dog)
-    goal = Spot { column: rng.between(5, 8), row: rng.between(3, 6) }
-    var actions: List<Action> = [:wait]
-    if body.spot.direction_to(goal) is some(direction) { actions.grow_by(3, :step(direction)) }
-    if body.spot.distance(goal) <= 3 { actions.extend([:bury, :fake, :dig]) }
-    actions.retain(action => body.refusal(action) is none)
-    before = copy game
-    game.play(dog, rng.choice(actions) else panic("a dog can always wait"))
-    check(before, dog, game)
-  }
-}
 
 // The rule of sight, in the words of the help text.
 fn sees(game: Game, viewer: Dog, other: Dog) -> Bool {

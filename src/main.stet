@@ -1,4 +1,4 @@
-// Reads a line, and prints what came of it, until the week or the input ends.
+// Answers each line that you type, until the week or the input ends, and then prints the reveal.
 import cli
 import io
 import ./manual
@@ -26,5 +26,6 @@ fn main() -> u8 {
     print_lines(session.respond(typed.utf8_lossy()))
   }
 
+  print_lines([""] + session.finish())
   0
 }

@@ -10,3 +10,11 @@ test "the program greets you, and plays the week that you ask for" with scenario
     expect not ran.stdout.contains("Commands")
   })
 }
+
+test "the reveal is printed once, however the week ends" with scenarios {
+  input = each("", "quit\n", "rest\n".repeat(8))
+  scenarios.run(main, autostart: false, () => {
+    ran = run_command("--seed 3", input: input)
+    expect ran.exit_code == 0 and ran.stdout.count("THE WEEK IS OVER") == 1
+  })
+}

@@ -37,8 +37,7 @@ test "a dog is right about each hole that it last dug itself, or last saw dug op
   for dog in Dog.all {
     for spot in holes_of(game, dog) {
       last = last_digs[spot]
-      if last.event.dog == dog { expect last.event.deed is :faked }
-      if last.watchers.has(dog) { expect last.event.deed is :faked }
+      expect last.event.deed is :faked or (last.event.dog != dog and not last.watchers.has(dog))
     }
   }
 }

@@ -2,6 +2,7 @@
 import ./brain { Brain }
 import ./cast { Dog }
 import ./command { Order }
+import ./ending
 import ./game { Game }
 import ./manual
 import ./mind { Mind }
@@ -30,6 +31,9 @@ pub fn Session.is_over(self) -> Bool { @has_quit or @game.phase is :over }
 fn Session.mind(self) -> read Mind { @game.mind_of(:you) }
 
 pub fn Session.look(self) -> List<Text> { screen.look(@mind()) }
+
+// The reveal, for when there are no more turns to play.
+pub fn Session.finish(take self) -> List<Text> { ending.lines(@game) }
 
 // Returns the lines to print.
 pub fn Session.respond(edit self, line: Str) -> List<Text> {

@@ -77,4 +77,6 @@ test "no commands crash the game, or print a line that's too wide" (seed: Int, l
     if session.is_over() { break }
     expect session.respond(line.text()).all(printed => printed.size <= 100)
   }
+
+  expect session.finish().all(printed => printed.size < 80)
 }

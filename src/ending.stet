@@ -1,0 +1,169 @@
+// The reveal at the week's end. It's the only thing printed that isn't drawn from your own Mind.
+import unicode/wrapping
+import ./cast { Bone, Dog }
+import ./game { Game, Record }
+import ./mind { Belief }
+import ./mistakes { Misjudged }
+import ./screen
+import ./senses { Event }
+import ./words { name, names, with_worth }
+import ./world { Deed, World }
+import ./yard { Spot }
+
+const line_width = 79
+
+pub fn lines(game: Game) -> List<Text> {
+  world = game.world
+  ["THE WEEK IS OVER. Here is where everything really is.", ""]
+    + screen.draw_yard(scores(world), spot => mark(world, spot))
+    + Dog.all.flat_map(dog => hoard(game, dog))
+    + leftovers(world)
+    + Dog.all.flat_map(dog => mistakes_of(game, dog))
+    + ["", verdict(world)]
+}
+
+fn scores(world: World) -> List<Text> {
+  Dog.all.map(dog => "{initial(dog)}  {dog.title.pad_end(5)} {"{world.score(dog)}".pad_start(2)}")
+}
+
+fn initial(dog: Dog) -> Text {
+  if dog is :you { "@" } else { dog.title[..1] }
+}
+
+// A cache is drawn as its owner and its worth.
+fn mark(world: World, spot: Spot) -> Text? {
+  bone = try world.buried_at(spot)
+  :buried(_, owner) = world.place_of(bone) else panic("it's in this hole")
+  " {initial(owner)}{bone.worth}"
+}
+
+fn hoard(game: Game, dog: Dog) -> List<Text> {
+  rows = Bone.all.filter_map(bone => match game.world.place_of(bone) {
+    :buried(spot, owner) if owner == dog => {
+      burial = last_at(game, spot, event => put_in(event.deed) == bone)
+      bone_row("{spot}", bone, "buried {burial.event.time}, seen by {names(burial.watchers)}")
+    }
+    :carried(owner) if owner == dog => bone_row("--", bone, "still being carried")
+    else => none
+  })
+
+  section(if dog is :you { "Your bones" } else { "{dog.title}'s bones" }, rows.sorted())
+}
+
+fn leftovers(world: World) -> List<Text> {
+  lying = Bone.all.filter_map(bone => match world.place_of(bone) {
+    :lying(landmark) => bone_row("{landmark.spot}", bone, "lying by the {landmark}")
+    else => none
+  })
+
+  indoors = Bone.all.filter(bone => world.place_of(bone) is :indoors).map(bone => bone.title)
+  var rows = lying.sorted()
+  if not indoors.is_empty() {
+    rows.append(wrapped_row("--", "Still indoors: {indoors.join(", ")}."))
+  }
+
+  if rows.is_empty() { [] } else { section("Nobody's bones", rows) }
+}
+
+// Each mistake is given in the dog's own words, and then put right.
+fn mistakes_of(game: Game, dog: Dog) -> List<Text> {
+  mind = game.mind_of(dog)
+  beliefs = mind.beliefs()
+  var rows = List<Text>()
+  for spot in mistakes.wrong_holes(game.world, dog, mind).sorted_by(spot => "{spot}") {
+    rows.append(wrapped_row("{spot}", wrong_hole(game, spot, beliefs[spot])))
+  }
+
+  for (landmark, bone) in mistakes.vanished_finds(game.world, mind) {
+    fetch = last_at(game, landmark.spot, event => event.deed == :picked_up(bone)).event
+    story = corrected("The {bone.title} is by the {landmark}", fetch, "fetched it")
+    rows.append(wrapped_row("{landmark.spot}", story))
+  }
+
+  for witness in Dog.all.filter(other => other != dog) {
+    rows.append(wrong_witness(witness, mistakes.misjudged(game, dog, witness)))
+  }
+
+  section("What {name(dog)} got wrong", rows)
+}
+
+fn wrong_hole(game: Game, spot: Spot, belief: Belief) -> Text {
+  match belief.contents {
+    :known(bone) => {
+      theft = last_at(game, spot, event => taken_out(event.deed) == bone).event
+      corrected("My {bone.title} is here", theft, "dug it up")
+    }
+    :some_bone => {
+      seen = last_at(game, spot, event => event.time == belief.since and event.dog == belief.digger)
+      if seen.event.deed is :faked {
+        return corrected("There's a bone here", seen.event, "faked it")
+      }
+
+      theft = last_at(game, spot, event => taken_out(event.deed) is not none).event
+      corrected("There's a bone here", theft, "dug it up")
+    }
+    :nothing => {
+      burial = last_at(game, spot, event => put_in(event.deed) is not none).event
+      corrected("This hole is empty", burial, "hid a bone in it")
+    }
+  }
+}
+
+fn corrected(thought: Str, event: Event, what_it_did: Str) -> Text {
+  "\"{thought}.\" {event.dog.title} {what_it_did} on {event.time}."
+}
+
+fn wrong_witness(witness: Dog, found: Misjudged) -> List<Text> {
+  var rows = List<Text>()
+  if not found.overlooked.is_empty() {
+    thought = "{witness.title} didn't see the digging at {squares(found.overlooked)}"
+    rows.append(wrapped_row("--", "\"{thought}.\" Oh, but {name(witness)} did."))
+  }
+
+  if not found.imagined.is_empty() {
+    thought = "{witness.title} saw the digging at {squares(found.imagined)}"
+    rows.append(wrapped_row("--", "\"{thought}.\" It was too far to make out."))
+  }
+
+  rows
+}
+
+fn verdict(world: World) -> Text {
+  best = Dog.all.map(dog => world.score(dog)).max() else panic("there are dogs")
+  points = best.with_noun("point", "points")
+  match Dog.all.filter(dog => world.score(dog) == best) {
+    [:you] => "You win, with {points}. Good dog!"
+    [winner] => "{winner.title} wins, with {points}."
+    [first, second] => "{first.title} and {second.title} tie, with {points} each."
+    else => "All three of you tie, with {points} each."
+  }
+}
+
+// Whatever is so at a square, the history has an event there that made it so.
+fn last_at(game: Game, spot: Spot, is_wanted: fn(Event) -> Bool) -> Record {
+  game.history.last_where(record => record.event.spot == spot and is_wanted(record.event))
+    else panic("the history is complete")
+}
+
+fn put_in(deed: Deed) -> Bone? {
+  if deed is :buried(bone) | :swapped(bone, _) { bone } else { none }
+}
+
+fn taken_out(deed: Deed) -> Bone? {
+  if deed is :unearthed(bone) | :swapped(_, bone) { bone } else { none }
+}
+
+fn section(heading: Text, rows: List<Text>) -> List<Text> {
+  ["", heading] + if rows.is_empty() { ["  Nothing at all."] } else { rows }
+}
+
+fn bone_row(label: Str, bone: Bone, detail: Str) -> Text {
+  "  {label}  {with_worth(bone).pad_end(17)}  {detail}"
+}
+
+fn wrapped_row(label: Str, text: Str) -> List<Text> {
+  rows = wrapping.at_spaces(text, F64(line_width - 6), word => F64(word.size))
+  List.filled_by(rows.size, at => "  {if at == 0 { label } else { "  " }}  {rows[at]}")
+}
+
+fn squares(spots: [Spot]) -> Text { spots.map(spot => "{spot}").sorted().join(", ") }
