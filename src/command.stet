@@ -9,6 +9,9 @@ pub type Order = once(Action) | go(goal: Spot, then: Action?) | follow(Dog) | wa
 pub type Command = order(Order) | carry_on | look | notes | help | quit
 
 pub fn parse(line: Str) -> Command? {
+  // This keeps a huge line from being split into a huger list.
+  if line.words().get(2) is not none { return none }
+
   lowered = line.lower_ascii()
   match lowered.words().list() {
     [] => :carry_on
