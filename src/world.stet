@@ -46,6 +46,20 @@ pub type World {
   spots: [Spot; dog_count],
   digs_left: [Digs; dog_count],
 }
+  // No mouth or hole holds two bones.
+  claim every one: Bone {
+    every other: Bone {
+      if is_same_mouth_or_hole(@places[Int(one)], @places[Int(other)]) { one == other }
+    }
+  }
+
+spec fn is_same_mouth_or_hole(one: Place, other: Place) -> Bool {
+  match one {
+    :carried(_) => other == one
+    :buried(spot, _) => other is :buried(hole, _) and hole == spot
+    :indoors | :lying(_) => false
+  }
+}
 
 pub fn World.new() -> World {
   World { places: [:indoors; bone_count], spots: kennels(), digs_left: [digs_per_day; dog_count] }
@@ -62,10 +76,16 @@ pub fn World.body(self, dog: Dog) -> Body {
 }
 
 fn World.carried_by(self, dog: Dog) -> Bone? {
+  claim every bone: Bone { (result == bone) == (@place_of(bone) == :carried(dog)) }
+
   Bone.all.first_where(bone => @place_of(bone) == :carried(dog))
 }
 
 pub fn World.buried_at(self, spot: Spot) -> Bone? {
+  claim every bone: Bone {
+    (result == bone) == (@place_of(bone) is :buried(hole, _) and hole == spot)
+  }
+
   Bone.all.first_where(bone => @place_of(bone) is :buried(hole, _) and hole == spot)
 }
 
@@ -87,18 +107,49 @@ fn Place.owner(self) -> Dog? {
 
 // The dogs sleep in their kennels, and keep what they're carrying.
 pub fn World.pass_night(edit self) {
+  claim @places == old @places
+
   @spots = kennels()
   @digs_left = [digs_per_day; dog_count]
 }
 
 pub fn World.put_out(edit self, bone: Bone, landmark: Landmark) {
   require @place_of(bone) is :indoors
+  claim every other: Bone {
+    @place_of(other) == if other == bone { :lying(landmark) } else { (old self).place_of(other) }
+  }
 
   @places[Int(bone)] = :lying(landmark)
 }
 
 pub fn World.act(edit self, dog: Dog, action: Action) -> Deed? {
   require @body(dog).refusal(action) is none
+
+  // A bone moves only between the dog's mouth and the square that it stands on.
+  claim every bone: Bone {
+    is_fair_move((old self).place_of(bone), @place_of(bone), dog, @spot_of(dog))
+  }
+
+  claim if action is :fake { @places == old @places }
+
+  // Digging turns up whatever is there, and burying leaves the bone there.
+  claim if action is :dig {
+    result
+      == if (old self).buried_at(@spot_of(dog)) is some(bone) {
+        Deed.unearthed(bone)
+      } else {
+        Deed.found_nothing
+      }
+  }
+
+  claim if result is some(:unearthed(bone) | :picked_up(bone) | :swapped(_, bone)) {
+    @place_of(bone) == :carried(dog)
+  }
+
+  claim if action is :bury { @buried_at(@spot_of(dog)) == (old self).carried_by(dog) }
+  claim every other: Dog {
+    if other != dog { @spot_of(other) == (old self).spot_of(other) }
+  }
 
   spot = @spot_of(dog)
   if action is :bury | :fake | :dig { @digs_left[Int(dog)] -= 1 }
@@ -111,6 +162,15 @@ pub fn World.act(edit self, dog: Dog, action: Action) -> Deed? {
     :bury => @bury(dog, spot)
     :fake => :faked
     :dig => @dig(dog, spot)
+  }
+}
+
+spec fn is_fair_move(from: Place, to: Place, dog: Dog, here: Spot) -> Bool {
+  to == from or match from {
+    :indoors => false
+    :lying(landmark) => landmark.spot == here and to == :carried(dog)
+    :carried(carrier) => carrier == dog and to == :buried(here, dog)
+    :buried(spot, _) => spot == here and to == :carried(dog)
   }
 }
 
@@ -131,7 +191,7 @@ fn World.bury(edit self, dog: Dog, spot: Spot) -> Deed {
 }
 
 fn World.dig(edit self, dog: Dog, spot: Spot) -> Deed {
-  require @carried_by(dog) is none
+  proved require @carried_by(dog) is none
 
   bone = @buried_at(spot) else return :found_nothing
   @places[Int(bone)] = :carried(dog)
