@@ -3,7 +3,7 @@ import random
 import ./cast { Bone, Dog, bone_count, dog_count }
 import ./clock { Day, Time }
 import ./mind { Mind }
-import ./senses { Event, can_watch, view_of }
+import ./senses { Event, can_see, can_watch, view_of }
 import ./world { Action, World }
 import ./yard { Landmark }
 
@@ -22,8 +22,30 @@ pub type Game {
   minds: [Mind; dog_count],
   rng: random.Rng,
 }
+  claim every method {
+    every dog: Dog {
+      learns_only_by_sight((old self).mind_of(dog), @mind_of(dog), dog, @world)
+    }
+  }
+
+// A dog forgets nothing, and whatever it newly remembers, it did or watched. It could see each
+// witness that it noted, and each landmark about which it changed its mind.
+spec fn learns_only_by_sight(was: Mind, now: Mind, dog: Dog, world: World) -> Bool {
+  eye = world.spot_of(dog)
+  now.journal.size >= was.journal.size
+    and now.journal[..was.journal.size] == was.journal
+    and every memory in now.journal[was.journal.size..] {
+      (memory.event.dog == dog or can_watch(eye, world.spot_of(memory.event.dog)))
+        and every witness in memory.witnesses { can_see(eye, world.spot_of(witness)) }
+    }
+    and every landmark: Landmark {
+      now.find_at(landmark) == was.find_at(landmark) or can_see(eye, landmark.spot)
+    }
+}
 
 pub fn Game.new(seed: Int) -> Game {
+  claim every dog: Dog { result.mind_of(dog).journal.is_empty() }
+
   var world = World.new(), rng = random.new(seed)
   put_out_finds(edit world, edit rng)
   minds = [waking(world, :you), waking(world, :mabel), waking(world, :otto)]
@@ -75,6 +97,11 @@ pub fn Game.start_day(edit self) {
 }
 
 fn show(edit minds: [Mind; dog_count], world: World, time: Time, event: Event?) {
+  proved require if event is some(happened) { happened.spot == world.spot_of(happened.dog) }
+  claim every dog: Dog {
+    learns_only_by_sight((old minds)[Int(dog)], minds[Int(dog)], dog, world)
+  }
+
   for dog in Dog.all { minds[Int(dog)].observe(view_of(world, dog, time, event)) }
 }
 

@@ -26,6 +26,17 @@ pub fn Mind.new(view: View) -> Mind {
 }
 
 pub fn Mind.observe(edit self, view: View) {
+  claim if view.event is some(event) {
+    @journal == old @journal + [Memory { event, witnesses: witnesses_in(view, event) }]
+  } else {
+    @journal == old @journal
+  }
+
+  claim every landmark: Landmark {
+    @find_at(landmark) == (old self).find_at(landmark)
+      or any glance in view.glances { glance.landmark == landmark }
+  }
+
   @view = view
   if view.event is some(event) {
     @journal.push(Memory { event, witnesses: witnesses_in(view, event) })
@@ -42,6 +53,8 @@ pub fn Mind.observe(edit self, view: View) {
 
 // A dog takes no chances with distance: it counts anyone in sight who has a clear line to the spot.
 fn witnesses_in(view: View, event: Event) -> List<Dog> {
+  claim every dog in result { view.spot_of(dog) is not none }
+
   Dog.all.filter(
     dog => dog != event.dog and view.spot_of(dog) is some(spot) and has_clear_line(spot, event.spot)
   )
@@ -65,9 +78,24 @@ pub fn Mind.find_at(self, landmark: Landmark) -> Bone? {
 
 // What it believes of each hole that it knows of. This follows from the journal alone.
 pub fn Mind.beliefs(self) -> Map<Spot, Belief> {
+  // It counts a witness to a hole only if it noted that one there at the time.
+  claim every spot, belief in result {
+    every dog in belief.witnesses { was_noted(@journal, spot, dog) }
+  }
+
   var beliefs = Map<Spot, Belief>()
   for memory in @journal { revise(edit beliefs, memory) }
   beliefs
+}
+
+spec fn was_noted(journal: [Memory], spot: Spot, witness: Dog) -> Bool {
+  any memory in journal { memory.event.spot == spot and memory.witnesses.has(witness) }
+}
+
+pub proof fn beliefs_follow_from_the_journal(one: Mind, other: Mind) {
+  require one.journal == other.journal
+
+  claim identical(one.beliefs(), other.beliefs())
 }
 
 fn revise(edit beliefs: Map<Spot, Belief>, memory: Memory) {

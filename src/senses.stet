@@ -35,6 +35,27 @@ pub fn can_watch(from: Spot, to: Spot) -> Bool {
 
 // Returns what a dog sees of the world, just after the event if there was one.
 pub fn view_of(world: World, viewer: Dog, time: Time, event: Event?) -> View {
+  // It's shown just the dogs that it can see, and the finds on top at the landmarks that it can
+  // see.
+  claim every dog: Dog {
+    result.spot_of(dog)
+      == if dog != viewer and can_see(world.spot_of(viewer), world.spot_of(dog)) {
+        some(world.spot_of(dog))
+      } else {
+        none
+      }
+  }
+
+  claim every glance in result.glances {
+    can_see(world.spot_of(viewer), glance.landmark.spot)
+      and glance.find == world.top_find(glance.landmark)
+  }
+
+  // It learns of an event just if it did it, or was near enough to watch.
+  claim (result.event is not none)
+    == (event is some(happened)
+      and (happened.dog == viewer or can_watch(world.spot_of(viewer), happened.spot)))
+
   eye = world.spot_of(viewer)
   View {
     time,
