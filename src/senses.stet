@@ -86,3 +86,21 @@ fn as_seen_by(event: Event, viewer: Dog, eye: Spot) -> Event? {
     event
   }
 }
+
+// Has a dog bury in one copy of the world and fake in another. No other dog sees any difference.
+pub fn fake_passes_for_burial(world: World, dog: Dog, viewer: Dog, time: Time) -> Bool {
+  require viewer != dog and world.body(dog).refusal(:bury) is none
+  claim result
+
+  var real = world, sham = world
+  burial = real.act(dog, :bury).map(deed => Event { time, dog, spot: real.spot_of(dog), deed })
+  fake = sham.act(dog, :fake).map(deed => Event { time, dog, spot: sham.spot_of(dog), deed })
+  prove every each: Dog { real.spot_of(each) == sham.spot_of(each) }
+  prove real.body(viewer) == sham.body(viewer)
+  prove every landmark: Landmark { real.top_find(landmark) == sham.top_find(landmark) }
+  (one, other) = (view_of(real, viewer, time, burial), view_of(sham, viewer, time, fake))
+  prove one.event == other.event
+  prove one.others == other.others
+  prove one.glances == other.glances
+  one == other
+}
