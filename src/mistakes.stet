@@ -7,10 +7,22 @@ import ./yard { Landmark, Spot, all_spots }
 
 // The holes that don't hold what the dog thinks they do.
 pub fn wrong_holes(world: World, dog: Dog, mind: Mind) -> List<Spot> {
+  claim every spot: Spot {
+    result.has(spot)
+      == (mind.beliefs().get(spot) is some(belief)
+        and is_mistaken(world, dog, spot, belief.contents))
+  }
+
   beliefs = mind.beliefs()
   all_spots().filter(
     spot => beliefs.get(spot) is some(belief) and not is_right(world, dog, spot, belief.contents)
   )
+}
+
+spec fn is_mistaken(world: World, dog: Dog, spot: Spot, contents: Contents) -> Bool {
+  is_full = any bone: Bone { world.place_of(bone) is :buried(hole, _) and hole == spot }
+  if contents is :known(bone) { return world.place_of(bone) != :buried(spot, dog) }
+  is_full == (contents is :nothing)
 }
 
 // A dog knows which bone is in a hole only by burying it, so it also takes the bone for its own.

@@ -47,6 +47,9 @@ pub table Direction | across: Int | down: Int {
 }
 
 pub fn all_spots() -> List<Spot> {
+  claim result.size == width * height
+  claim every spot: Spot { result[spot.row * width + spot.column] == spot }
+
   List.filled_by(width * height, index => Spot { column: index % width, row: index / width })
 }
 
