@@ -10,10 +10,12 @@ import ./yard { Landmark }
 pub type News { events: List<Text>, finds: List<Text>, arrivals: List<Text> }
 
 pub fn between(before: Mind, now: Mind, order: Order) -> News {
+  // Dogs flit in and out of sight, so that's only told if it will be the end of the order.
+  is_wary = order is :once(_) | :go(_, some(_)) | :watch
   News {
     events: now.journal[before.journal.size..].map(screen.tell),
     finds: Landmark.all.filter_map(landmark => landmark_news(before, now, order, landmark)),
-    arrivals: Dog.all.filter_map(dog => arrival(before, now, dog)),
+    arrivals: if is_wary { Dog.all.filter_map(dog => arrival(before, now, dog)) } else { [] },
   }
 }
 

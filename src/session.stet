@@ -72,7 +72,11 @@ fn Session.obey(edit self, order: Order) -> List<Text> {
       break
     }
 
-    if is_done(order, action, @mind()) { break }
+    if is_done(order, action, @mind()) {
+      if order is :follow(dog) { lines.push("You've lost sight of {dog.title}.") }
+      break
+    }
+
     if noticed.interrupts(order) {
       if objection(order, @mind()) is none {
         @unfinished = order

@@ -47,6 +47,25 @@ test "an order to dig is dropped if you pick up a bone on the way" {
   expect session.unfinished is none
 }
 
+test "a dog who comes into sight ends a watch, but goes unremarked during a rest" {
+  var session = Session(3)
+  expect session.reply_to(["watch"]).has("Otto comes into sight at O2.")
+  expect not session.reply_to(["rest"]).any(line => line.contains("comes into sight"))
+}
+
+test "you're told when a dog whom you follow gives you the slip" {
+  var session = Session(3), slips = 0
+  while not session.is_over() {
+    line = if session.mind().view.spot_of(:otto) is none { "watch" } else { "follow otto" }
+    if session.reply_to([line]).has("You've lost sight of Otto.") {
+      expect session.mind().view.spot_of(:otto) is none
+      slips += 1
+    }
+  }
+
+  expect slips > 0
+}
+
 test "seven rests end the week" {
   var session = Session(each(0..3))
   for _ in 0..7 {
