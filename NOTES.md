@@ -13,3 +13,22 @@
 4. Nobody can tell a fake burial from a real one by watching it.
 5. The computer dogs don't cheat. They act on their own beliefs, under the same rules as I do.
 6. The reveal tells the truth: it lists every cache, and calls a belief mistaken just when it is.
+
+## Other rules
+The game's `help` gives the main ones. It leaves these out:
+- You move first in each turn, then Mabel, then Otto. Dogs may share a square.
+- A line of sight that only grazes a corner is clear, and a dog may step diagonally past a corner.
+- Nobody can dig in long grass, or at a landmark.
+- Burying in a hole that's already full swaps the bones. To an onlooker it's just a burial.
+- A fake only scratches the surface, so it neither disturbs nor discovers a bone below.
+- An onlooker does see which bone is picked up or dug up, and sees when a hole is empty.
+- Finds that nobody fetches pile up, and the best is on top.
+- At night the dogs go back to their kennels, and keep what they're carrying.
+- A dog counts as a witness anyone whom it can see, and who has a clear line to the digging, however
+  far off. So it may count one who made nothing out, and may miss one in the long grass.
+- A computer dog that has dug up nothing twice in a day, where it saw one dog burying, ignores that
+  dog's burials until the next morning.
+- A line that can't be obeyed costs no turn.
+- The end of the input ends the week, as `quit` does, and shows the reveal. Equal scores tie.
+- The reveal gives the beliefs about holes and finds that are wrong at the end, and each square where
+  a dog misjudged who was watching at any time in the week.
