@@ -27,7 +27,7 @@ type Plan =
   | spy(Spot)     // Lie in that long grass.
 
 pub type Brain {
-  dog: Dog,
+  pub readonly dog: Dog,
   temper: Temper,
   rng: random.Rng,
   plan: Plan = :idle,

@@ -1,43 +1,33 @@
 // Your side of the game. This turns each line that you type into turns, and says what you saw.
-import ./brain { Brain }
-import ./cast { Dog }
 import ./command { Order }
-import ./ending
-import ./game { Game }
 import ./manual
 import ./mind { Mind }
 import ./news
 import ./screen
+import ./seat { Seat }
 import ./world { Action, Body, Refusal }
 
 pub type Session {
-  game: Game,
-  mabel: Brain,
-  otto: Brain,
+  seat: Seat,
   unfinished: Order? = none,  // An order that was interrupted, which an empty line takes up again.
   has_quit: Bool = false,
 }
 
-pub fn Session.new(seed: Int) -> Session {
-  Session {
-    game: Game(seed),
-    mabel: Brain(:mabel, :worrier, seed),
-    otto: Brain(:otto, :rogue, seed),
-  }
-}
+pub fn Session.new(seed: Int) -> Session { Session { seat: Seat(seed) } }
 
-pub fn Session.is_over(self) -> Bool { @has_quit or @game.phase is :over }
+pub fn Session.is_over(self) -> Bool { @has_quit or @seat.phase() is :over }
 
-fn Session.mind(self) -> read Mind { @game.mind_of(:you) }
+fn Session.mind(self) -> read Mind { @seat.mind() }
 
 pub fn Session.look(self) -> List<Text> { screen.look(@mind()) }
 
 // The reveal, for when there are no more turns to play.
-pub fn Session.finish(take self) -> List<Text> { ending.lines(@game) }
+pub fn Session.finish(take self) -> List<Text> { @seat.finish() }
 
 // Returns the lines to print.
 pub fn Session.respond(edit self, line: Str) -> List<Text> {
   require not @is_over()
+  claim never uses Seat.finish
 
   typed = command.parse(line) else return ["You tilt your head. Type help for the commands."]
   match typed {
@@ -62,12 +52,12 @@ fn Session.obey(edit self, order: Order) -> List<Text> {
   loop {
     before = copy @mind()
     action = next_action(order, before)
-    @play_round(action)
+    @seat.play_round(action)
     noticed = news.between(before, @mind(), order)
     lines.append(noticed.lines())
-    if @game.phase is :over { return lines }
-    if @game.phase is :night {
-      @game.start_day()
+    if @seat.phase() is :over { return lines }
+    if @seat.phase() is :night {
+      @seat.start_day()
       lines.push("Night falls, and everyone goes to bed. By dawn there are three new finds.")
       break
     }
@@ -88,19 +78,6 @@ fn Session.obey(edit self, order: Order) -> List<Text> {
   }
 
   lines + [""] + @look()
-}
-
-fn Session.play_round(edit self, your_action: Action) {
-  for dog in Dog.all {
-    action = match dog {
-      :you => your_action
-      :mabel => @mabel.choose(@game.mind_of(:mabel))
-      :otto => @otto.choose(@game.mind_of(:otto))
-    }
-
-    // allow(slow-guard): checking that a move is legal only looks at 21 bones.
-    @game.play(dog, action)
-  }
 }
 
 // Says why an order can't be carried out, before it has cost a turn.

@@ -1,3 +1,4 @@
+import ./cast { Dog }
 import ./clock
 import ./helpers { at }
 import ./yard { Direction, Landmark, Spot }
@@ -21,7 +22,7 @@ test "a line that can't be obeyed says why, and costs no turn" {
   )
   var session = Session(3)
   expect session.respond(line) == [reason]
-  expect session.game.time == clock.start
+  expect session.mind().view.time == clock.start
 }
 
 test "news interrupts a walk, and an empty line carries on" {
@@ -74,6 +75,38 @@ test "seven rests end the week" {
   }
 
   expect session.is_over()
+}
+
+// What you knew after each line of one day, what you were told, and what was really going on.
+data Diary { minds: List<Mind>, replies: List<List<Text>>, truth: List<Text> }
+
+// You slink off behind the hedge to K9, and ask all that you can while the others bury bones.
+fn monday_in_a_corner(seed: Int) -> Diary {
+  var session = Session(seed)
+  var minds: List<Mind> = [session.mind()], replies: List<List<Text>> = [session.look()]
+  var script = List.filled(3, "e") + List.filled(25, "wait")
+  script.extend(["look", "notes", "help", "bury c4", "dig bin", "fake b2"])
+  for line in script {
+    replies.push(session.respond(line))
+    minds.push(session.mind())
+  }
+
+  Diary { minds, replies, truth: session.finish() }
+}
+
+test "weeks that look alike to your dog read alike, whatever goes on out of its sight" {
+  diaries = List.filled_by(100, monday_in_a_corner)
+  var secrets_kept = 0
+  for index, one in diaries {
+    for other in diaries[..index] {
+      if one.minds != other.minds { continue }
+      expect one.replies == other.replies
+      has_burials = one.truth.any(line => line.contains("buried Monday"))
+      if has_burials and one.truth != other.truth { secrets_kept += 1 }
+    }
+  }
+
+  expect secrets_kept >= 10
 }
 
 type Line = bare(Verb) | at(Verb, Spot) | to(Verb, Landmark) | step(Direction) | follow(Dog) | empty
