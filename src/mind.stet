@@ -2,6 +2,7 @@
 import ./cast { Bone, Dog }
 import ./clock { Day, Time }
 import ./senses { Event, View }
+import ./world { Deed }
 import ./yard { Landmark, Spot, has_clear_line }
 
 // The witnesses are the dogs who it thinks were watching, apart from itself and the one who acted.
@@ -83,9 +84,61 @@ pub fn Mind.beliefs(self) -> Map<Spot, Belief> {
     every dog in belief.witnesses { was_noted(@journal, spot, dog) }
   }
 
+  // What it believes of each square is just what its memories of digging bear out.
+  claim every spot: Spot { is_borne_out(result.get(spot), @journal, spot) }
+
   var beliefs = Map<Spot, Belief>()
-  for memory in @journal { revise(edit beliefs, memory) }
+  for at, memory in @journal {
+    invariant every spot: Spot { is_borne_out(beliefs.get(spot), @journal[..at], spot) }
+
+    revise(edit beliefs, memory)
+  }
+
   beliefs
+}
+
+spec fn is_borne_out(belief: Belief?, journal: [Memory], spot: Spot) -> Bool {
+  event = grounds(journal, spot) else return belief is none
+  belief is some(held)
+    and held.contents == left_by(event.deed)
+    and held.digger == event.dog
+    and held.since == event.time
+    and every dog: Dog { held.witnesses.has(dog) == is_counted(journal, spot, dog) }
+}
+
+// The event that a dog's belief about a hole rests on. That's the last digging that it knows of
+// there, unless its bone has since turned up elsewhere.
+pub spec fn grounds(journal: [Memory], spot: Spot) -> Event? {
+  last = journal.last() else return none
+  earlier = grounds(journal[..journal.size - 1], spot)
+  if starts_afresh(last.event, spot, earlier) { return last.event }
+  has_turned_up = earlier is some(burial)
+    and left_by(burial.deed) is :known(bone)
+    and last.event.deed is :unearthed(found) | :swapped(_, found)
+    and found == bone
+  if has_turned_up { none } else { earlier }
+}
+
+// Any digging replaces what a dog thought of that hole, except for its own fake over a bone.
+spec fn starts_afresh(event: Event, spot: Spot, earlier: Event?) -> Bool {
+  is_over_a_bone = earlier is some(before) and left_by(before.deed) is not :nothing
+  event.spot == spot
+    and event.deed is not :picked_up(_)
+    and not (event.deed is :faked and is_over_a_bone)
+}
+
+pub spec fn left_by(deed: Deed) -> Contents {
+  if deed is :buried(bone) | :swapped(bone, _) { return :known(bone) }
+  if deed is :seemed_to_bury { :some_bone } else { :nothing }
+}
+
+// It counts those whom it noted at the digging that its belief rests on, or at a fake there since.
+spec fn is_counted(journal: [Memory], spot: Spot, dog: Dog) -> Bool {
+  last = journal.last() else return false
+  earlier = journal[..journal.size - 1]
+  if starts_afresh(last.event, spot, grounds(earlier, spot)) { return last.witnesses.has(dog) }
+  is_counted(earlier, spot, dog)
+    or (last.event.spot == spot and last.event.deed is :faked and last.witnesses.has(dog))
 }
 
 spec fn was_noted(journal: [Memory], spot: Spot, witness: Dog) -> Bool {
@@ -99,6 +152,10 @@ pub proof fn beliefs_follow_from_the_journal(one: Mind, other: Mind) {
 }
 
 fn revise(edit beliefs: Map<Spot, Belief>, memory: Memory) {
+  claim every spot: Spot {
+    is_revised((old beliefs).get(spot), beliefs.get(spot), spot, memory)
+  }
+
   event = memory.event
 
   // A bone that turns up here can't still be in the hole where the dog left it.
@@ -114,7 +171,7 @@ fn revise(edit beliefs: Map<Spot, Belief>, memory: Memory) {
     :faked => {
       // A fake only scratches the surface, but it does draw eyes to whatever is below.
       if edit beliefs.get(event.spot) is some(belief) and belief.contents is not :nothing {
-        for dog in memory.witnesses { belief.witnesses.push_unique(dog) }
+        add_witnesses(edit belief.witnesses, memory.witnesses)
         return
       }
 
@@ -128,4 +185,32 @@ fn revise(edit beliefs: Map<Spot, Belief>, memory: Memory) {
     since: event.time,
     witnesses: memory.witnesses,
   }
+}
+
+fn add_witnesses(edit witnesses: List<Dog>, more: [Dog]) {
+  claim every dog: Dog {
+    witnesses.has(dog) == ((old witnesses).has(dog) or more.has(dog))
+  }
+
+  for dog in more { witnesses.push_unique(dog) }
+}
+
+// What one new memory makes of a dog's belief about one square.
+pub spec fn is_revised(was: Belief?, now: Belief?, spot: Spot, memory: Memory) -> Bool {
+  Event { time, dog, deed, .. } = memory.event
+  if spot != memory.event.spot or deed is :picked_up(_) {
+    // Other holes are left alone, except for one whose bone has just turned up.
+    has_turned_up = deed is :unearthed(bone) | :swapped(_, bone) and was?.contents == :known(bone)
+    return now == if has_turned_up { none } else { was }
+  }
+
+  if deed is :faked and was is some(cache) and cache.contents is not :nothing {
+    return now is some(kept)
+      and kept == Belief { ..cache, witnesses: kept.witnesses }
+      and every other: Dog {
+        kept.witnesses.has(other) == (cache.witnesses.has(other) or memory.witnesses.has(other))
+      }
+  }
+
+  now == Belief { contents: left_by(deed), digger: dog, since: time, witnesses: memory.witnesses }
 }

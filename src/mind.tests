@@ -60,6 +60,20 @@ test "seeing her bone come out of another hole tells her that it has moved" {
   expect scene.belief("H4") is none
 }
 
+test "turning her bone up in a swap tells her that it has moved, and leaves her other cache alone" {
+  var scene = Scene(mabel: "H4", you: "O9", otto: "O1")
+  for (name, deed) in [("H4", Deed.buried(:ham)), ("G4", Deed.buried(:wing))] {
+    _ = walk(edit scene.world, :mabel, name)
+    scene.happen(:mabel, deed)
+  }
+
+  other_cache = scene.belief("G4")
+  _ = walk(edit scene.world, :mabel, "F4")
+  scene.happen(:mabel, :swapped(:rib, :ham))
+  expect scene.belief("H4") is none and scene.belief("F4")?.contents == :known(:rib)
+  expect scene.belief("G4") == other_cache and other_cache?.contents == :known(:wing)
+}
+
 test "faking over her own cache keeps the bone, and adds the witnesses" {
   var scene = Scene(mabel: "H4", you: "O9", otto: "O1")
   scene.happen(:mabel, :buried(:ham))
