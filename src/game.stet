@@ -4,7 +4,7 @@ import ./cast { Bone, Dog, bone_count, dog_count }
 import ./clock { Day, Time }
 import ./mind { Mind }
 import ./senses { Event, can_see, can_watch, view_of }
-import ./world { Action, World }
+import ./world { Action, World, really_did }
 import ./yard { Landmark }
 
 const finds_per_day = 3
@@ -27,6 +27,29 @@ pub type Game {
       learns_only_by_sight((old self).mind_of(dog), @mind_of(dog), dog, @world)
     }
   }
+
+  claim every method { is_truly_recorded(old self, self) }
+
+// Whenever a dog moves a bone, the history gains a true record of it. It gains no other kind.
+spec fn is_truly_recorded(was: Game, now: Game) -> Bool {
+  record = new_record(was, now)
+    else return now.history == was.history and every bone: Bone {
+      now.world.place_of(bone) == was.world.place_of(bone)
+        or (was.world.place_of(bone) is :indoors and now.world.place_of(bone) is :lying(_))
+    }
+
+  Event { time, dog, spot, deed } = record.event
+  now.history == was.history + [record]
+    and was.phase == :turn_of(dog)
+    and time == was.time
+    and spot == now.world.spot_of(dog)
+    and really_did(was.world, now.world, dog, deed)
+    and every other: Dog {
+      record.watchers.has(other) == (other != dog and can_watch(now.world.spot_of(other), spot))
+    }
+}
+
+spec fn new_record(was: Game, now: Game) -> Record? { now.history.get(was.history.size) }
 
 // A dog forgets nothing, and whatever it newly remembers, it did or watched. It could see each
 // witness that it noted, and each landmark about which it changed its mind.
@@ -67,6 +90,14 @@ pub fn Game.mind_of(self, dog: Dog) -> read Mind { @minds[Int(dog)] }
 pub fn Game.play(edit self, dog: Dog, action: Action) {
   require @phase == :turn_of(dog)
   require @world.body(dog).refusal(action) is none
+
+  // All digging is recorded, even if it moves no bone.
+  claim match new_record(old self, self)?.event.deed {
+    some(:buried(_) | :swapped(_, _)) => action is :bury
+    some(:faked) => action is :fake
+    some(:unearthed(_) | :found_nothing) => action is :dig
+    else => action is :step(_) | :wait
+  }
 
   deed = @world.act(dog, action)
   spot = @world.spot_of(dog)

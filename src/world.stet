@@ -91,6 +91,11 @@ pub fn World.buried_at(self, spot: Spot) -> Bone? {
 
 // Finds that nobody fetches pile up, with the best on top.
 pub fn World.top_find(self, landmark: Landmark) -> Bone? {
+  claim if result is some(top) { @place_of(top) == :lying(landmark) }
+  claim every bone: Bone {
+    if @place_of(bone) == :lying(landmark) { result is some(top) and top.worth >= bone.worth }
+  }
+
   Bone.all.last_where(bone => @place_of(bone) == :lying(landmark))
 }
 
@@ -132,6 +137,13 @@ pub fn World.act(edit self, dog: Dog, action: Action) -> Deed? {
 
   claim if action is :fake { @places == old @places }
 
+  // The deed that it reports is the one that it did.
+  claim if result is some(deed) {
+    really_did(old self, self, dog, deed)
+  } else {
+    @places == old @places
+  }
+
   // Digging turns up whatever is there, and burying leaves the bone there.
   claim if action is :dig {
     result
@@ -171,6 +183,33 @@ spec fn is_fair_move(from: Place, to: Place, dog: Dog, here: Spot) -> Bool {
     :lying(landmark) => landmark.spot == here and to == :carried(dog)
     :carried(carrier) => carrier == dog and to == :buried(here, dog)
     :buried(spot, _) => spot == here and to == :carried(dog)
+  }
+}
+
+// Whether the deed is a full and true account of how the bones moved.
+pub spec fn really_did(was: World, now: World, dog: Dog, deed: Deed) -> Bool {
+  here = now.spot_of(dog)
+  was_possible = match deed {
+    :picked_up(bone) => was.place_of(bone) is :lying(landmark) and landmark.spot == here
+    :buried(bone) => was.place_of(bone) == :carried(dog) and was.buried_at(here) is none
+    :swapped(left, found) => was.place_of(left) == :carried(dog) and was.buried_at(here) == found
+    :unearthed(bone) => was.buried_at(here) == bone
+    :found_nothing => was.buried_at(here) is none
+    :faked => true
+    :seemed_to_bury => false
+  }
+
+  was_possible and every bone: Bone {
+    now.place_of(bone) == (moved_to(bone, dog, here, deed) else was.place_of(bone))
+  }
+}
+
+// Where a deed puts a bone, or none if it leaves that bone alone.
+pub spec fn moved_to(bone: Bone, dog: Dog, here: Spot, deed: Deed) -> Place? {
+  match deed {
+    :buried(left) | :swapped(left, _) if left == bone => :buried(here, dog)
+    :picked_up(found) | :unearthed(found) | :swapped(_, found) if found == bone => :carried(dog)
+    else => none
   }
 }
 
