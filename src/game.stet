@@ -2,6 +2,7 @@
 import random
 import ./cast { Bone, Dog, bone_count, dog_count }
 import ./clock { Day, Time }
+import ./learning { knows_just_what_it_sees, learns_what_it_sees }
 import ./mind { Mind }
 import ./senses { Event, can_see, can_watch, view_of }
 import ./world { Action, World, really_did }
@@ -29,6 +30,20 @@ pub type Game {
   }
 
   claim every method { is_truly_recorded(old self, self) }
+  claim every method {
+    every dog: Dog {
+      learns_what_it_sees(
+        (old self).mind_of(dog),
+        @mind_of(dog),
+        dog,
+        @world,
+        new_record(old self, self)?.event,
+      )
+    }
+  }
+
+  // Every dog knows the time.
+  claim every dog: Dog { @minds[Int(dog)].view.time == @time }
 
 // Whenever a dog moves a bone, the history gains a true record of it. It gains no other kind.
 spec fn is_truly_recorded(was: Game, now: Game) -> Bool {
@@ -68,6 +83,9 @@ spec fn learns_only_by_sight(was: Mind, now: Mind, dog: Dog, world: World) -> Bo
 
 pub fn Game.new(seed: Int) -> Game {
   claim every dog: Dog { result.mind_of(dog).journal.is_empty() }
+  claim every dog: Dog {
+    knows_just_what_it_sees(result.mind_of(dog), dog, result.world)
+  }
 
   var world = World.new(), rng = random.new(seed)
   put_out_finds(edit world, edit rng)
@@ -75,7 +93,11 @@ pub fn Game.new(seed: Int) -> Game {
   Game { world, time: clock.start, phase: :turn_of(:you), history: [], minds, rng }
 }
 
-fn waking(world: World, dog: Dog) -> Mind { Mind(view_of(world, dog, clock.start, none)) }
+fn waking(world: World, dog: Dog) -> Mind {
+  claim knows_just_what_it_sees(result, dog, world)
+
+  Mind(view_of(world, dog, clock.start, none))
+}
 
 // Each of the day's finds goes to a different landmark.
 fn put_out_finds(edit world: World, edit rng: random.Rng) {
@@ -128,12 +150,48 @@ pub fn Game.start_day(edit self) {
 }
 
 fn show(edit minds: [Mind; dog_count], world: World, time: Time, event: Event?) {
-  proved require if event is some(happened) { happened.spot == world.spot_of(happened.dog) }
+  proved require every dog: Dog { can_be_shown(minds[Int(dog)], world, time, event) }
   claim every dog: Dog {
-    learns_only_by_sight((old minds)[Int(dog)], minds[Int(dog)], dog, world)
+    was_shown((old minds)[Int(dog)], minds[Int(dog)], dog, world, time, event)
   }
 
-  for dog in Dog.all { minds[Int(dog)].observe(view_of(world, dog, time, event)) }
+  for at, dog in Dog.all {
+    invariant every each: Dog {
+      if Int(each) < at {
+        was_shown((old minds)[Int(each)], minds[Int(each)], each, world, time, event)
+      } else {
+        identical(minds[Int(each)], (old minds)[Int(each)])
+      }
+    }
+
+    show_one(edit minds[Int(dog)], dog, world, time, event)
+  }
+}
+
+fn show_one(edit mind: Mind, dog: Dog, world: World, time: Time, event: Event?) {
+  proved require can_be_shown(mind, world, time, event)
+  claim was_shown(old mind, mind, dog, world, time, event)
+
+  mind.observe(view_of(world, dog, time, event))
+  prove mind.view.time == time and mind.view.body == world.body(dog)
+  prove learning.tracks_the_others(old mind, mind, dog, world)
+  prove learning.tracks_the_finds(old mind, mind, dog, world)
+  prove learning.remembers_what_it_watched(old mind, mind, dog, world, event)
+  prove learns_only_by_sight(old mind, mind, dog, world)
+}
+
+spec fn can_be_shown(mind: Mind, world: World, time: Time, event: Event?) -> Bool {
+  Int(mind.view.time.day) <= Int(time.day)
+    and if event is some(real) {
+      real.spot == world.spot_of(real.dog) and real.deed is not :seemed_to_bury
+    }
+}
+
+spec fn was_shown(was: Mind, now: Mind, dog: Dog, world: World, time: Time, event: Event?) -> Bool {
+  opaque
+  now.view.time == time
+    and learns_only_by_sight(was, now, dog, world)
+    and learns_what_it_sees(was, now, dog, world, event)
 }
 
 expect finds_per_day * Day.all.size == bone_count

@@ -1,7 +1,7 @@
 // What one dog remembers and believes. A Mind is built from that dog's Views and nothing else.
 import ./cast { Bone, Dog }
 import ./clock { Day, Time }
-import ./senses { Event, View }
+import ./senses { Event, Glance, View }
 import ./world { Deed }
 import ./yard { Landmark, Spot, has_clear_line }
 
@@ -19,6 +19,9 @@ pub type Mind {
   last_seen: Map<Dog, (Day, Spot)> = Map(),
   last_glances: Map<Landmark, (Day, Bone?)> = Map(),
 }
+  // Nothing is dated after today, so a new day starts with nobody seen and nothing checked.
+  claim every _, (day, _) in @last_seen { Int(day) <= Int(@view.time.day) }
+  claim every _, (day, _) in @last_glances { Int(day) <= Int(@view.time.day) }
 
 pub fn Mind.new(view: View) -> Mind {
   var mind = Mind { view }
@@ -27,6 +30,8 @@ pub fn Mind.new(view: View) -> Mind {
 }
 
 pub fn Mind.observe(edit self, view: View) {
+  proved require Int(view.time.day) >= Int(@view.time.day)
+  claim @view == view
   claim if view.event is some(event) {
     @journal == old @journal + [Memory { event, witnesses: witnesses_in(view, event) }]
   } else {
@@ -36,6 +41,21 @@ pub fn Mind.observe(edit self, view: View) {
   claim every landmark: Landmark {
     @find_at(landmark) == (old self).find_at(landmark)
       or any glance in view.glances { glance.landmark == landmark }
+  }
+
+  spec is_same_day = view.time.day == (old @view).time.day
+  claim every dog: Dog {
+    @last_spot_of(dog)
+      == (view.spot_of(dog) else if is_same_day { (old self).last_spot_of(dog) } else { none })
+  }
+
+  claim every landmark: Landmark {
+    if any glance in view.glances { glance.landmark == landmark } {
+      @has_checked_today(landmark)
+        and view.glances.has(Glance { landmark, find: @find_at(landmark) })
+    } else {
+      @has_checked_today(landmark) == (is_same_day and (old self).has_checked_today(landmark))
+    }
   }
 
   @view = view

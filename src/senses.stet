@@ -51,6 +51,12 @@ pub fn view_of(world: World, viewer: Dog, time: Time, event: Event?) -> View {
       and glance.find == world.top_find(glance.landmark)
   }
 
+  claim every landmark: Landmark {
+    if can_see(world.spot_of(viewer), landmark.spot) {
+      any glance in result.glances { glance.landmark == landmark }
+    }
+  }
+
   // It learns of an event just if it did it, or was near enough to watch.
   claim (result.event is not none)
     == (event is some(happened)

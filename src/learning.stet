@@ -1,0 +1,99 @@
+// Just what a dog comes to know, said in terms of what's really so. The game proves this of every
+// dog at each turn and each dawn. None of it is run.
+import ./cast { Dog }
+import ./mind { Mind }
+import ./senses { Event, can_see, can_watch }
+import ./world { Deed, World }
+import ./yard { Landmark, has_clear_line }
+
+// On the first morning it knows what's in sight, and no more.
+pub spec fn knows_just_what_it_sees(mind: Mind, dog: Dog, world: World) -> Bool {
+  eye = world.spot_of(dog)
+  mind.view.body == world.body(dog)
+    and every other: Dog {
+      mind.view.spot_of(other) == mind.last_spot_of(other)
+        and mind.last_spot_of(other)
+          == if other != dog and can_see(eye, world.spot_of(other)) {
+            some(world.spot_of(other))
+          } else {
+            none
+          }
+    }
+    and every landmark: Landmark {
+      mind.has_checked_today(landmark) == can_see(eye, landmark.spot)
+        and mind.find_at(landmark)
+          == if can_see(eye, landmark.spot) { world.top_find(landmark) } else { none }
+    }
+}
+
+// The event is the one that has just happened, as it really was.
+pub spec fn learns_what_it_sees(
+  was: Mind,
+  now: Mind,
+  dog: Dog,
+  world: World,
+  event: Event?,
+) -> Bool {
+  now.view.body == world.body(dog)
+    and remembers_what_it_watched(was, now, dog, world, event)
+    and tracks_the_others(was, now, dog, world)
+    and tracks_the_finds(was, now, dog, world)
+}
+
+// It gains a memory just if it did the deed or could watch it. The witnesses that it notes are the
+// bystanders whom it can see, and who have a clear line to the spot.
+pub spec fn remembers_what_it_watched(
+  was: Mind,
+  now: Mind,
+  dog: Dog,
+  world: World,
+  event: Event?,
+) -> Bool {
+  eye = world.spot_of(dog)
+  real = event else return now.journal == was.journal
+  if real.dog != dog and not can_watch(eye, real.spot) { return now.journal == was.journal }
+  memory = now.journal.last() else return false
+  now.journal == was.journal + [memory]
+    and memory.event
+      == if real.dog == dog { real } else { Event { ..real, deed: disguised(real.deed) } }
+    and every other: Dog {
+      memory.witnesses.has(other)
+        == (other != dog
+          and other != real.dog
+          and can_see(eye, world.spot_of(other))
+          and has_clear_line(world.spot_of(other), real.spot))
+    }
+}
+
+spec fn disguised(deed: Deed) -> Deed {
+  if deed is :picked_up(_) | :unearthed(_) | :found_nothing { deed } else { :seemed_to_bury }
+}
+
+// It knows where a dog is while that one is in sight, and keeps the last place until the morning.
+pub spec fn tracks_the_others(was: Mind, now: Mind, dog: Dog, world: World) -> Bool {
+  every other: Dog {
+    if other != dog and can_see(world.spot_of(dog), world.spot_of(other)) {
+      now.view.spot_of(other) == world.spot_of(other)
+        and now.last_spot_of(other) == world.spot_of(other)
+    } else {
+      now.view.spot_of(other) is none
+        and now.last_spot_of(other)
+          == if is_same_day(was, now) { was.last_spot_of(other) } else { none }
+    }
+  }
+}
+
+// It knows what's on top at a landmark while that's in sight, and otherwise thinks as it did.
+pub spec fn tracks_the_finds(was: Mind, now: Mind, dog: Dog, world: World) -> Bool {
+  every landmark: Landmark {
+    if can_see(world.spot_of(dog), landmark.spot) {
+      now.find_at(landmark) == world.top_find(landmark) and now.has_checked_today(landmark)
+    } else {
+      now.find_at(landmark) == was.find_at(landmark)
+        and now.has_checked_today(landmark)
+          == (is_same_day(was, now) and was.has_checked_today(landmark))
+    }
+  }
+}
+
+spec fn is_same_day(was: Mind, now: Mind) -> Bool { was.view.time.day == now.view.time.day }
