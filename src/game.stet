@@ -1,11 +1,13 @@
 // A week in the yard. This takes the dogs' turns in order, and shows each dog what it can see.
+part proofs/fakes
+
 import random
 import ./cast { Bone, Dog, bone_count, dog_count }
 import ./clock { Day, Time }
 import ./learning { knows_just_what_it_sees, learns_what_it_sees }
 import ./mind { Mind }
-import ./senses { Event, can_see, can_watch, view_of }
-import ./world { Action, World, really_did }
+import ./senses { Event, View, can_see, can_watch, view_of }
+import ./world { Action, World, moves_and_tires, really_did }
 import ./yard { Landmark }
 
 const finds_per_day = 3
@@ -47,12 +49,12 @@ pub type Game {
 
 // Whenever a dog moves a bone, the history gains a true record of it. It gains no other kind.
 spec fn is_truly_recorded(was: Game, now: Game) -> Bool {
-  record = new_record(was, now)
-    else return now.history == was.history and every bone: Bone {
-      now.world.place_of(bone) == was.world.place_of(bone)
-        or (was.world.place_of(bone) is :indoors and now.world.place_of(bone) is :lying(_))
-    }
+  is_untouched = every bone: Bone {
+    now.world.place_of(bone) == was.world.place_of(bone)
+      or (was.world.place_of(bone) is :indoors and now.world.place_of(bone) is :lying(_))
+  }
 
+  record = new_record(was, now) else return now.history == was.history and is_untouched
   Event { time, dog, spot, deed } = record.event
   now.history == was.history + [record]
     and was.phase == :turn_of(dog)
@@ -112,14 +114,7 @@ pub fn Game.mind_of(self, dog: Dog) -> read Mind { @minds[Int(dog)] }
 pub fn Game.play(edit self, dog: Dog, action: Action) {
   require @phase == :turn_of(dog)
   require @world.body(dog).refusal(action) is none
-
-  // All digging is recorded, even if it moves no bone.
-  claim match new_record(old self, self)?.event.deed {
-    some(:buried(_) | :swapped(_, _)) => action is :bury
-    some(:faked) => action is :fake
-    some(:unearthed(_) | :found_nothing) => action is :dig
-    else => action is :step(_) | :wait
-  }
+  claim is_turn(old self, self, dog, action)
 
   deed = @world.act(dog, action)
   spot = @world.spot_of(dog)
@@ -131,6 +126,28 @@ pub fn Game.play(edit self, dog: Dog, action: Action) {
 
   (@phase, @time) = after_turn(dog, @time)
   show(edit @minds, @world, @time, event)
+
+  // Without this step, the claims take a long search.
+  prove new_record(old self, self)?.event == event
+}
+
+// The dog does what was asked, the clock moves on, and a new view is all that reaches each mind.
+spec fn is_turn(was: Game, now: Game, dog: Dog, action: Action) -> Bool {
+  opaque
+  event = new_record(was, now)?.event
+  is_what_was_asked = match event?.deed {
+    some(:buried(_) | :swapped(_, _)) => action is :bury
+    some(:faked) => action is :fake
+    some(:unearthed(_) | :found_nothing) => action is :dig
+    else => action is :step(_) | :wait
+  }
+
+  is_what_was_asked
+    and moves_and_tires(was.world, now.world, dog, action)
+    and (now.phase, now.time) == after_turn(dog, was.time)
+    and every each: Dog {
+      was_shown(was.mind_of(each), now.mind_of(each), each, now.world, now.time, event)
+    }
 }
 
 fn after_turn(dog: Dog, now: Time) -> (Phase, Time) {
@@ -180,6 +197,14 @@ fn show_one(edit mind: Mind, dog: Dog, world: World, time: Time, event: Event?) 
   prove learns_only_by_sight(old mind, mind, dog, world)
 }
 
+// Only claims use this, since they can't call a method that edits.
+fn observed(take mind: Mind, view: View) -> Mind {
+  proved require Int(mind.view.time.day) <= Int(view.time.day)
+
+  mind.observe(view)
+  mind
+}
+
 spec fn can_be_shown(mind: Mind, world: World, time: Time, event: Event?) -> Bool {
   Int(mind.view.time.day) <= Int(time.day)
     and if event is some(real) {
@@ -189,7 +214,9 @@ spec fn can_be_shown(mind: Mind, world: World, time: Time, event: Event?) -> Boo
 
 spec fn was_shown(was: Mind, now: Mind, dog: Dog, world: World, time: Time, event: Event?) -> Bool {
   opaque
-  now.view.time == time
+  Int(was.view.time.day) <= Int(time.day)
+    and identical(now, observed(was, view_of(world, dog, time, event)))
+    and now.view.time == time
     and learns_only_by_sight(was, now, dog, world)
     and learns_what_it_sees(was, now, dog, world, event)
 }

@@ -93,6 +93,52 @@ fn as_seen_by(event: Event, viewer: Dog, eye: Spot) -> Event? {
   }
 }
 
+// A view holds nothing that's out of sight, such as a buried bone or what another dog is carrying.
+pub proof fn views_keep_secrets(
+  one: World,
+  other: World,
+  viewer: Dog,
+  time: Time,
+  in_one: Event?,
+  in_other: Event?,
+) {
+  require looks_alike(one, other, viewer)
+  require seen(in_one, viewer, one) == seen(in_other, viewer, other)
+  claim view_of(one, viewer, time, in_one) == view_of(other, viewer, time, in_other)
+
+  (first, second) = (view_of(one, viewer, time, in_one), view_of(other, viewer, time, in_other))
+  prove every landmark: Landmark {
+    if can_see(one.spot_of(viewer), landmark.spot) {
+      one.top_find(landmark) == other.top_find(landmark)
+    }
+  }
+
+  prove first.event == second.event
+  prove first.others == second.others
+  prove first.glances == second.glances
+}
+
+// Whether two worlds agree on the viewer's own body, and on each dog and landmark in its sight.
+pub spec fn looks_alike(one: World, other: World, viewer: Dog) -> Bool {
+  eye = one.spot_of(viewer)
+  one.body(viewer) == other.body(viewer)
+    and every dog: Dog {
+      one.spot_of(dog) == other.spot_of(dog)
+        or not (can_see(eye, one.spot_of(dog)) or can_see(eye, other.spot_of(dog)))
+    }
+    and every landmark: Landmark {
+      if can_see(eye, landmark.spot) {
+        every bone: Bone {
+          (one.place_of(bone) == :lying(landmark)) == (other.place_of(bone) == :lying(landmark))
+        }
+      }
+    }
+}
+
+pub spec fn seen(event: Event?, viewer: Dog, world: World) -> Event? {
+  as_seen_by(try event, viewer, world.spot_of(viewer))
+}
+
 // Has a dog bury in one copy of the world and fake in another. No other dog sees any difference.
 pub fn fake_passes_for_burial(world: World, dog: Dog, viewer: Dog, time: Time) -> Bool {
   require viewer != dog and world.body(dog).refusal(:bury) is none

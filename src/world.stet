@@ -163,6 +163,8 @@ pub fn World.act(edit self, dog: Dog, action: Action) -> Deed? {
     if other != dog { @spot_of(other) == (old self).spot_of(other) }
   }
 
+  claim moves_and_tires(old self, self, dog, action)
+
   spot = @spot_of(dog)
   if action is :bury | :fake | :dig { @digs_left[Int(dog)] -= 1 }
   match action {
@@ -184,6 +186,17 @@ spec fn is_fair_move(from: Place, to: Place, dog: Dog, here: Spot) -> Bool {
     :carried(carrier) => carrier == dog and to == :buried(here, dog)
     :buried(spot, _) => spot == here and to == :carried(dog)
   }
+}
+
+// Only a step moves a dog, only digging tires it, and the other dogs are left as they were.
+pub spec fn moves_and_tires(was: World, now: World, dog: Dog, action: Action) -> Bool {
+  (before, after) = (was.body(dog), now.body(dog))
+  after.spot
+      == if action is :step(direction) { before.spot.step(direction) } else { some(before.spot) }
+    and after.digs_left == before.digs_left - if action is :step(_) | :wait { 0 } else { 1 }
+    and every other: Dog {
+      if other != dog { now.body(other) == was.body(other) }
+    }
 }
 
 // Whether the deed is a full and true account of how the bones moved.
