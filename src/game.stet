@@ -1,14 +1,14 @@
 // A week in the yard. This takes the dogs' turns in order, and shows each dog what it can see.
-part proofs/fakes
+part proofs/caches, proofs/fakes
 
 import random
 import ./cast { Bone, Dog, bone_count, dog_count }
 import ./clock { Day, Time }
 import ./learning { knows_just_what_it_sees, learns_what_it_sees }
-import ./mind { Mind }
+import ./mind { Memory, Mind, cache_at }
 import ./senses { Event, View, can_see, can_watch, view_of }
 import ./world { Action, World, moves_and_tires, really_did }
-import ./yard { Landmark }
+import ./yard { Landmark, Spot }
 
 const finds_per_day = 3
 
@@ -44,6 +44,9 @@ pub type Game {
     }
   }
 
+  // A bone that a dog thinks it has in a hole is never in its own mouth, or still to be fetched.
+  claim every dog: Dog { has_sane_caches(@minds[Int(dog)].journal, dog, @world) }
+
   // Every dog knows the time.
   claim every dog: Dog { @minds[Int(dog)].view.time == @time }
 
@@ -64,6 +67,14 @@ spec fn is_truly_recorded(was: Game, now: Game) -> Bool {
     and every other: Dog {
       record.watchers.has(other) == (other != dog and can_watch(now.world.spot_of(other), spot))
     }
+}
+
+spec fn has_sane_caches(journal: [Memory], dog: Dog, world: World) -> Bool {
+  every spot: Spot {
+    if cache_at(journal, spot) is some(bone) {
+      world.place_of(bone) is :buried(_, _) | :carried(_) and world.place_of(bone) != :carried(dog)
+    }
+  }
 }
 
 spec fn new_record(was: Game, now: Game) -> Record? { now.history.get(was.history.size) }
@@ -92,11 +103,14 @@ pub fn Game.new(seed: Int) -> Game {
   var world = World.new(), rng = random.new(seed)
   put_out_finds(edit world, edit rng)
   minds = [waking(world, :you), waking(world, :mabel), waking(world, :otto)]
+  prove every dog: Dog { minds[Int(dog)].journal.size == 0 }
+  prove every dog: Dog { has_sane_caches(minds[Int(dog)].journal, dog, world) }
   Game { world, time: clock.start, phase: :turn_of(:you), history: [], minds, rng }
 }
 
 fn waking(world: World, dog: Dog) -> Mind {
   claim knows_just_what_it_sees(result, dog, world)
+  claim result.journal == [] and result.view.time == clock.start
 
   Mind(view_of(world, dog, clock.start, none))
 }
@@ -129,6 +143,10 @@ pub fn Game.play(edit self, dog: Dog, action: Action) {
 
   // Without this step, the claims take a long search.
   prove new_record(old self, self)?.event == event
+  prove is_truly_recorded(old self, self)
+  prove every each: Dog { has_sane_caches(@minds[Int(each)].journal, each, @world) } by {
+    caches_stay_sane((old @minds)[Int(each)], @minds[Int(each)], each, old @world, @world, event)
+  }
 }
 
 // The dog does what was asked, the clock moves on, and a new view is all that reaches each mind.

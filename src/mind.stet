@@ -139,6 +139,11 @@ pub spec fn grounds(journal: [Memory], spot: Spot) -> Event? {
   if has_turned_up { none } else { earlier }
 }
 
+// The bone that a dog thinks it has in a hole.
+pub spec fn cache_at(journal: [Memory], spot: Spot) -> Bone? {
+  if left_by((try grounds(journal, spot)).deed) is :known(bone) { bone } else { none }
+}
+
 // Any digging replaces what a dog thought of that hole, except for its own fake over a bone.
 spec fn starts_afresh(event: Event, spot: Spot, earlier: Event?) -> Bool {
   is_over_a_bone = earlier is some(before) and left_by(before.deed) is not :nothing

@@ -1,0 +1,26 @@
+// Proves that a dog never thinks that the bone in its mouth is in a hole.
+part of game
+
+pub proof fn never_buried_and_in_its_mouth(game: Game, dog: Dog, spot: Spot, bone: Bone) {
+  require game.mind_of(dog).beliefs().get(spot)?.contents == :known(bone)
+  claim game.world.body(dog).carrying != bone
+}
+
+proof fn caches_stay_sane(
+  was: Mind,
+  now: Mind,
+  dog: Dog,
+  before: World,
+  after: World,
+  event: Event?,
+) {
+  require has_sane_caches(was.journal, dog, before)
+  require learning.remembers_what_it_watched(was, now, dog, after, event)
+  require if event is some(real) {
+    real.spot == after.spot_of(real.dog) and really_did(before, after, real.dog, real.deed)
+  } else {
+    every bone: Bone { after.place_of(bone) == before.place_of(bone) }
+  }
+
+  claim has_sane_caches(now.journal, dog, after)
+}
