@@ -32,3 +32,7 @@ The game's `help` gives the main ones. It leaves these out:
 - The end of the input ends the week, as `quit` does, and shows the reveal. Equal scores tie.
 - The reveal gives the beliefs about holes and finds that are wrong at the end, and each square where
   a dog misjudged who was watching at any time in the week.
+- A dog is wrong about its cache once another dog has dug the bone up, even if that one put it back.
+- A dog that fakes where it knows of no bone takes that hole to be empty.
+- Where a dog wrongly thinks that there's a bone, the reveal blames the fake that it watched, unless
+  a bone has been dug up there since.

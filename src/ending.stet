@@ -94,13 +94,17 @@ fn wrong_hole(game: Game, spot: Spot, belief: Belief) -> Text {
       corrected("My {bone.title} is here", theft, "dug it up")
     }
     :some_bone => {
-      seen = last_at(game, spot, event => event.time == belief.since and event.dog == belief.digger)
-      if seen.event.deed is :faked {
-        return corrected("There's a bone here", seen.event, "faked it")
-      }
+      // A fake may have had a real bone below it, so any later theft is the better story.
+      cause = last_at(game, spot, event => {
+        is_the_one_seen = event.time == belief.since and event.dog == belief.digger
+        is_the_one_seen or taken_out(event.deed) is not none
+      }).event
 
-      theft = last_at(game, spot, event => taken_out(event.deed) is not none).event
-      corrected("There's a bone here", theft, "dug it up")
+      corrected(
+        "There's a bone here",
+        cause,
+        if cause.deed is :faked { "faked it" } else { "dug it up" },
+      )
     }
     :nothing => {
       burial = last_at(game, spot, event => put_in(event.deed) is not none).event

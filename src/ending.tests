@@ -1,4 +1,7 @@
-import ./helpers { after_a_theft, bring, each_random_turn }
+import ./helpers {
+  after_a_theft, bring, each_random_turn, each_squabbling_turn, go, sees, take_turn,
+}
+import ./yard { Landmark, all_spots, has_clear_line }
 
 test "the reveal tells of a theft and a fake" {
   expect lines(after_a_theft()).join("\n") == """
@@ -81,6 +84,173 @@ test "whenever the week is ended, each bone is listed once, where it really is" 
   each_random_turn(each(0..6), (_, dog, game) => {
     if dog is :otto and game.time.turn % 10 == 9 { expect_every_bone_listed(game) }
   })
+}
+
+test "a bone that was under a fake is told of as dug up, and not as faked" {
+  var game = Game(3)
+  go(edit game, :otto, "H1")
+  go(edit game, :otto, "G4")
+  go(edit game, :you, "H4")
+  take_turn(edit game, :otto, :bury)
+  take_turn(edit game, :otto, :fake)
+  go(edit game, :you, "K9")
+  go(edit game, :mabel, "G4")
+  take_turn(edit game, :mabel, :dig)
+  expect lines(game).has(`  G4  "There's a bone here." Mabel dug it up on Monday evening.`)
+}
+
+test "a find's story is of that bone, though the one below it was fetched later" {
+  var game = Game(1)
+  while game.time.day is :monday { take_turn(edit game, :you, :wait) }
+  go(edit game, :you, "K9")
+  go(edit game, :otto, "H1")
+  go(edit game, :mabel, "H1")
+  expect game.world.body(:mabel).carrying == :soup
+  story = `  H1  "The mutton shank is by the door." Otto fetched it on Tuesday morning.`
+  expect lines(game).has(story)
+}
+
+// A model of the reveal. It writes each story down as it happens, where the reveal looks back.
+type Chronicle {
+  burials: Map<Spot, Text> = Map(),   // When a hole was last filled, and who saw.
+  fillings: Map<Spot, Text> = Map(),  // The same, for a dog who thinks that it's empty.
+  thefts: Map<(Spot, Bone), Text> = Map(),
+  letdowns: Map<(Dog, Spot), Text> = Map(),  // Why a burial that a dog watched has left no bone.
+  fetches: Map<Bone, Text> = Map(),
+  overlooked: Set<(Dog, Dog, Spot)> = Set(),
+  imagined: Set<(Dog, Dog, Spot)> = Set(),
+}
+
+fn Chronicle.note(edit self, game: Game, event: Event) {
+  Event { time, dog, spot, deed } = event
+  watchers = Dog.all.filter(
+    other => other != dog
+      and sees(game, other, dog)
+      and game.world.spot_of(other).distance(spot) <= 5
+  )
+  if deed is :picked_up(bone) {
+    @fetches[bone] = "{dog.title} fetched it on {time}."
+    return
+  }
+
+  if deed is :buried(_) | :swapped(_, _) {
+    @burials[spot] = "buried {time}, seen by {names(watchers)}"
+    @fillings[spot] = "{dog.title} hid a bone in it on {time}."
+  }
+
+  if deed is :unearthed(bone) | :swapped(_, bone) {
+    @thefts[(spot, bone)] = "{dog.title} dug it up on {time}."
+    for each in Dog.all { @letdowns[(each, spot)] = "{dog.title} dug it up on {time}." }
+  }
+
+  if deed is :faked {
+    for watcher in watchers {
+      @letdowns[(watcher, spot)] = "{dog.title} faked it on {time}."
+    }
+  }
+
+  for judge in watchers + [dog] {
+    for other in Dog.all.filter(each => each != judge and each != dog) {
+      is_counted = sees(game, judge, other) and has_clear_line(game.world.spot_of(other), spot)
+      if watchers.has(other) and not is_counted { @overlooked.add((judge, other, spot)) }
+      if is_counted and not watchers.has(other) { @imagined.add((judge, other, spot)) }
+    }
+  }
+}
+
+fn in_reading_order() -> List<Spot> { all_spots().sorted_by(spot => (spot.column, spot.row)) }
+
+fn Chronicle.bones_of(self, game: Game, dog: Dog) -> List<Text> {
+  var carried = List<Text>(), buried = List<Text>()
+  for bone in Bone.all {
+    label = "{bone.title} ({bone.worth})"
+    place = game.world.place_of(bone)
+    if place == :carried(dog) { carried.push("-- {label} still being carried") }
+    if place is :buried(spot, owner) and owner == dog {
+      buried.push("{spot} {label} {@burials[spot]}")
+    }
+  }
+
+  carried + buried.sorted()
+}
+
+fn Chronicle.mistakes_of(self, game: Game, dog: Dog) -> List<Text> {
+  (world, mind) = (game.world, game.mind_of(dog))
+  beliefs = mind.beliefs()
+  var rows = List<Text>()
+  for spot in in_reading_order() {
+    is_full = Bone.all.any(bone => world.place_of(bone) is :buried(hole, _) and hole == spot)
+    match beliefs.get(spot)?.contents {
+      some(:known(bone)) if world.place_of(bone) != :buried(spot, dog) => {
+        rows.push("{spot} \"My {bone.title} is here.\" {@thefts[(spot, bone)]}")
+      }
+      some(:some_bone) if not is_full => {
+        rows.push("{spot} \"There's a bone here.\" {@letdowns[(dog, spot)]}")
+      }
+      some(:nothing) if is_full => rows.push("{spot} \"This hole is empty.\" {@fillings[spot]}")
+      else => {}
+    }
+  }
+
+  for landmark in Landmark.all {
+    if mind.find_at(landmark) is some(bone) and @fetches.get(bone) is some(story) {
+      rows.push("{landmark.spot} \"The {bone.title} is by the {landmark}.\" {story}")
+    }
+  }
+
+  for other in Dog.all {
+    if squares_in(@overlooked, dog, other) is some(list) {
+      rows.push("-- \"{other.title} didn't see the digging at {list}.\" Oh, but {name(other)} did.")
+    }
+
+    if squares_in(@imagined, dog, other) is some(list) {
+      rows.push("-- \"{other.title} saw the digging at {list}.\" It was too far to make out.")
+    }
+  }
+
+  rows
+}
+
+fn squares_in(misjudged: Set<(Dog, Dog, Spot)>, judge: Dog, other: Dog) -> Text? {
+  spots = in_reading_order().filter(spot => misjudged.has((judge, other, spot)))
+  if spots.is_empty() { none } else { spots.map(spot => "{spot}").join(", ") }
+}
+
+// Expects these rows under the heading, however they're padded and wrapped.
+fn expect_section(printed: [Text], heading: Str, rows: [Text]) {
+  below = printed[(printed.find(heading) else panic("no such heading")) + 1..]
+  words = below[..below.find("") else below.size].join(" ").words().list().join(" ")
+  expect words == if rows.is_empty() { "Nothing at all." } else { rows.join(" ") }
+}
+
+// Notes the turn that has just been played, and now and then compares the reveal with the model.
+fn Chronicle.follow(edit self, before: Game, game: Game, edit told: Set<Text>) {
+  for record in game.history[before.history.size..] { @note(game, record.event) }
+  if game.phase != :turn_of(:you) or game.time.turn % 5 != 4 { return }
+  printed = lines(game)
+  for dog in Dog.all {
+    heading = ["Your bones", "Mabel's bones", "Otto's bones"][Int(dog)]
+    expect_section(printed, heading, @bones_of(game, dog))
+    rows = @mistakes_of(game, dog)
+    expect_section(printed, "What {name(dog)} got wrong", rows)
+    told.extend(rows)
+  }
+}
+
+test "whenever the week is ended, each story in the reveal is the one that a chronicle tells" {
+  var told = Set<Text>()
+  for seed in 0..8 {
+    var restless = Chronicle {}, squabbling = Chronicle {}
+    each_random_turn(seed, (before, _, game) => restless.follow(before, game, edit told))
+    each_squabbling_turn(seed, (before, _, game) => squabbling.follow(before, game, edit told))
+  }
+
+  // Each kind of story has to come up often, or this would show little.
+  for kind in ["My ", "faked it", "hid a bone", "fetched it", "Oh, but", "too far"] {
+    expect told.count(row => row.contains(kind)) >= 10
+  }
+
+  expect told.count(row => row.contains("There's a bone") and row.contains("dug it up")) >= 10
 }
 
 test "the richest dog wins, and equals tie" {

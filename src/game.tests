@@ -1,12 +1,4 @@
-import ./helpers { each_random_turn }
-import ./yard { Spot, all_spots, has_clear_line }
-
-// The rule of sight, in the words of the help text.
-fn sees(game: Game, viewer: Dog, other: Dog) -> Bool {
-  (eye, spot) = (game.world.spot_of(viewer), game.world.spot_of(other))
-  is_hidden = spot.ground() == :long_grass and eye.distance(spot) > 1
-  has_clear_line(eye, spot) and not is_hidden
-}
+import ./helpers { each_random_turn, sees }
 
 test "a week is seven days of thirty turns, with three new finds a day" {
   var turns = 0

@@ -3,9 +3,16 @@ import ./brain { Brain }
 import ./game { Game }
 import ./cast { Bone, Dog }
 import ./world { Action, Deed, World }
-import ./yard { Spot }
+import ./yard { Landmark, Spot, has_clear_line }
 
 pub fn at(name: Str) -> Spot { Spot.parse(name) else panic("no such square") }
+
+// The rule of sight, in the words of the help text.
+pub fn sees(game: Game, viewer: Dog, other: Dog) -> Bool {
+  (eye, spot) = (game.world.spot_of(viewer), game.world.spot_of(other))
+  is_hidden = spot.ground() == :long_grass and eye.distance(spot) > 1
+  has_clear_line(eye, spot) and not is_hidden
+}
 
 // Walks a dog to a square, and returns what came of its last step.
 pub fn walk(edit world: World, dog: Dog, name: Str) -> Deed? {
@@ -101,6 +108,44 @@ pub fn each_random_turn(seed: Int, check: fn(Game, Dog, Game)) {
     actions.retain(action => body.refusal(action) is none)
     before = copy game
     game.play(dog, rng.choice(actions) else panic("a dog can always wait"))
+    check(before, dog, game)
+  }
+}
+
+// The same, with dogs who run random errands between the landmarks and just three holes. So each
+// hole is used again and again, often behind the back of a dog who saw it used before.
+pub fn each_squabbling_turn(seed: Int, check: fn(Game, Dog, Game)) {
+  holes = [at("G4"), at("K4"), at("F6")]
+  var game = Game(seed), rng = random.new(seed + 1), goals = copy holes
+  while game.phase is not :over {
+    :turn_of(dog) = game.phase else {
+      game.start_day()
+      continue
+    }
+
+    body = game.world.body(dog)
+    action: Action = if body.spot.direction_to(goals[Int(dog)]) is some(direction) {
+      :step(direction)
+    } else {
+      goals[Int(dog)] = if rng.below(4) == 0 {
+        Landmark.all[rng.below(4)].spot
+      } else {
+        holes[rng.below(3)]
+      }
+
+      wish: Action = if rng.below(4) == 0 {
+        :fake
+      } else if body.carrying is none {
+        :dig
+      } else {
+        :bury
+      }
+
+      if body.refusal(wish) is none { wish } else { :wait }
+    }
+
+    before = copy game
+    game.play(dog, action)
     check(before, dog, game)
   }
 }
