@@ -1,7 +1,7 @@
 // The reveal at the week's end. It's the only thing printed that isn't drawn from your own Mind.
 import unicode/wrapping
 import ./cast { Bone, Dog }
-import ./game { Game, Record }
+import ./game { Game, Record, last_move }
 import ./mind { Belief }
 import ./mistakes { Misjudged }
 import ./screen
@@ -40,7 +40,7 @@ fn mark(world: World, spot: Spot) -> Text? {
 fn hoard(game: Game, dog: Dog) -> List<Text> {
   rows = Bone.all.filter_map(bone => match game.world.place_of(bone) {
     :buried(spot, owner) if owner == dog => {
-      burial = last_at(game, spot, event => put_in(event.deed) == bone)
+      burial = burial_at(game, spot)
       bone_row("{spot}", bone, "buried {burial.event.time}, seen by {names(burial.watchers)}")
     }
     :carried(owner) if owner == dog => bone_row("--", bone, "still being carried")
@@ -107,7 +107,7 @@ fn wrong_hole(game: Game, spot: Spot, belief: Belief) -> Text {
       )
     }
     :nothing => {
-      burial = last_at(game, spot, event => put_in(event.deed) is not none).event
+      burial = burial_at(game, spot).event
       corrected("This hole is empty", burial, "hid a bone in it")
     }
   }
@@ -143,8 +143,30 @@ fn verdict(world: World) -> Text {
   }
 }
 
+fn burial_at(game: Game, spot: Spot) -> Record {
+  // It's the owner's burial of the bone that's there now, which nothing has moved since.
+  claim every bone: Bone {
+    if game.world.place_of(bone) is :buried(hole, owner) and hole == spot {
+      result == last_move(game.history, bone) and result.event.dog == owner
+    }
+  }
+
+  bone = game.world.buried_at(spot) else panic("only a full hole has a burial to tell of")
+  last_at(game, spot, event => put_in(event.deed) == bone)
+}
+
 // Whatever is so at a square, the history has an event there that made it so.
 fn last_at(game: Game, spot: Spot, is_wanted: fn(Event) -> Bool) -> Record {
+  // Nothing of the kind has happened there since.
+  claim any at, record in game.history {
+    record == result
+      and record.event.spot == spot
+      and is_wanted(record.event)
+      and every later in game.history[at + 1..] {
+        later.event.spot != spot or not is_wanted(later.event)
+      }
+  }
+
   game.history.last_where(record => record.event.spot == spot and is_wanted(record.event))
     else panic("the history is complete")
 }

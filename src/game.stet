@@ -7,7 +7,7 @@ import ./clock { Day, Time }
 import ./learning { knows_just_what_it_sees, learns_what_it_sees }
 import ./mind { Memory, Mind, cache_at }
 import ./senses { Event, View, can_see, can_watch, view_of }
-import ./world { Action, World, moves_and_tires, really_did }
+import ./world { Action, Place, World, moved_to, moves_and_tires, really_did }
 import ./yard { Landmark, Spot }
 
 const finds_per_day = 3
@@ -47,17 +47,16 @@ pub type Game {
   // A bone that a dog thinks it has in a hole is never in its own mouth, or still to be fetched.
   claim every dog: Dog { has_sane_caches(@minds[Int(dog)].journal, dog, @world) }
 
+  // Each bone is where the last record of its moving left it.
+  claim every bone: Bone { accounts_for(@history, bone, @world.place_of(bone)) }
+
   // Every dog knows the time.
   claim every dog: Dog { @minds[Int(dog)].view.time == @time }
 
 // Whenever a dog moves a bone, the history gains a true record of it. It gains no other kind.
 spec fn is_truly_recorded(was: Game, now: Game) -> Bool {
-  is_untouched = every bone: Bone {
-    now.world.place_of(bone) == was.world.place_of(bone)
-      or (was.world.place_of(bone) is :indoors and now.world.place_of(bone) is :lying(_))
-  }
-
-  record = new_record(was, now) else return now.history == was.history and is_untouched
+  record = new_record(was, now)
+    else return now.history == was.history and only_puts_out(was.world, now.world)
   Event { time, dog, spot, deed } = record.event
   now.history == was.history + [record]
     and was.phase == :turn_of(dog)
@@ -69,12 +68,30 @@ spec fn is_truly_recorded(was: Game, now: Game) -> Bool {
     }
 }
 
+spec fn only_puts_out(was: World, now: World) -> Bool {
+  every bone: Bone {
+    now.place_of(bone) == was.place_of(bone)
+      or (was.place_of(bone) is :indoors and now.place_of(bone) is :lying(_))
+  }
+}
+
 spec fn has_sane_caches(journal: [Memory], dog: Dog, world: World) -> Bool {
   every spot: Spot {
     if cache_at(journal, spot) is some(bone) {
       world.place_of(bone) is :buried(_, _) | :carried(_) and world.place_of(bone) != :carried(dog)
     }
   }
+}
+
+spec fn accounts_for(history: [Record], bone: Bone, place: Place) -> Bool {
+  record = last_move(history, bone) else return place is :indoors | :lying(_)
+  moved_to(bone, record.event.dog, record.event.spot, record.event.deed) == place
+}
+
+pub spec fn last_move(history: [Record], bone: Bone) -> Record? {
+  last = history.last() else return none
+  if moved_to(bone, last.event.dog, last.event.spot, last.event.deed) is not none { return last }
+  last_move(history[..history.size - 1], bone)
 }
 
 spec fn new_record(was: Game, now: Game) -> Record? { now.history.get(was.history.size) }
@@ -117,6 +134,8 @@ fn waking(world: World, dog: Dog) -> Mind {
 
 // Each of the day's finds goes to a different landmark.
 fn put_out_finds(edit world: World, edit rng: random.Rng) {
+  claim only_puts_out(old world, world)
+
   indoors = Bone.all.filter(bone => world.place_of(bone) is :indoors)
   landmarks = rng.sample(Landmark.all, finds_per_day)
   for index, bone in rng.sample(indoors, finds_per_day) { world.put_out(bone, landmarks[index]) }

@@ -36,6 +36,13 @@ fn is_right(world: World, dog: Dog, spot: Spot, contents: Contents) -> Bool {
 
 // The finds that the dog thinks are still lying there, though they've been fetched.
 pub fn vanished_finds(world: World, mind: Mind) -> List<(Landmark, Bone)> {
+  claim every landmark: Landmark {
+    every bone: Bone {
+      result.has((landmark, bone))
+        == (mind.find_at(landmark) == bone and world.place_of(bone) != :lying(landmark))
+    }
+  }
+
   Landmark.all.filter_map(landmark => {
     bone = try mind.find_at(landmark)
     if world.place_of(bone) == :lying(landmark) { none } else { (landmark, bone) }

@@ -62,6 +62,8 @@ spec fn is_same_mouth_or_hole(one: Place, other: Place) -> Bool {
 }
 
 pub fn World.new() -> World {
+  claim every bone: Bone { result.place_of(bone) is :indoors }
+
   World { places: [:indoors; bone_count], spots: kennels(), digs_left: [digs_per_day; dog_count] }
 }
 
@@ -100,6 +102,14 @@ pub fn World.top_find(self, landmark: Landmark) -> Bone? {
 }
 
 pub fn World.score(self, dog: Dog) -> Int {
+  claim result == Bone.all.sum(bone => {
+    if @place_of(bone) is :carried(holder) | :buried(_, holder) and holder == dog {
+      bone.worth
+    } else {
+      0
+    }
+  })
+
   Bone.all.filter(bone => @place_of(bone).owner() == dog).sum(bone => bone.worth)
 }
 
