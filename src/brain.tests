@@ -4,7 +4,7 @@ import ./senses { Event, view_of }
 import ./world { Deed, World }
 
 // A computer dog on its own, except for you. The clock stands still on Monday evening.
-type Scene { world: World, mind: Mind, brain: Brain }
+type Scene { world: World, mind: Mind, brain: Brain, time: clock.Time = evening }
 
 const evening = clock.Time { day: :monday, turn: 20 }
 
@@ -15,8 +15,8 @@ fn Scene.new(temper: Temper, seed: Int, take world: World) -> Scene {
 
 fn Scene.act(edit self, dog: Dog, action: Action) -> Event? {
   deed = @world.act(dog, action)
-  event = deed.map(done => Event { time: evening, dog, spot: @world.spot_of(dog), deed: done })
-  @mind.observe(view_of(@world, :mabel, evening, event))
+  event = deed.map(done => Event { time: @time, dog, spot: @world.spot_of(dog), deed: done })
+  @mind.observe(view_of(@world, :mabel, @time, event))
   event
 }
 
@@ -93,6 +93,26 @@ test "a dog raids a burial that it watched" {
 test "a dog who has been fooled twice gives up on that trickster for the day" {
   var scene = watching_you(each(Temper.all), [:fake, :fake, :bury])
   expect deeds(scene.let_her_play()) == [:found_nothing, :found_nothing]
+}
+
+test "a dog who was fooled twice yesterday raids that trickster again" {
+  var scene = watching_you(each(Temper.all), [:fake, :fake, :bury])
+  _ = scene.let_her_play()
+  scene.world.pass_night()
+  scene.time = clock.Time { ..evening, day: :tuesday }
+  _ = scene.act(:you, :wait)
+  expect deeds(scene.let_her_play()) == [:unearthed(:ham), :buried(:ham)]
+}
+
+test "a dog isn't put off by holes that she only watched another dog find empty" {
+  var scene = watching_you(each(Temper.all), [:fake, :fake, :bury])
+  for name in ["G5", "F5"] {
+    scene.send_you_to(name)
+    expect scene.act(:you, :dig)?.deed == :found_nothing
+  }
+
+  scene.send_you_to("O9")
+  expect deeds(scene.let_her_play()) == [:unearthed(:ham), :buried(:ham)]
 }
 
 // `Game.play` panics at an action that's refused, so this also tests that they choose none.

@@ -7,5 +7,6 @@ expect parse("e4") == :order(:go(at("E4"), none))
 expect parse("fake") == :order(:once(:fake))
 expect parse("bury k9") == :order(:go(at("K9"), :bury))
 expect parse("follow Otto") == :order(:follow(:otto))
+expect parse(each("help", "?")) == :help
 expect parse(each("", " ")) == :carry_on
 expect parse(each("go", "go z1", "dig n", "follow you", "look c4", "bury c4 now", "wüff")) is none

@@ -1,4 +1,4 @@
-import ./helpers { after_a_theft, at, go, self_play, take_turn }
+import ./helpers { after_a_theft, at, each_squabbling_turn, go, self_play, take_turn }
 
 fn holes_of(game: Game, dog: Dog) -> List<Spot> { wrong_holes(game.world, dog, game.mind_of(dog)) }
 
@@ -26,6 +26,19 @@ test "a find that's fetched behind your back has vanished" {
   expect vanished_finds(game.world, game.mind_of(:you)) == []
   go(edit game, :otto, "H1")
   expect vanished_finds(game.world, game.mind_of(:you)) == [(Landmark.door, Bone.trotter)]
+}
+
+// That's why the reveal has no such mistake to tell of.
+test "a dog who saw today that a landmark was bare is never wrong" {
+  each_squabbling_turn(each(0..4), (_, _, game) => {
+    for dog in Dog.all {
+      mind = game.mind_of(dog)
+      for landmark in Landmark.all {
+        is_thought_bare = mind.has_checked_today(landmark) and mind.find_at(landmark) is none
+        if is_thought_bare { expect game.world.top_find(landmark) is none }
+      }
+    }
+  })
 }
 
 // This goes by the history alone. A dog can't be wrong about a hole if it saw the last digging

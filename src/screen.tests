@@ -44,6 +44,12 @@ test "the map shows what you see and believe, and not the dog in the grass" {
     """
 }
 
+test "dogs who share a square are all drawn" {
+  var world = World.new()
+  for dog in [Dog.you, Dog.otto] { _ = walk(edit world, dog, "A4") }
+  expect look(Mind(view_of(world, :you, clock.start, none)))[5].starts_with("4 |@O  . ")
+}
+
 test "events are told as you saw them" {
   expect after_a_busy_morning().journal.map(tell) == [
     "You bury the spare rib at B9. You see nobody.",

@@ -1,6 +1,7 @@
 import ./clock
 import ./helpers { at, bring, walk }
 import ./world { Action }
+import ./yard { all_spots }
 
 // What Otto, who stands at `lookout`, sees when you do something at H4 with a bone in your mouth.
 fn ottos_view(lookout: Str, action: Action) -> View {
@@ -15,6 +16,19 @@ fn ottos_view(lookout: Str, action: Action) -> View {
 test "a dog in long grass sees out, and is seen only from next to it" {
   expect can_see(at("G3"), at("I3")) and not can_see(at("I3"), at("G3"))
   expect can_see(at("H3"), at("G3")) and can_see(at("G3"), at("G3"))
+}
+
+test "between any two open squares, sight and watching are as the help says" {
+  open_spots = all_spots().filter(spot => not spot.is_solid())
+  for from in open_spots {
+    for to in open_spots {
+      (across, down) = (from.column - to.column, from.row - to.row)
+      is_hidden = to.ground() == :long_grass and not (-1 <= across <= 1 and -1 <= down <= 1)
+      is_seen = has_clear_line(from, to) and not is_hidden
+      expect can_see(from, to) == is_seen
+      expect can_watch(from, to) == (is_seen and -5 <= across <= 5 and -5 <= down <= 5)
+    }
+  }
 }
 
 test "a fake looks just like a burial" {

@@ -1,6 +1,7 @@
 import ./cast { Dog }
 import ./clock
 import ./helpers { at }
+import ./world { Deed }
 import ./yard { Direction, Landmark, Spot }
 
 // Types each line in turn, and returns what the last one printed before the map.
@@ -48,6 +49,36 @@ test "an order to dig is dropped if you pick up a bone on the way" {
   expect session.unfinished is none
 }
 
+test "an order to dig somewhere walks there, and digs once" {
+  (verb, deed) = each(("fake", Deed.faked), ("dig", Deed.found_nothing))
+  var session = Session(3)
+  _ = session.respond("{verb} k9")
+  expect session.mind().journal.map(memory => (memory.event.spot, memory.event.deed))
+    == [(at("K9"), deed)]
+  expect session.mind().view.time.turn == 4
+}
+
+test "a bare landmark isn't news unless you're on your way there, and hoped for a find" {
+  var session = Session(3)
+  expect session.reply_to(["go bin", ""]).has("There's nothing by the bin.")
+  expect not session.reply_to(["go bin"]).has("There's nothing by the bin.")
+
+  session = Session(3)
+  for line in ["go a4", "", "", ""] {
+    expect not session.respond(line).has("There's nothing by the bin.")
+  }
+
+  expect session.mind().has_checked_today(:bin)
+}
+
+test "you're told of the night, and wake in your kennel" {
+  var session = Session(3)
+  _ = session.respond("e")
+  reply = session.respond("rest")
+  expect reply.has("Night falls, and everyone goes to bed. By dawn there are three new finds.")
+  expect reply.last() == "Tuesday: 30 turns, 6 digs left. You're at H9, empty-mouthed."
+}
+
 test "a dog who comes into sight ends a watch, but goes unremarked during a rest" {
   var session = Session(3)
   expect session.reply_to(["watch"]).has("Otto comes into sight at O2.")
@@ -60,6 +91,7 @@ test "you're told when a dog whom you follow gives you the slip" {
     line = if session.mind().view.spot_of(:otto) is none { "watch" } else { "follow otto" }
     if session.reply_to([line]).has("You've lost sight of Otto.") {
       expect session.mind().view.spot_of(:otto) is none
+      expect session.mind().last_spot_of(:otto) == session.mind().view.body.spot
       slips += 1
     }
   }
