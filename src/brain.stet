@@ -2,7 +2,7 @@
 import random
 import ./cast { Dog }
 import ./clock { turns_per_day }
-import ./mind { Belief, Mind }
+import ./mind { Belief, Mind, knows_only_diggable_holes }
 import ./senses { can_see, can_watch }
 import ./world { Action }
 import ./yard { Landmark, Spot, all_spots, walking_distances }
@@ -40,6 +40,9 @@ pub fn Brain.new(dog: Dog, temper: Temper, seed: Int) -> Brain {
 }
 
 pub fn Brain.choose(edit self, mind: Mind) -> Action {
+  // It never chooses a move that the rules would refuse.
+  claim if knows_only_diggable_holes(mind.journal) { mind.view.body.refusal(result) is none }
+
   body = mind.view.body
   if mind.view.time.turn == 0 { @plan = :idle }
   if body.carrying is not none {
@@ -52,6 +55,9 @@ pub fn Brain.choose(edit self, mind: Mind) -> Action {
 }
 
 fn Brain.hide_bone(edit self, mind: Mind) -> Action {
+  proved require mind.view.body.carrying is not none and mind.view.body.digs_left > 0
+  claim mind.view.body.refusal(result) is none
+
   here = mind.view.body.spot
   is_watched = not mind.view.dogs_in_sight().is_empty()
   is_good_ground = here.is_diggable() and not mind.beliefs().has(here)
@@ -105,6 +111,10 @@ fn Brain.pick_hideout(edit self, mind: Mind) -> Spot {
 type Errand = fetch(Spot) | dig_up(Spot)
 
 fn Brain.next_errand(self, mind: Mind) -> Errand? {
+  claim if result is some(:dig_up(spot)) {
+    mind.view.body.digs_left > 0 and mind.beliefs().has(spot)
+  }
+
   holes = @holes_worth_digging(mind)
 
   // Once it has set out for a hole, it goes on whoever turns up.
@@ -115,6 +125,9 @@ fn Brain.next_errand(self, mind: Mind) -> Errand? {
   is_brazen = @temper is :rogue
   var rescues = List<Spot>(), raids = List<Spot>()
   for spot, belief in holes {
+    invariant every each in rescues { holes.has(each) }
+    invariant every each in raids { holes.has(each) }
+
     if belief.digger == @dog {
       if in_sight.is_empty() { rescues.push(spot) }
     } else if is_brazen or not in_sight.has(belief.digger) {
@@ -125,6 +138,8 @@ fn Brain.next_errand(self, mind: Mind) -> Errand? {
   rescue = nearest(rescues, distances).map(spot => Errand.dig_up(spot))
   raid = nearest(raids, distances).map(spot => Errand.dig_up(spot))
   forage = nearest(landmarks_to_visit(mind), distances).map(spot => Errand.fetch(spot))
+  prove if rescue is some(:dig_up(spot)) { holes.has(spot) }
+  prove if raid is some(:dig_up(spot)) { holes.has(spot) }
   match @temper {
     :worrier => rescue else forage else raid
     :rogue => raid else rescue else forage
@@ -133,6 +148,8 @@ fn Brain.next_errand(self, mind: Mind) -> Errand? {
 
 // These are its own caches that it thinks were witnessed, and the burials that it watched.
 fn Brain.holes_worth_digging(self, mind: Mind) -> Map<Spot, Belief> {
+  claim every spot, _ in result { mind.view.body.digs_left > 0 and mind.beliefs().has(spot) }
+
   if mind.view.body.digs_left < digs_to_move_a_bone { return Map() }
   var holes = mind.beliefs()
   holes.retain((_, belief) => match belief.contents {
@@ -183,6 +200,8 @@ fn Brain.run(edit self, errand: Errand, here: Spot) -> Action {
 
 // Lies in long grass near where it last saw the others, and now and then tries another patch.
 fn Brain.spy(edit self, mind: Mind) -> Action {
+  claim mind.view.body.refusal(result) is none
+
   here = mind.view.body.spot
   if @plan is :spy(lookout) and (lookout != here or @rng.below(8) > 0) {
     return walk(here, lookout)
@@ -205,6 +224,8 @@ fn walk(from: Spot, to: Spot) -> Action {
 }
 
 fn nearest(spots: [Spot], distances: Map<Spot, Int>) -> Spot? {
+  claim if result is some(spot) { spots.has(spot) }
+
   spots.min_by(spot => distances[spot])
 }
 

@@ -5,7 +5,7 @@ import random
 import ./cast { Bone, Dog, bone_count, dog_count }
 import ./clock { Day, Time }
 import ./learning { knows_just_what_it_sees, learns_what_it_sees }
-import ./mind { Memory, Mind, cache_at }
+import ./mind { Memory, Mind, cache_at, knows_only_diggable_holes }
 import ./senses { Event, View, can_see, can_watch, view_of }
 import ./world { Action, Place, World, moved_to, moves_and_tires, really_did }
 import ./yard { Landmark, Spot }
@@ -50,8 +50,11 @@ pub type Game {
   // Each bone is where the last record of its moving left it.
   claim every bone: Bone { accounts_for(@history, bone, @world.place_of(bone)) }
 
-  // Every dog knows the time.
+  claim every dog: Dog { knows_only_diggable_holes(@minds[Int(dog)].journal) }
+
+  // Every dog knows the time, and its own body.
   claim every dog: Dog { @minds[Int(dog)].view.time == @time }
+  claim every dog: Dog { @minds[Int(dog)].view.body == @world.body(dog) }
 
 // Whenever a dog moves a bone, the history gains a true record of it. It gains no other kind.
 spec fn is_truly_recorded(was: Game, now: Game) -> Bool {
@@ -163,6 +166,14 @@ pub fn Game.play(edit self, dog: Dog, action: Action) {
   // Without this step, the claims take a long search.
   prove new_record(old self, self)?.event == event
   prove is_truly_recorded(old self, self)
+  prove if event is some(happened) {
+    happened.deed is :picked_up(_) or happened.spot.is_diggable()
+  }
+
+  prove every each: Dog { knows_only_diggable_holes(@minds[Int(each)].journal) } by {
+    holes_stay_diggable((old @minds)[Int(each)], @minds[Int(each)], each, @world, event)
+  }
+
   prove every each: Dog { has_sane_caches(@minds[Int(each)].journal, each, @world) } by {
     caches_stay_sane((old @minds)[Int(each)], @minds[Int(each)], each, old @world, @world, event)
   }

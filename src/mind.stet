@@ -144,6 +144,10 @@ pub spec fn cache_at(journal: [Memory], spot: Spot) -> Bone? {
   if left_by((try grounds(journal, spot)).deed) is :known(bone) { bone } else { none }
 }
 
+pub spec fn knows_only_diggable_holes(journal: [Memory]) -> Bool {
+  every spot: Spot { grounds(journal, spot) is none or spot.is_diggable() }
+}
+
 // Any digging replaces what a dog thought of that hole, except for its own fake over a bone.
 spec fn starts_afresh(event: Event, spot: Spot, earlier: Event?) -> Bool {
   is_over_a_bone = earlier is some(before) and left_by(before.deed) is not :nothing

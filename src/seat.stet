@@ -37,6 +37,11 @@ pub fn Seat.play_round(edit self, your_action: Action) {
       }
   }
 
+  // Its moves are legal.
+  claim before Game.play(game, dog, action) {
+    dog is :you or game.world.body(dog).refusal(action) is none
+  }
+
   claim Brain.choose.calls.size == 2 and Game.play.calls.size == 3
 
   for dog in Dog.all {

@@ -128,6 +128,8 @@ pub fn walking_distances(origin: Spot) -> Map<Spot, Int> {
 
 // Returns the first step of a shortest walk, or none if the walk is over or the goal is solid.
 pub fn Spot.direction_to(self, goal: Spot) -> Direction? {
+  claim if result is some(direction) { @step(direction) is not none }
+
   if self == goal or goal.is_solid() { return none }
   distances = walking_distances(goal)
   Direction.all.first_where(

@@ -1,4 +1,5 @@
-// Proves that a dog never thinks that the bone in its mouth is in a hole.
+// Proves that a dog never thinks that the bone in its mouth is in a hole, or that there's a hole
+// where nobody can dig.
 part of game
 
 pub proof fn never_buried_and_in_its_mouth(game: Game, dog: Dog, spot: Spot, bone: Bone) {
@@ -23,4 +24,11 @@ proof fn caches_stay_sane(
   }
 
   claim has_sane_caches(now.journal, dog, after)
+}
+
+proof fn holes_stay_diggable(was: Mind, now: Mind, dog: Dog, world: World, event: Event?) {
+  require knows_only_diggable_holes(was.journal)
+  require learning.remembers_what_it_watched(was, now, dog, world, event)
+  require if event is some(real) { real.deed is :picked_up(_) or real.spot.is_diggable() }
+  claim knows_only_diggable_holes(now.journal)
 }
