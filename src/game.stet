@@ -123,7 +123,6 @@ pub fn Game.new(seed: Int) -> Game {
   var world = World.new(), rng = random.new(seed)
   put_out_finds(edit world, edit rng)
   minds = [waking(world, :you), waking(world, :mabel), waking(world, :otto)]
-  prove every dog: Dog { minds[Int(dog)].journal.size == 0 }
   prove every dog: Dog { has_sane_caches(minds[Int(dog)].journal, dog, world) }
   Game { world, time: clock.start, phase: :turn_of(:you), history: [], minds, rng }
 }

@@ -147,12 +147,8 @@ pub fn fake_passes_for_burial(world: World, dog: Dog, viewer: Dog, time: Time) -
   var real = world, sham = world
   burial = real.act(dog, :bury).map(deed => Event { time, dog, spot: real.spot_of(dog), deed })
   fake = sham.act(dog, :fake).map(deed => Event { time, dog, spot: sham.spot_of(dog), deed })
-  prove every each: Dog { real.spot_of(each) == sham.spot_of(each) }
-  prove real.body(viewer) == sham.body(viewer)
   prove every landmark: Landmark { real.top_find(landmark) == sham.top_find(landmark) }
   (one, other) = (view_of(real, viewer, time, burial), view_of(sham, viewer, time, fake))
-  prove one.event == other.event
-  prove one.others == other.others
   prove one.glances == other.glances
   one == other
 }

@@ -9,9 +9,7 @@ pub fn fake_turn_passes_for_burial(game: Game, dog: Dog, viewer: Dog) -> ProofOn
 
   var real = game, sham = game
   real.play(dog, :bury)
-  prove is_turn(game, real, dog, :bury) and is_truly_recorded(game, real)
   sham.play(dog, :fake)
-  prove is_turn(game, sham, dog, :fake) and is_truly_recorded(game, sham)
   proof fake_turn_looks_alike(game, real, sham, dog, viewer)
   proof_only(identical(real.mind_of(viewer), sham.mind_of(viewer)) and real.phase == sham.phase)
 }
@@ -23,7 +21,6 @@ proof fn fake_turn_looks_alike(game: Game, real: Game, sham: Game, dog: Dog, vie
   claim identical(real.mind_of(viewer), sham.mind_of(viewer)) and real.phase == sham.phase
 
   (burial, fake) = (new_record(game, real)?.event, new_record(game, sham)?.event)
-  prove real.phase == sham.phase and real.time == sham.time
   prove every each: Dog { real.world.spot_of(each) == sham.world.spot_of(each) }
   prove real.world.body(viewer) == sham.world.body(viewer)
   prove every landmark: Landmark {
@@ -33,13 +30,7 @@ proof fn fake_turn_looks_alike(game: Game, real: Game, sham: Game, dog: Dog, vie
     }
   }
 
-  prove senses.looks_alike(real.world, sham.world, viewer)
-  prove senses.seen(burial, viewer, real.world) == senses.seen(fake, viewer, sham.world)
   senses.views_keep_secrets(real.world, sham.world, viewer, real.time, burial, fake)
   prove was_shown(game.mind_of(viewer), real.mind_of(viewer), viewer, real.world, real.time, burial)
   prove was_shown(game.mind_of(viewer), sham.mind_of(viewer), viewer, sham.world, sham.time, fake)
-  prove identical(
-    view_of(real.world, viewer, real.time, burial),
-    view_of(sham.world, viewer, sham.time, fake),
-  )
 }
