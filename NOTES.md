@@ -5,6 +5,8 @@
   without being seen. The spec names nothing that allows it, so the yard also has long grass, which
   hides a dog without blocking its view.
 - The spec doesn't say who wins. Here each bone has a worth, and the richest dog wins.
+- A dog that fakes where it knows of no bone takes that hole to be empty, though a fake uncovers
+  nothing. The reveal calls that a mistake if a bone is there. Should it believe nothing instead?
 
 ## Rules that must always hold
 1. Every bone is in exactly one place. None is lost or doubled, and no mouth or hole holds two.
@@ -13,6 +15,7 @@
 4. Nobody can tell a fake burial from a real one by watching it.
 5. The computer dogs don't cheat. They act on their own beliefs, under the same rules as I do.
 6. The reveal tells the truth: it lists every cache, and calls a belief mistaken just when it is.
+7. Until the reveal, what I'm shown depends only on what my dog has seen.
 
 ## Other rules
 The game's `help` gives the main ones. It leaves these out:
@@ -30,9 +33,8 @@ The game's `help` gives the main ones. It leaves these out:
   dog's burials until the next morning.
 - A line that can't be obeyed costs no turn.
 - The end of the input ends the week, as `quit` does, and shows the reveal. Equal scores tie.
-- The reveal gives the beliefs about holes and finds that are wrong at the end, and each square where
-  a dog misjudged who was watching at any time in the week.
+- The reveal gives the beliefs about holes and finds that are wrong at the end, and each square
+  where a dog misjudged who was watching at any time in the week.
 - A dog is wrong about its cache once another dog has dug the bone up, even if that one put it back.
-- A dog that fakes where it knows of no bone takes that hole to be empty.
 - Where a dog wrongly thinks that there's a bone, the reveal blames the fake that it watched, unless
   a bone has been dug up there since.
