@@ -70,6 +70,23 @@ test "a dog who is followed fakes first, and in the end buries anyway" {
   expect deeds(scene.let_her_play(is_followed: true)) == [:faked, :buried(:ham)]
 }
 
+test "even at nightfall, a dog doesn't bury in a hole that she knows has been robbed" {
+  var scene = with_ham(each(Temper.all), 1, your_spot: "O9")
+  _ = scene.act(:mabel, :bury)
+  bring(edit scene.world, :mabel, :rib, "K9")
+  scene.send_you_to("G5")
+  _ = scene.act(:you, :dig)
+  scene.send_you_to("F5")
+  _ = scene.act(:you, :bury)
+
+  // She comes back in time to see her ham bone come out of the wrong hole.
+  _ = helpers.walk(edit scene.world, :mabel, "G5")
+  expect scene.act(:you, :dig)?.deed == :unearthed(:ham)
+  scene.time = clock.Time { ..evening, turn: turns_per_day - 1 }
+  scene.send_you_to("O9")
+  expect scene.brain.choose(scene.mind) is :step(_)
+}
+
 // She watches from G3 while you do these things at G5, F5 and F6, and then you leave.
 fn watching_you(temper: Temper, actions: [Action]) -> Scene {
   var world = World.new()
