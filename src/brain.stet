@@ -43,6 +43,11 @@ pub fn Brain.choose(edit self, mind: Mind) -> Action {
   // It never chooses a move that the rules would refuse.
   claim if knows_only_diggable_holes(mind.journal) { mind.view.body.refusal(result) is none }
 
+  // It never hides a bone where it has dug or faked before, or has seen another dog do so.
+  claim if result is :bury {
+    every memory in mind.journal { memory.event.spot != mind.view.body.spot }
+  }
+
   body = mind.view.body
   if mind.view.time.turn == 0 { @plan = :idle }
   if body.carrying is not none {
