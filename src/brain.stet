@@ -65,7 +65,7 @@ fn Brain.hide_bone(edit self, mind: Mind) -> Action {
 
   here = mind.view.body.spot
   is_watched = not mind.view.dogs_in_sight().is_empty()
-  is_good_ground = here.is_diggable() and not mind.beliefs().has(here)
+  is_good_ground = here.is_diggable() and mind.is_fresh_ground(here)
   if is_watched { @turns_watched += 1 }
 
   if is_good_ground and @wants_to_fake(mind) {
@@ -102,12 +102,12 @@ fn Brain.is_in_a_hurry(self, mind: Mind) -> Bool {
 // others. Some chance is mixed in, so that its hideouts can't be worked out.
 fn Brain.pick_hideout(edit self, mind: Mind) -> Spot {
   here = mind.view.body.spot
-  (distances, beliefs) = (walking_distances(here), mind.beliefs())
+  distances = walking_distances(here)
   others = Dog.all.filter_map(dog => mind.last_spot_of(dog))
   costs = all_spots().filter(spot => spot.is_diggable() and spot != here).map(spot => {
     exposure = others.count(other => can_see(other, spot))
       + Landmark.all.count(landmark => landmark.spot.distance(spot) <= 1)
-    (spot, (beliefs.has(spot), distances[spot] + 5 * exposure + @rng.below(10)))
+    (spot, (not mind.is_fresh_ground(spot), distances[spot] + 5 * exposure + @rng.below(10)))
   })
 
   cheapest(costs) else panic("the yard has earth")

@@ -97,6 +97,11 @@ pub fn Mind.find_at(self, landmark: Landmark) -> Bone? {
   find
 }
 
+// Whether it remembers nothing being done at that square, not even a fake.
+pub fn Mind.is_fresh_ground(self, spot: Spot) -> Bool {
+  @journal.all(memory => memory.event.spot != spot)
+}
+
 // What it believes of each hole that it knows of. This follows from the journal alone.
 pub fn Mind.beliefs(self) -> Map<Spot, Belief> {
   // It counts a witness to a hole only if it noted that one there at the time.
