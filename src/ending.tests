@@ -99,6 +99,18 @@ test "a bone that was under a fake is told of as dug up, and not as faked" {
   expect lines(game).has(`  G4  "There's a bone here." Mabel dug it up on Monday evening.`)
 }
 
+test "faking over a bone that you don't know of gives you nothing to be wrong about" {
+  var game = Game(3)
+  go(edit game, :you, "K9")
+  go(edit game, :otto, "H1")
+  go(edit game, :otto, "G4")
+  take_turn(edit game, :otto, :bury)
+  go(edit game, :you, "G4")
+  take_turn(edit game, :you, :fake)
+  expect_section(lines(game), "What you got wrong", [])
+  expect game.mind_of(:you).beliefs().is_empty()
+}
+
 test "a find's story is of that bone, though the one below it was fetched later" {
   var game = Game(1)
   while game.time.day is :monday { take_turn(edit game, :you, :wait) }
