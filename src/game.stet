@@ -1,11 +1,11 @@
 // A week in the yard. This takes the dogs' turns in order, and shows each dog what it can see.
-part proofs/caches, proofs/fakes
+part proofs/beliefs, proofs/caches, proofs/fakes
 
 import random
 import ./cast { Bone, Dog, bone_count, dog_count }
 import ./clock { Day, Time }
 import ./learning { knows_just_what_it_sees, learns_what_it_sees }
-import ./mind { Memory, Mind, cache_at, knows_only_diggable_holes }
+import ./mind { Contents, Memory, Mind, cache_at, knows_only_diggable_holes }
 import ./senses { Event, View, can_see, can_watch, view_of }
 import ./world { Action, Place, World, moved_to, moves_and_tires, really_did }
 import ./yard { Landmark, Spot }
