@@ -5,8 +5,6 @@
   without being seen. The spec names nothing that allows it, so the yard also has long grass, which
   hides a dog without blocking its view.
 - The spec doesn't say who wins. Here each bone has a worth, and the richest dog wins.
-- A dog that fakes where it knows of no bone takes that hole to be empty, though a fake uncovers
-  nothing. The reveal calls that a mistake if a bone is there. Should it believe nothing instead?
 
 ## Rules that must always hold
 1. Every bone is in exactly one place. None is lost or doubled, and no mouth or hole holds two.
@@ -23,7 +21,8 @@ The game's `help` gives the main ones. It leaves these out:
 - A line of sight that only grazes a corner is clear, and a dog may step diagonally past a corner.
 - Nobody can dig in long grass, or at a landmark.
 - Burying in a hole that's already full swaps the bones. To an onlooker it's just a burial.
-- A fake only scratches the surface, so it neither disturbs nor discovers a bone below.
+- A fake only scratches the surface, so it neither disturbs nor discovers a bone below. The
+  faker learns nothing of what's in that hole.
 - An onlooker does see which bone is picked up or dug up, and sees when a hole is empty.
 - Finds that nobody fetches pile up, and the best is on top.
 - At night the dogs go back to their kennels, and keep what they're carrying.

@@ -136,7 +136,7 @@ spec fn is_borne_out(belief: Belief?, journal: [Memory], spot: Spot) -> Bool {
 pub spec fn grounds(journal: [Memory], spot: Spot) -> Event? {
   last = journal.last() else return none
   earlier = grounds(journal[..journal.size - 1], spot)
-  if starts_afresh(last.event, spot, earlier) { return last.event }
+  if starts_afresh(last.event, spot) { return last.event }
   has_turned_up = earlier is some(burial)
     and left_by(burial.deed) is :known(bone)
     and last.event.deed is :unearthed(found) | :swapped(_, found)
@@ -153,12 +153,9 @@ pub spec fn knows_only_diggable_holes(journal: [Memory]) -> Bool {
   every spot: Spot { grounds(journal, spot) is none or spot.is_diggable() }
 }
 
-// Any digging replaces what a dog thought of that hole, except for its own fake over a bone.
-spec fn starts_afresh(event: Event, spot: Spot, earlier: Event?) -> Bool {
-  is_over_a_bone = earlier is some(before) and left_by(before.deed) is not :nothing
-  event.spot == spot
-    and event.deed is not :picked_up(_)
-    and not (event.deed is :faked and is_over_a_bone)
+// Any digging replaces what a dog thought of that hole, except for its own fake.
+spec fn starts_afresh(event: Event, spot: Spot) -> Bool {
+  event.spot == spot and event.deed is not :picked_up(_) | :faked
 }
 
 pub spec fn left_by(deed: Deed) -> Contents {
@@ -170,7 +167,7 @@ pub spec fn left_by(deed: Deed) -> Contents {
 spec fn is_counted(journal: [Memory], spot: Spot, dog: Dog) -> Bool {
   last = journal.last() else return false
   earlier = journal[..journal.size - 1]
-  if starts_afresh(last.event, spot, grounds(earlier, spot)) { return last.witnesses.has(dog) }
+  if starts_afresh(last.event, spot) { return last.witnesses.has(dog) }
   is_counted(earlier, spot, dog)
     or (last.event.spot == spot and last.event.deed is :faked and last.witnesses.has(dog))
 }
@@ -203,13 +200,12 @@ fn revise(edit beliefs: Map<Spot, Belief>, memory: Memory) {
     :seemed_to_bury => :some_bone
     :unearthed(_) | :found_nothing => :nothing
     :faked => {
-      // A fake only scratches the surface, but it does draw eyes to whatever is below.
-      if edit beliefs.get(event.spot) is some(belief) and belief.contents is not :nothing {
+      // A fake uncovers nothing, but it does draw eyes to whatever is below.
+      if edit beliefs.get(event.spot) is some(belief) {
         add_witnesses(edit belief.witnesses, memory.witnesses)
-        return
       }
 
-      :nothing
+      return
     }
   }
 
@@ -238,11 +234,12 @@ pub spec fn is_revised(was: Belief?, now: Belief?, spot: Spot, memory: Memory) -
     return now == if has_turned_up { none } else { was }
   }
 
-  if deed is :faked and was is some(cache) and cache.contents is not :nothing {
+  if deed is :faked {
+    held = was else return now is none
     return now is some(kept)
-      and kept == Belief { ..cache, witnesses: kept.witnesses }
+      and kept == Belief { ..held, witnesses: kept.witnesses }
       and every other: Dog {
-        kept.witnesses.has(other) == (cache.witnesses.has(other) or memory.witnesses.has(other))
+        kept.witnesses.has(other) == (held.witnesses.has(other) or memory.witnesses.has(other))
       }
   }
 

@@ -3,13 +3,7 @@ part of game
 
 // Whatever a dog comes to think is in a hole is true just then, unless another's fake fooled it.
 // The first two requirements are what Game claims of every turn and every dawn.
-pub proof fn new_beliefs_are_true(
-  was: Game,
-  now: Game,
-  dog: Dog,
-  spot: Spot,
-  thought: Contents,
-) {
+pub proof fn new_beliefs_are_true(was: Game, now: Game, dog: Dog, spot: Spot, thought: Contents) {
   spec event = new_record(was, now)?.event
 
   require is_truly_recorded(was, now)
