@@ -50,6 +50,14 @@ test "dogs who share a square are all drawn" {
   expect look(Mind(view_of(world, :you, clock.start, none)))[5].starts_with("4 |@O  . ")
 }
 
+test "you aren't told that you're hidden while a dog is right next to you" {
+  var world = World.new()
+  _ = walk(edit world, :you, "G3")
+  _ = walk(edit world, :otto, "H3")
+  expect look(Mind(view_of(world, :you, clock.start, none))).last()
+    == "Monday: 30 turns, 6 digs left. You're at G3, empty-mouthed."
+}
+
 test "events are told as you saw them" {
   expect after_a_busy_morning().journal.map(tell) == [
     "You bury the spare rib at B9. You see nobody.",
