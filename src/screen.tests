@@ -58,6 +58,21 @@ test "you aren't told that you're hidden while a dog is right next to you" {
     == "Monday: 30 turns, 6 digs left. You're at G3, empty-mouthed."
 }
 
+test "you're told that you're hidden just when you're in long grass, and no dog is shown you" {
+  other = each(Dog.mabel, Dog.otto)
+  open_spots = yard.all_spots().filter(spot => not spot.is_solid())
+  var world = World.new()
+  for yours in open_spots.filter(spot => spot.ground() is :long_grass) + [at("A9"), at("H1")] {
+    _ = walk(edit world, :you, "{yours}")
+    for theirs in open_spots {
+      _ = walk(edit world, other, "{theirs}")
+      is_seen = Dog.all.any(dog => view_of(world, dog, clock.start, none).spot_of(:you) == yours)
+      expect status(Mind(view_of(world, :you, clock.start, none))).contains("hidden")
+        == (yours.ground() is :long_grass and not is_seen)
+    }
+  }
+}
+
 test "events are told as you saw them" {
   expect after_a_busy_morning().journal.map(tell) == [
     "You bury the spare rib at B9. You see nobody.",
