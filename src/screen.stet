@@ -88,8 +88,15 @@ fn status(mind: Mind) -> Text {
   turns = (turns_per_day - time.turn).with_noun("turn", "turns")
   digs = body.digs_left.with_noun("dig", "digs")
   mouth = if body.carrying is some(bone) { "with the {with_worth(bone)}" } else { "empty-mouthed" }
-  cover = if body.spot.ground() is :long_grass { "hidden at" } else { "at" }
+  cover = if is_hidden(mind) { "hidden at" } else { "at" }
   "{time.day.title}: {turns}, {digs} left. You're {cover} {body.spot}, {mouth}."
+}
+
+// A dog who can see into your patch of grass is next to it, so it's always in your sight.
+fn is_hidden(mind: Mind) -> Bool {
+  here = mind.view.body.spot
+  here.ground() is :long_grass
+    and not Dog.all.any(dog => mind.view.spot_of(dog) is some(spot) and can_see(spot, here))
 }
 
 // Tells of something that you did or watched.
