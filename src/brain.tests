@@ -25,10 +25,10 @@ fn Scene.send_you_to(edit self, name: Str) {
   _ = @act(:you, :wait)
 }
 
-// Lets her have thirty turns, and returns what she did. You may stay on her heels.
-fn Scene.let_her_play(edit self, is_followed: Bool = false) -> List<Event> {
+// Lets her have some turns, and returns what she did. You may stay on her heels.
+fn Scene.let_her_play(edit self, is_followed: Bool = false, turns: Int = 30) -> List<Event> {
   var events = List<Event>()
-  for _ in 0..30 {
+  for _ in 0..turns {
     action = @brain.choose(@mind)
     if @act(:mabel, action) is some(event) { events.push(event) }
     if is_followed {
@@ -68,6 +68,18 @@ test "a spy in the long grass doesn't make her move her bone" {
 test "a dog who is followed fakes first, and in the end buries anyway" {
   var scene = with_ham(each(Temper.all), each(0..5), your_spot: "F5")
   expect deeds(scene.let_her_play(is_followed: true)) == [:faked, :buried(:ham)]
+}
+
+test "a dog who turns up a bone in a hurried burial starts afresh with that one" {
+  var rehearsal = with_ham(:worrier, 0, your_spot: "F5")
+  hole = rehearsal.let_her_play(is_followed: true)[1].spot
+
+  var scene = with_ham(:worrier, 0, your_spot: "F5")
+  bring(edit scene.world, :otto, :marrow, "{hole}")
+  _ = scene.world.act(:otto, :bury)
+  _ = helpers.walk(edit scene.world, :otto, "O1")
+  expect deeds(scene.let_her_play(is_followed: true, turns: 6)) == [:faked, :swapped(:ham, :marrow)]
+  expect scene.let_her_play(is_followed: true, turns: 5) == []
 }
 
 test "even at nightfall, a dog doesn't bury in a hole that she knows has been robbed" {
