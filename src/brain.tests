@@ -1,5 +1,5 @@
 import ./clock
-import ./helpers { at, bring, self_play }
+import ./helpers { at, bring, each_chosen_move, sees, self_play }
 import ./senses { Event, view_of }
 import ./world { Deed, World }
 
@@ -162,4 +162,26 @@ test "over a few weeks, each computer dog fakes, raids, is fooled and moves its 
   }
 
   expect seen.size == 3 * 4
+}
+
+test "a dog buries in another's sight only at nightfall, or once it's out of patience with that bone" {
+  var hurried_swaps = 0
+  for seed in 0..40 {
+    var turns_watched = [0, 0, 0]
+    _ = each_chosen_move(seed, (game, dog, action) => {
+      body = game.world.body(dog)
+      is_watched = Dog.all.any(other => other != dog and sees(game, dog, other))
+      if is_watched and body.carrying is not none { turns_watched[Int(dog)] += 1 }
+      if action is :bury {
+        if is_watched and game.time.turn != 29 {
+          expect turns_watched[Int(dog)] > if dog is :mabel { 5 } else { 2 }
+          if game.world.buried_at(body.spot) is not none { hurried_swaps += 1 }
+        }
+
+        turns_watched[Int(dog)] = 0
+      }
+    })
+  }
+
+  expect hurried_swaps >= 10
 }

@@ -33,6 +33,11 @@ pub fn bring(edit world: World, dog: Dog, bone: Bone, name: Str) {
 
 // Plays a whole week, with a computer dog in your place too.
 pub fn self_play(seed: Int) -> Game {
+  each_chosen_move(seed, (_, _, _) => {})
+}
+
+// The same, calling `check` just before each move is made.
+pub fn each_chosen_move(seed: Int, check: fn(Game, Dog, Action)) -> Game {
   var game = Game(seed)
   var brains = [
     Brain(:you, :rogue, seed),
@@ -42,6 +47,7 @@ pub fn self_play(seed: Int) -> Game {
   while game.phase is not :over {
     if game.phase is :turn_of(dog) {
       action = brains[Int(dog)].choose(game.mind_of(dog))
+      check(game, dog, action)
       game.play(dog, action)
     } else {
       game.start_day()
