@@ -30,6 +30,8 @@ The game's `help` gives the main ones. It leaves these out:
   far off. So it may count one who made nothing out, and may miss one in the long grass.
 - A computer dog that has dug up nothing twice in a day, where it saw one dog burying, ignores that
   dog's burials until the next morning.
+- A computer dog buries in another's sight only on the day's last turn, or once it has been watched
+  with that bone for more than five turns (Mabel) or two (Otto).
 - A line that can't be obeyed costs no turn.
 - The end of the input ends the week, as `quit` does, and shows the reveal. Equal scores tie.
 - The reveal gives the beliefs about holes and finds that are wrong at the end, and each square

@@ -54,8 +54,6 @@ pub fn Brain.choose(edit self, mind: Mind) -> Action {
     return if body.digs_left > 0 { @hide_bone(mind) } else { @spy(mind) }
   }
 
-  @turns_watched = 0
-  @has_faked = false
   if @next_errand(mind) is some(errand) { @run(errand, body.spot) } else { @spy(mind) }
 }
 
@@ -76,7 +74,10 @@ fn Brain.hide_bone(edit self, mind: Mind) -> Action {
 
   has_arrived = @plan == :hide(here)
   if is_good_ground and ((has_arrived and not is_watched) or @is_in_a_hurry(mind)) {
+    // It starts afresh now, since a full hole would put another bone straight in its mouth.
     @plan = :idle
+    @turns_watched = 0
+    @has_faked = false
     return :bury
   }
 
