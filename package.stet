@@ -8,4 +8,5 @@ limits src/main.stet
   only src/seat, src/mistakes, src/ending may use src/game.stet
   only src/seat may use src/ending.stet, src/brain.stet
   only src/session may use src/seat.stet
+  only src/main may use src/session.stet
   only src/game may use src/mind.Mind.observe, src/mind.Mind.new
