@@ -3,7 +3,7 @@ import random
 import ./cast { Dog }
 import ./clock { turns_per_day }
 import ./mind { Belief, Mind, knows_only_diggable_holes }
-import ./senses { can_see, can_watch }
+import ./senses { View, can_see, can_watch }
 import ./world { Action }
 import ./yard { Landmark, Spot, all_spots, walking_distances }
 
@@ -48,6 +48,21 @@ pub fn Brain.choose(edit self, mind: Mind) -> Action {
     every memory in mind.journal { memory.event.spot != mind.view.body.spot }
   }
 
+  // It digs only where it watched a burial, or to move a bone that it thinks was seen, and
+  // always keeps a dig to bury the bone with.
+  claim if result is :dig {
+    mind.view.body.digs_left >= 2 and is_tempting(mind.beliefs().get(mind.view.body.spot))
+  }
+
+  // Alone, and able to move a bone that it thinks was seen, it makes for a hole to dig up.
+  claim if mind.view.body.carrying is none
+      and has_chance_to_rescue(mind.view, mind.beliefs(), @dog) {
+    @plan is :dig_up(hole)
+      and is_tempting(mind.beliefs().get(hole))
+      and result
+        == if mind.view.body.spot == hole { Action.dig } else { walk(mind.view.body.spot, hole) }
+  }
+
   body = mind.view.body
   if mind.view.time.turn == 0 { @plan = :idle }
   if body.carrying is not none {
@@ -55,6 +70,20 @@ pub fn Brain.choose(edit self, mind: Mind) -> Action {
   }
 
   if @next_errand(mind) is some(errand) { @run(errand, body.spot) } else { @spy(mind) }
+}
+
+spec fn is_exposed(belief: Belief?) -> Bool {
+  belief is some(held) and held.contents is :known(_) and not held.witnesses.is_empty()
+}
+
+spec fn is_tempting(belief: Belief?) -> Bool {
+  is_exposed(belief) or belief?.contents == :some_bone
+}
+
+spec fn has_chance_to_rescue(view: View, beliefs: Map<Spot, Belief>, dog: Dog) -> Bool {
+  view.body.digs_left >= 2 and view.dogs_in_sight().is_empty() and any spot: Spot {
+    is_exposed(beliefs.get(spot)) and beliefs[spot].digger == dog
+  }
 }
 
 fn Brain.hide_bone(edit self, mind: Mind) -> Action {
@@ -118,8 +147,10 @@ type Errand = fetch(Spot) | dig_up(Spot)
 
 fn Brain.next_errand(self, mind: Mind) -> Errand? {
   claim if result is some(:dig_up(spot)) {
-    mind.view.body.digs_left > 0 and mind.beliefs().has(spot)
+    mind.view.body.digs_left >= 2 and is_tempting(mind.beliefs().get(spot))
   }
+
+  claim if has_chance_to_rescue(mind.view, mind.beliefs(), @dog) { result is some(:dig_up(_)) }
 
   holes = @holes_worth_digging(mind)
 
@@ -141,6 +172,12 @@ fn Brain.next_errand(self, mind: Mind) -> Errand? {
     }
   }
 
+  prove every spot: Spot {
+    if in_sight.is_empty() and holes.get(spot)?.digger == @dog { rescues.has(spot) }
+  }
+
+  prove if has_chance_to_rescue(mind.view, mind.beliefs(), @dog) { in_sight.is_empty() }
+  prove if has_chance_to_rescue(mind.view, mind.beliefs(), @dog) { not rescues.is_empty() }
   rescue = nearest(rescues, distances).map(spot => Errand.dig_up(spot))
   raid = nearest(raids, distances).map(spot => Errand.dig_up(spot))
   forage = nearest(landmarks_to_visit(mind), distances).map(spot => Errand.fetch(spot))
@@ -154,7 +191,15 @@ fn Brain.next_errand(self, mind: Mind) -> Errand? {
 
 // These are its own caches that it thinks were witnessed, and the burials that it watched.
 fn Brain.holes_worth_digging(self, mind: Mind) -> Map<Spot, Belief> {
-  claim every spot, _ in result { mind.view.body.digs_left > 0 and mind.beliefs().has(spot) }
+  claim every spot, _ in result {
+    mind.view.body.digs_left >= 2 and is_tempting(mind.beliefs().get(spot))
+  }
+
+  claim every spot: Spot {
+    if mind.view.body.digs_left >= 2 and is_exposed(mind.beliefs().get(spot)) {
+      result.get(spot) == mind.beliefs().get(spot)
+    }
+  }
 
   if mind.view.body.digs_left < digs_to_move_a_bone { return Map() }
   var holes = mind.beliefs()
@@ -230,6 +275,7 @@ fn walk(from: Spot, to: Spot) -> Action {
 }
 
 fn nearest(spots: [Spot], distances: Map<Spot, Int>) -> Spot? {
+  claim (result is none) == spots.is_empty()
   claim if result is some(spot) { spots.has(spot) }
 
   spots.min_by(spot => distances[spot])
