@@ -1,4 +1,4 @@
-import ./helpers { each_random_turn, sees }
+import ./helpers { each_random_turn, sees, take_turn }
 
 test "a week is seven days of thirty turns, with three new finds a day" {
   var turns = 0
@@ -10,6 +10,20 @@ test "a week is seven days of thirty turns, with three new finds a day" {
   })
 
   expect turns == 7 * 30 * 3
+}
+
+test "each dawn's finds go to three different landmarks" {
+  var game = Game(each(0..6)), yesterday = World.new()
+  for day in Day.all {
+    while game.time.day != day {
+      yesterday = game.world
+      take_turn(edit game, :you, :wait)
+    }
+
+    finds = Bone.all.filter(bone => game.world.place_of(bone) != yesterday.place_of(bone))
+    places = finds.map(bone => game.world.place_of(bone))
+    expect Landmark.all.count(landmark => places.has(:lying(landmark))) == 3
+  }
 }
 
 test "no mouth or hole ever holds two bones" {

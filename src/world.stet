@@ -123,6 +123,9 @@ fn Place.owner(self) -> Dog? {
 // The dogs sleep in their kennels, and keep what they're carrying.
 pub fn World.pass_night(edit self) {
   claim @places == old @places
+  claim every dog: Dog {
+    @spot_of(dog) == dog.kennel and @body(dog).digs_left == digs_per_day
+  }
 
   @spots = kennels()
   @digs_left = [digs_per_day; dog_count]
