@@ -1,7 +1,7 @@
 import ./clock
 import ./helpers { at, bring, walk }
 import ./senses { Event, view_of }
-import ./world { Action, World }
+import ./world { Action, Deed, World }
 
 fn act(edit world: World, edit mind: Mind, dog: Dog, action: Action) {
   deed = world.act(dog, action)
@@ -50,6 +50,18 @@ test "dogs who share a square are all drawn" {
   expect look(Mind(view_of(world, :you, clock.start, none)))[5].starts_with("4 |@O  . ")
 }
 
+test "a dog who has gone out of sight leaves the map, and the panel says where he was" {
+  var world = World.new()
+  _ = walk(edit world, :otto, "H4")
+  var mind = Mind(view_of(world, :you, clock.start, none))
+  expect look(mind).any(line => line.contains("(O)"))
+
+  _ = walk(edit world, :otto, "O1")
+  act(edit world, edit mind, :you, :wait)
+  expect not look(mind).any(line => line.contains("(O)"))
+  expect panel(mind).has("Otto  H4  when last seen")
+}
+
 test "you aren't told that you're hidden while a dog is right next to you" {
   var world = World.new()
   _ = walk(edit world, :you, "G3")
@@ -81,11 +93,44 @@ test "events are told as you saw them" {
   ]
 }
 
+test "swaps, fakes, digs and fetches are each told as what they were" {
+  (dog, deed, story) = each(
+    (
+      Dog.you,
+      Deed.swapped(:rib, :ham),
+      "You bury the spare rib at G5, and turn up the ham bone (4). Mabel may have seen.",
+    ),
+    (Dog.you, Deed.faked, "You make a great show of burying something at G5. Mabel may have seen."),
+    (Dog.you, Deed.unearthed(:ham), "You dig up the ham bone (4) at G5. Mabel may have seen."),
+    (Dog.otto, Deed.unearthed(:ham), "Otto digs up the ham bone (4) at G5. Mabel may have seen."),
+    (Dog.otto, Deed.found_nothing, "Otto digs at G5, and finds nothing. Mabel may have seen."),
+    (Dog.otto, Deed.picked_up(:ham), "Otto picks up the ham bone (4) at G5."),
+  )
+  event = Event { time: clock.start, dog, spot: at("G5"), deed }
+  expect tell(Memory { event, witnesses: [:mabel] }) == story
+}
+
 test "the notes list your caches and the burials that you watched" {
   expect notes(after_a_busy_morning()) == [
     "You believe:",
     "  B9  Monday morning: your spare rib (2).",
     "  G5  Monday morning: your ham bone (4). Otto may have seen.",
     "  H4  Monday morning: Otto seemed to bury something.",
+  ]
+}
+
+test "the notes go by square, and leave out the holes that you know are empty" {
+  var world = World.new()
+  var mind = Mind(view_of(world, :you, clock.start, none))
+  bring(edit world, :you, :ham, "K9")
+  act(edit world, edit mind, :you, :bury)
+  bring(edit world, :you, :rib, "B9")
+  act(edit world, edit mind, :you, :bury)
+  act(edit world, edit mind, :you, :step(:e))
+  act(edit world, edit mind, :you, :dig)
+  expect notes(mind) == [
+    "You believe:",
+    "  B9  Monday morning: your spare rib (2). Mabel may have seen.",
+    "  K9  Monday morning: your ham bone (4).",
   ]
 }
