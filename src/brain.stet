@@ -176,8 +176,6 @@ fn Brain.next_errand(self, mind: Mind) -> Errand? {
     if in_sight.is_empty() and holes.get(spot)?.digger == @dog { rescues.has(spot) }
   }
 
-  prove if has_chance_to_rescue(mind.view, mind.beliefs(), @dog) { in_sight.is_empty() }
-  prove if has_chance_to_rescue(mind.view, mind.beliefs(), @dog) { not rescues.is_empty() }
   rescue = nearest(rescues, distances).map(spot => Errand.dig_up(spot))
   raid = nearest(raids, distances).map(spot => Errand.dig_up(spot))
   forage = nearest(landmarks_to_visit(mind), distances).map(spot => Errand.fetch(spot))
