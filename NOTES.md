@@ -1,18 +1,10 @@
 # Notes
 
 ## Open questions about the spec
-- "Never counts a witness whom it couldn't see itself" only bites if one dog can see another
-  without being seen. The spec names nothing that allows it, so the yard also has long grass, which
-  hides a dog without blocking its view.
-- The spec doesn't say who wins. Here each bone has a worth, and the richest dog wins.
 - A burial starts a hole's witnesses afresh. So if you fake in front of Otto, and later bury there
   alone, it's marked as unseen, though he expects a bone there. Should earlier witnesses still count?
-- A dog is wrong about its cache once another dog has dug the bone up, even if that one put it back,
-  since the bone has changed owner. Should "My ham bone is here" count as right instead?
 - The reveal lists misjudged witnesses by square, so two diggings on one square can put it under both
   "Otto saw" and "Otto didn't see". Should it date each one, or keep only the last?
-- Otto raids before he moves a cache that was seen, and neither dog sets out to move one with anyone
-  in sight. So such a cache can stay put for days. Should moving it always come first?
 
 ## Rules that must always hold
 1. Every bone is in exactly one place. None is lost or doubled, and no mouth or hole holds two.
@@ -24,8 +16,9 @@
 7. Until the reveal, what I'm shown depends only on what my dog has seen.
 
 ## Other rules
-The game's `help` gives the main ones. It leaves these out:
+The game's `help` gives the main ones. These add to it:
 - You move first in each turn, then Mabel, then Otto. Dogs may share a square.
+- The yard has long grass, which hides a dog without blocking its view, so sight isn't always mutual.
 - A line of sight that only grazes a corner is clear, and a dog may step diagonally past a corner.
 - Nobody can dig in long grass, or at a landmark.
 - Burying in a hole that's already full swaps the bones. To an onlooker it's just a burial.
@@ -40,10 +33,14 @@ The game's `help` gives the main ones. It leaves these out:
   dog's burials until the next morning.
 - A computer dog buries in another's sight only on the day's last turn, or once it has been watched
   with that bone for more than five turns (Mabel) or two (Otto).
+- Otto may raid before he moves a cache that was seen, and neither dog sets out to move one with
+  anyone in sight. So such a cache can stay put for days.
 - A line that can't be obeyed costs no turn.
-- The end of the input ends the week, as `quit` does, and shows the reveal. Equal scores tie.
+- The end of the input ends the week, as `quit` does, and shows the reveal.
+- Each bone has a worth, and the richest dog wins. Equal scores tie.
 - The reveal gives the beliefs about holes and finds that are wrong at the end, and each square
   where a dog misjudged who was watching at any time in the week.
+- "My ham bone is here" is wrong once a thief has dug it up, even if the thief put it back.
 - Where a dog wrongly thinks that there's a bone, the reveal blames the fake that it watched, unless
   a bone has been dug up there since.
 - The reveal's map marks only the caches. Finds that are still lying about are listed below it.
