@@ -1,3 +1,4 @@
+import crc
 import ./clock
 import ./helpers { at, bring, each_chosen_move, sees, self_play }
 import ./senses { Event, view_of }
@@ -184,4 +185,14 @@ test "a dog buries in another's sight only at nightfall, or once it's out of pat
   }
 
   expect hurried_swaps >= 10
+}
+
+// A player can go back to a week by its number, so this changes only when the dogs are meant to.
+test "in the first twenty weeks, the computer dogs make the moves that they always have" {
+  var checksum: u32 = 0
+  for seed in 0..20 {
+    _ = each_chosen_move(seed, (_, _, action) => { checksum = crc.crc32(checksum, "{action}\n") })
+  }
+
+  expect checksum == 1_559_373_533
 }
