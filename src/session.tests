@@ -109,6 +109,50 @@ test "seven rests end the week" {
   expect session.is_over()
 }
 
+// You fetch the find from the bench, and stand at H5 with Mabel in sight.
+fn at_h5(week: Int) -> Session {
+  var session = Session(week)
+  _ = session.reply_to(["n", "n", "n", "n"])
+  session
+}
+
+fn Session.wait_for(edit self, turns: Int) {
+  for _ in 0..turns { _ = @respond("wait") }
+}
+
+test "a dog who watched your fake is a witness to the cache that you later make there alone" {
+  var session = at_h5(week: 1)
+  _ = session.respond("fake")
+  session.wait_for(turns: 5)
+  expect session.reply_to(["bury"]) == ["You bury the biscuit bone at H5. You see nobody."]
+  expect session.respond("notes")
+    .has("  H5  Monday afternoon: your biscuit bone (1). Mabel may have seen.")
+  expect session.respond("s").any(line => line.starts_with("5 |") and line[24..27] == " X ")
+  expect session.finish().has("  H5  biscuit bone (1)   buried Monday afternoon, seen by nobody")
+}
+
+test "a dog who missed your digging the bone up is still a witness when you put it back" {
+  var session = at_h5(week: 1)
+  _ = session.respond("bury")
+  session.wait_for(turns: 5)
+  expect session.reply_to(["dig", "bury", "notes"])
+    .has("  H5  Monday afternoon: your biscuit bone (1). Mabel may have seen.")
+}
+
+test "a dog who watched you dig the bone up is no witness when you put it back" {
+  var session = at_h5(week: 1)
+  _ = session.reply_to(["bury", "dig"])
+  session.wait_for(turns: 4)
+  expect session.reply_to(["bury", "notes"]).has("  H5  Monday afternoon: your biscuit bone (1).")
+}
+
+test "a dog whom you saw find the hole empty is no witness to your later cache" {
+  var session = at_h5(week: 2)
+  _ = session.respond("fake")
+  session.wait_for(turns: 12)
+  expect session.reply_to(["bury", "notes"]).has("  H5  Monday afternoon: your mutton shank (3).")
+}
+
 // What you knew after each line of one day, what you were told, and what was really going on.
 data Diary { minds: List<Mind>, replies: List<List<Text>>, truth: List<Text> }
 
