@@ -109,6 +109,13 @@ pub fn Mind.beliefs(self) -> Map<Spot, Belief> {
     every dog in belief.witnesses { was_noted(@journal, spot, dog) }
   }
 
+  // A cache's witnesses are just the dogs who, for all that it knows, expect a bone there.
+  claim every spot, belief in result {
+    if belief.contents is :known(_) {
+      every dog: Dog { belief.witnesses.has(dog) == may_expect_a_bone(@journal, spot, dog) }
+    }
+  }
+
   // What it believes of each square is just what its memories of digging bear out.
   claim every spot: Spot { is_borne_out(result.get(spot), @journal, spot) }
 
@@ -120,6 +127,21 @@ pub fn Mind.beliefs(self) -> Map<Spot, Belief> {
   }
 
   beliefs
+}
+
+// That dog was noted at a burial or a fake there, and isn't known to have seen the hole dug out
+// since.
+spec fn may_expect_a_bone(journal: [Memory], spot: Spot, dog: Dog) -> Bool {
+  any at, memory in journal {
+    memory.event.spot == spot
+      and memory.event.deed is :buried(_) | :swapped(_, _) | :faked | :seemed_to_bury
+      and memory.witnesses.has(dog)
+      and every later in journal[at + 1..] {
+        not (later.event.spot == spot
+          and later.event.deed is :unearthed(_) | :found_nothing
+          and (later.event.dog == dog or later.witnesses.has(dog)))
+      }
+  }
 }
 
 spec fn is_borne_out(belief: Belief?, journal: [Memory], spot: Spot) -> Bool {

@@ -1,5 +1,6 @@
 import ./clock
-import ./helpers { at, bring, walk }
+import ./game { Game }
+import ./helpers { at, bring, each_squabbling_turn, sees, walk }
 import ./senses { Event, view_of }
 import ./world { Action, Deed, World }
 
@@ -133,4 +134,60 @@ test "the notes go by square, and leave out the holes that you know are empty" {
     "  B9  Monday morning: your spare rib (2). Mabel may have seen.",
     "  K9  Monday morning: your ham bone (4).",
   ]
+}
+
+// A model of who you think expects a bone at each square. It goes by the game, and not your mind.
+fn note_who_expects_a_bone(edit expecting: Set<(Spot, Dog)>, game: Game, event: Event) {
+  Event { dog: digger, spot, deed, .. } = event
+  is_in_view = sees(game, :you, digger) and game.world.spot_of(:you).distance(spot) <= 5
+  if deed is :picked_up(_) or not is_in_view { return }
+  for dog in [Dog.mabel, Dog.otto] {
+    is_counted =
+      dog != digger and sees(game, :you, dog) and yard.has_clear_line(game.world.spot_of(dog), spot)
+    if deed is :unearthed(_) | :found_nothing {
+      if is_counted or dog == digger { _ = expecting.swap_remove((spot, dog)) }
+    } else if is_counted {
+      expecting.add((spot, dog))
+    }
+  }
+}
+
+test "the notes and the map warn of just the dogs who may expect a bone at your cache" {
+  var safe_caches = 0, earlier_witnesses = 0
+  for seed in 0..40 {
+    var expecting = Set<(Spot, Dog)>()
+    each_squabbling_turn(seed, (before, _, game) => {
+      for record in game.history[before.history.size..] {
+        note_who_expects_a_bone(edit expecting, game, record.event)
+      }
+
+      mind = game.mind_of(:you)
+      for row in notes(mind).filter(line => line.contains(": your ")) {
+        spot = at(row[2..4])
+        dogs = Dog.all.filter(dog => expecting.has((spot, dog)))
+        for dog in Dog.all {
+          expect row.count(dog.title) == dogs.count(each => each == dog)
+        }
+
+        // A dog who stands on a cache hides its mark.
+        if Dog.all.any(dog => game.world.spot_of(dog) == spot) { continue }
+        expect look(mind)[spot.row + 2][3 * spot.column + 4]
+          == if dogs.is_empty() { 'x' } else { 'X' }
+
+        if dogs.is_empty() { safe_caches += 1 }
+        if dogs.any(dog => not was_noted_since(mind, spot, dog)) { earlier_witnesses += 1 }
+      }
+    })
+  }
+
+  // Both have to come up often, or this would show little.
+  expect safe_caches >= 100 and earlier_witnesses >= 100
+}
+
+// Whether you noted that dog at the making of your cache there, or later.
+fn was_noted_since(mind: Mind, spot: Spot, dog: Dog) -> Bool {
+  there = mind.journal.filter(memory => memory.event.spot == spot)
+  burial = there.find_last_where(memory => memory.event.deed is :buried(_) | :swapped(_, _))
+    else panic("you have a cache there")
+  there[burial..].any(memory => memory.witnesses.has(dog))
 }
