@@ -1,19 +1,19 @@
 # Notes
 
 ## Open questions about the spec
-- A burial starts a hole's witnesses afresh. So if you fake in front of Otto, and later bury there
-  alone, it's marked as unseen, though he expects a bone there. Should earlier witnesses still count?
 - The reveal lists misjudged witnesses by square, so two diggings on one square can put it under both
   "Otto saw" and "Otto didn't see". Should it date each one, or keep only the last?
 
 ## Rules that must always hold
 1. Every bone is in exactly one place. None is lost or doubled, and no mouth or hole holds two.
 2. A dog's beliefs change only through what it sees or digs up.
-3. A computer dog never counts a witness whom it couldn't see itself.
+3. A computer dog never counts a witness whom it couldn't see itself at the time. Nor do I.
 4. Nobody can tell a fake burial from a real one by watching it.
 5. The computer dogs don't cheat. They act on their own beliefs, under the same rules as I do.
 6. The reveal tells the truth: it lists every cache, and calls a belief mistaken just when it is.
 7. Until the reveal, what I'm shown depends only on what my dog has seen.
+8. A cache of mine is marked `x` only if every dog that I counted as watching a burial or a fake there
+   has since, to my knowledge, seen that hole dug out.
 
 ## Other rules
 The game's `help` gives the main ones. These add to it:
@@ -29,6 +29,11 @@ The game's `help` gives the main ones. These add to it:
 - At night the dogs go back to their kennels, and keep what they're carrying.
 - A dog counts as a witness anyone whom it can see, and who has a clear line to the digging, however
   far off. So it may count one who made nothing out, and may miss one in the long grass.
+- A dog that you counted at anyone's burial or fake is a witness to any cache that you later make on
+  that square, even by a swap or on another day. That ends only when you see it `dig` there, or count
+  it at anyone's `dig` there, whether or not a bone comes up. No dog is a witness to its own digging.
+- Those earlier witnesses show only in the mark and the notes of your own caches. The line that tells
+  of a digging, and the reveal's "seen by", speak of that digging alone.
 - A computer dog that has dug up nothing twice in a day, where it saw one dog burying, ignores that
   dog's burials until the next morning.
 - A computer dog buries in another's sight only on the day's last turn, or once it has been watched

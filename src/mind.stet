@@ -112,7 +112,9 @@ pub fn Mind.beliefs(self) -> Map<Spot, Belief> {
   // A cache's witnesses are just the dogs who, for all that it knows, expect a bone there.
   claim every spot, belief in result {
     if belief.contents is :known(_) {
-      every dog: Dog { belief.witnesses.has(dog) == may_expect_a_bone(@journal, spot, dog) }
+      every dog: Dog {
+        belief.witnesses.has(dog) == may_expect_a_bone(@journal, spot, dog)
+      }
     }
   }
 
@@ -123,10 +125,39 @@ pub fn Mind.beliefs(self) -> Map<Spot, Belief> {
   for at, memory in @journal {
     invariant every spot: Spot { is_borne_out(beliefs.get(spot), @journal[..at], spot) }
 
-    revise(edit beliefs, memory)
+    // Whoever already expects a bone at a square is a witness to a cache that's made there.
+    event = memory.event
+    witnesses = if event.deed is :buried(_) | :swapped(_, _) {
+      Dog.all.filter(dog => expects_a_bone(@journal[..at + 1], event.spot, dog))
+    } else {
+      memory.witnesses
+    }
+
+    revise(edit beliefs, event, witnesses)
+  }
+
+  prove every spot: Spot { counts_who_may_expect(@journal, spot) } by {
+    caches_count_who_may_expect(@journal, spot)
   }
 
   beliefs
+}
+
+// This goes by the last burial, fake or dig there that the dog watched, or its own last dig.
+fn expects_a_bone(journal: [Memory], spot: Spot, dog: Dog) -> Bool {
+  claim result == may_expect_a_bone(journal, spot, dog)
+
+  for memory in reverse journal {
+    if memory.event.spot != spot { continue }
+    was_watching = memory.witnesses.has(dog)
+    match memory.event.deed {
+      :buried(_) | :swapped(_, _) | :faked | :seemed_to_bury => if was_watching { return true }
+      :unearthed(_) | :found_nothing => if was_watching or memory.event.dog == dog { return false }
+      :picked_up(_) => {}
+    }
+  }
+
+  false
 }
 
 // That dog was noted at a burial or a fake there, and isn't known to have seen the hole dug out
@@ -186,12 +217,39 @@ pub spec fn left_by(deed: Deed) -> Contents {
 }
 
 // It counts those whom it noted at the digging that its belief rests on, or at a fake there since.
+// If that digging made a cache, it also counts those who already expected a bone there.
 spec fn is_counted(journal: [Memory], spot: Spot, dog: Dog) -> Bool {
   last = journal.last() else return false
   earlier = journal[..journal.size - 1]
-  if starts_afresh(last.event, spot) { return last.witnesses.has(dog) }
+  if starts_afresh(last.event, spot) {
+    return last.witnesses.has(dog)
+      or (left_by(last.event.deed) is :known(_) and may_expect_a_bone(earlier, spot, dog))
+  }
+
   is_counted(earlier, spot, dog)
     or (last.event.spot == spot and last.event.deed is :faked and last.witnesses.has(dog))
+}
+
+spec fn counts_who_may_expect(journal: [Memory], spot: Spot) -> Bool {
+  cache_at(journal, spot) is none or every dog: Dog {
+    is_counted(journal, spot, dog) == may_expect_a_bone(journal, spot, dog)
+  }
+}
+
+// While a dog believes in its cache, it remembers no later dig there.
+proof fn caches_count_who_may_expect(journal: [Memory], spot: Spot) {
+  claim counts_who_may_expect(journal, spot)
+
+  if journal.last() is some(last) {
+    earlier = journal[..journal.size - 1]
+    caches_count_who_may_expect(earlier, spot)
+    if cache_at(journal, spot) is not none {
+      prove not (last.event.spot == spot and last.event.deed is :unearthed(_) | :found_nothing)
+      prove every dog: Dog {
+        if may_expect_a_bone(earlier, spot, dog) { may_expect_a_bone(journal, spot, dog) }
+      }
+    }
+  }
 }
 
 spec fn was_noted(journal: [Memory], spot: Spot, witness: Dog) -> Bool {
@@ -204,12 +262,10 @@ pub proof fn beliefs_follow_from_the_journal(one: Mind, other: Mind) {
   claim identical(one.beliefs(), other.beliefs())
 }
 
-fn revise(edit beliefs: Map<Spot, Belief>, memory: Memory) {
+fn revise(edit beliefs: Map<Spot, Belief>, event: Event, witnesses: [Dog]) {
   claim every spot: Spot {
-    is_revised((old beliefs).get(spot), beliefs.get(spot), spot, memory)
+    is_revised((old beliefs).get(spot), beliefs.get(spot), spot, event, witnesses)
   }
-
-  event = memory.event
 
   // A bone that turns up here can't still be in the hole where the dog left it.
   if event.deed is :unearthed(found) | :swapped(_, found) {
@@ -224,19 +280,14 @@ fn revise(edit beliefs: Map<Spot, Belief>, memory: Memory) {
     :faked => {
       // A fake uncovers nothing, but it does draw eyes to whatever is below.
       if edit beliefs.get(event.spot) is some(belief) {
-        add_witnesses(edit belief.witnesses, memory.witnesses)
+        add_witnesses(edit belief.witnesses, witnesses)
       }
 
       return
     }
   }
 
-  beliefs[event.spot] = Belief {
-    contents,
-    digger: event.dog,
-    since: event.time,
-    witnesses: memory.witnesses,
-  }
+  beliefs[event.spot] = Belief { contents, digger: event.dog, since: event.time, witnesses }
 }
 
 fn add_witnesses(edit witnesses: List<Dog>, more: [Dog]) {
@@ -247,10 +298,16 @@ fn add_witnesses(edit witnesses: List<Dog>, more: [Dog]) {
   for dog in more { witnesses.push_unique(dog) }
 }
 
-// What one new memory makes of a dog's belief about one square.
-pub spec fn is_revised(was: Belief?, now: Belief?, spot: Spot, memory: Memory) -> Bool {
-  Event { time, dog, deed, .. } = memory.event
-  if spot != memory.event.spot or deed is :picked_up(_) {
+// What one new event makes of a dog's belief about one square.
+pub spec fn is_revised(
+  was: Belief?,
+  now: Belief?,
+  spot: Spot,
+  event: Event,
+  witnesses: [Dog],
+) -> Bool {
+  Event { time, dog, deed, .. } = event
+  if spot != event.spot or deed is :picked_up(_) {
     // Other holes are left alone, except for one whose bone has just turned up.
     has_turned_up = deed is :unearthed(bone) | :swapped(_, bone) and was?.contents == :known(bone)
     return now == if has_turned_up { none } else { was }
@@ -261,9 +318,9 @@ pub spec fn is_revised(was: Belief?, now: Belief?, spot: Spot, memory: Memory) -
     return now is some(kept)
       and kept == Belief { ..held, witnesses: kept.witnesses }
       and every other: Dog {
-        kept.witnesses.has(other) == (held.witnesses.has(other) or memory.witnesses.has(other))
+        kept.witnesses.has(other) == (held.witnesses.has(other) or witnesses.has(other))
       }
   }
 
-  now == Belief { contents: left_by(deed), digger: dog, since: time, witnesses: memory.witnesses }
+  now == Belief { contents: left_by(deed), digger: dog, since: time, witnesses }
 }

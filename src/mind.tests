@@ -83,6 +83,44 @@ test "faking over her own cache keeps the bone, and adds the witnesses" {
     == Belief { contents: :known(:ham), digger: :mabel, since: clock.start, witnesses: [:otto] }
 }
 
+test "whoever watched a burial or a fake is a witness to her later cache there, even in a swap" {
+  (dog, deed) = each(
+    (Dog.mabel, Deed.faked),
+    (Dog.mabel, Deed.buried(:rib)),
+    (Dog.you, Deed.faked),
+    (Dog.you, Deed.buried(:rib)),
+  )
+  var scene = Scene(mabel: "H4", you: "H4", otto: "F4")
+  scene.happen(dog, deed)
+  for other in [Dog.you, Dog.otto] { _ = walk(edit scene.world, other, "O9") }
+  scene.happen(:mabel, if deed is :faked { :buried(:ham) } else { :swapped(:ham, :rib) })
+
+  // You're no witness to your own digging.
+  expect scene.belief("H4")?.witnesses == if dog is :you { [:otto] } else { [:you, :otto] }
+}
+
+test "a dog who seems to bury where he watched her fake is still a witness to her later cache" {
+  var scene = Scene(mabel: "H4", you: "O9", otto: "H4")
+  scene.happen(:mabel, :faked)
+  scene.happen(:otto, :faked)
+  expect scene.belief("H4")?.witnesses == []
+
+  _ = walk(edit scene.world, :otto, "O9")
+  scene.happen(:mabel, :buried(:ham))
+  expect scene.belief("H4")?.witnesses == [:otto]
+}
+
+test "she remembers who watched a hole after she has given up the cache in it" {
+  var scene = Scene(mabel: "H4", you: "O9", otto: "F4")
+  scene.happen(:mabel, :buried(:ham))
+  scene.happen(:otto, :unearthed(:ham))
+  expect scene.belief("H4") is none
+
+  _ = walk(edit scene.world, :otto, "O9")
+  scene.happen(:mabel, :buried(:rib))
+  expect scene.belief("H4")?.witnesses == [:otto]
+}
+
 test "she remembers a find and a dog that have gone out of sight" {
   var scene = Scene(mabel: "H4", you: "F4", otto: "O1")
   scene.world.put_out(:ham, :bench)
