@@ -153,6 +153,53 @@ test "a dog whom you saw find the hole empty is no witness to your later cache" 
   expect session.reply_to(["bury", "notes"]).has("  H5  Monday afternoon: your mutton shank (3).")
 }
 
+fn reveal_after(week: Int, rests: Int) -> List<Text> {
+  var session = Session(week)
+  for _ in 0..rests { _ = session.respond("rest") }
+  session.finish()
+}
+
+// The rows under one of the reveal's headings.
+fn rows_under(printed: [Text], heading: Str) -> [Text] {
+  below = printed[(printed.find(heading) else panic("no such heading")) + 1..]
+  below[..below.find("") else below.size]
+}
+
+test "the reveal dates each misjudged witness, so two diggings on one square can be told apart" {
+  expect reveal_after(week: 91, rests: 2).join("\n").contains("""
+    What you got wrong
+      H5  "There's a bone here." Mabel faked it on Tuesday afternoon.
+      I6  "There's a bone here." Otto faked it on Monday afternoon.
+      J6  "There's a bone here." Otto faked it on Tuesday morning.
+      I6  Monday, turn 20: "Mabel didn't see Otto dig." Oh, but Mabel did.
+      I5  Monday, turn 22: "Mabel didn't see Otto dig." Oh, but Mabel did.
+
+    What Mabel got wrong
+      I5  "There's a bone here." Otto dug it up on Tuesday morning.
+      I6  "There's a bone here." Otto faked it on Monday afternoon.
+      F2  Monday, turn 10: "You saw me dig." It was too far to make out.
+
+    What Otto got wrong
+      F2  Monday, turn 10: "You saw Mabel dig." It was too far to make out.
+      F2  Monday, turn 14: "You saw me dig." It was too far to make out.
+      I5  Monday, turn 22: "Mabel didn't see me dig." Oh, but Mabel did.
+      I5  Tuesday, turn 8: "Mabel saw me dig." It was too far to make out.
+      J6  Tuesday, turn 10: "Mabel saw me dig." It was too far to make out.
+
+
+    """)
+}
+
+test "sleeping through week 3 gives the reveal that the README shows" {
+  printed = reveal_after(week: 3, rests: 7)
+  ottos = rows_under(printed, "What Otto got wrong")
+  expect ottos.has(`  I2  "My pig's trotter is here." Mabel dug it up on Tuesday evening.`)
+  expect ottos.has(`  I2  Monday, turn 17: "Mabel didn't see me dig." Oh, but Mabel did.`)
+  expect rows_under(printed, "What Mabel got wrong")
+    .has(`  H5  Tuesday, turn 18: "You didn't see Otto dig." Oh, but you did.`)
+  expect printed.last() == "Mabel wins, with 32 points."
+}
+
 // What you knew after each line of one day, what you were told, and what was really going on.
 data Diary { minds: List<Mind>, replies: List<List<Text>>, truth: List<Text> }
 
