@@ -1,5 +1,6 @@
 import ./helpers {
-  after_a_theft, bring, each_random_turn, each_squabbling_turn, go, sees, take_turn,
+  after_a_theft, bring, each_random_turn, each_squabbling_turn, go, rows_under, sees, self_play,
+  take_turn,
 }
 import ./yard { Landmark, all_spots, has_clear_line }
 
@@ -129,8 +130,7 @@ type Chronicle {
   thefts: Map<(Spot, Bone), Text> = Map(),
   letdowns: Map<(Dog, Spot), Text> = Map(),  // Why a burial that a dog watched has left no bone.
   fetches: Map<Bone, Text> = Map(),
-  overlooked: Set<(Dog, Dog, Spot)> = Set(),
-  imagined: Set<(Dog, Dog, Spot)> = Set(),
+  misjudgments: List<(Dog, Text)> = [],  // Who was wrong about a witness, and the row that says so.
 }
 
 fn Chronicle.note(edit self, game: Game, event: Event) {
@@ -161,11 +161,18 @@ fn Chronicle.note(edit self, game: Game, event: Event) {
     }
   }
 
+  label = "{spot} {time.day.title}, turn {time.turn + 1}:"
   for judge in watchers + [dog] {
+    digger = if judge == dog { "me" } else { ["you", "Mabel", "Otto"][Int(dog)] }
     for other in Dog.all.filter(each => each != judge and each != dog) {
       is_counted = sees(game, judge, other) and has_clear_line(game.world.spot_of(other), spot)
-      if watchers.has(other) and not is_counted { @overlooked.add((judge, other, spot)) }
-      if is_counted and not watchers.has(other) { @imagined.add((judge, other, spot)) }
+      story = match (is_counted, watchers.has(other)) {
+        (false, true) => "\"{other.title} didn't see {digger} dig.\" Oh, but {name(other)} did."
+        (true, false) => "\"{other.title} saw {digger} dig.\" It was too far to make out."
+        else => continue
+      }
+
+      @misjudgments.push((judge, "{label} {story}"))
     }
   }
 }
@@ -210,28 +217,16 @@ fn Chronicle.mistakes_of(self, game: Game, dog: Dog) -> List<Text> {
     }
   }
 
-  for other in Dog.all {
-    if squares_in(@overlooked, dog, other) is some(list) {
-      rows.push("-- \"{other.title} didn't see the digging at {list}.\" Oh, but {name(other)} did.")
-    }
-
-    if squares_in(@imagined, dog, other) is some(list) {
-      rows.push("-- \"{other.title} saw the digging at {list}.\" It was too far to make out.")
-    }
+  for (judge, row) in @misjudgments {
+    if judge == dog { rows.push(row) }
   }
 
   rows
 }
 
-fn squares_in(misjudged: Set<(Dog, Dog, Spot)>, judge: Dog, other: Dog) -> Text? {
-  spots = in_reading_order().filter(spot => misjudged.has((judge, other, spot)))
-  if spots.is_empty() { none } else { spots.map(spot => "{spot}").join(", ") }
-}
-
 // Expects these rows under the heading, however they're padded and wrapped.
 fn expect_section(printed: [Text], heading: Str, rows: [Text]) {
-  below = printed[(printed.find(heading) else panic("no such heading")) + 1..]
-  words = below[..below.find("") else below.size].join(" ").words().list().join(" ")
+  words = rows_under(printed, heading).join(" ").words().list().join(" ")
   expect words == if rows.is_empty() { "Nothing at all." } else { rows.join(" ") }
 }
 
@@ -262,7 +257,30 @@ test "whenever the week is ended, each story in the reveal is the one that a chr
     expect told.count(row => row.contains(kind)) >= 10
   }
 
+  for digger in ["me", "you", "Mabel", "Otto"] {
+    expect told.count(row => row.contains(" {digger} dig.")) >= 10
+  }
+
   expect told.count(row => row.contains("There's a bone") and row.contains("dug it up")) >= 10
+}
+
+// This reads only the printed rows, as a player would.
+test "no two of a dog's mistakes are about the same thing, so none can contradict another" {
+  for seed in 0..20 {
+    printed = lines(self_play(seed))
+    for dog in Dog.all {
+      var subjects = Set<Text>()
+      for row in rows_under(printed, "What {name(dog)} got wrong") {
+        [label, thought, _] = row.split('"').list() else continue
+
+        // A row is about what's at a square, or else about one witness to one digging.
+        is_dated = label.contains(", turn ")
+        subject = if is_dated { label + thought.replace("didn't see", "saw") } else { label }
+        expect not subjects.has(subject)
+        subjects.add(subject)
+      }
+    }
+  }
 }
 
 test "the richest dog wins, and equals tie" {

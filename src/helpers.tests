@@ -7,6 +7,12 @@ import ./yard { Landmark, Spot, has_clear_line }
 
 pub fn at(name: Str) -> Spot { Spot.parse(name) else panic("no such square") }
 
+// The rows under one of the reveal's headings.
+pub fn rows_under(printed: [Text], heading: Str) -> [Text] {
+  below = printed[(printed.find(heading) else panic("no such heading")) + 1..]
+  below[..below.find("") else below.size]
+}
+
 // The rule of sight, in the words of the help text.
 pub fn sees(game: Game, viewer: Dog, other: Dog) -> Bool {
   (eye, spot) = (game.world.spot_of(viewer), game.world.spot_of(other))

@@ -1,6 +1,6 @@
 import ./cast { Dog }
 import ./clock
-import ./helpers { at }
+import ./helpers { at, rows_under }
 import ./world { Deed }
 import ./yard { Direction, Landmark, Spot }
 
@@ -157,12 +157,6 @@ fn reveal_after(week: Int, rests: Int) -> List<Text> {
   var session = Session(week)
   for _ in 0..rests { _ = session.respond("rest") }
   session.finish()
-}
-
-// The rows under one of the reveal's headings.
-fn rows_under(printed: [Text], heading: Str) -> [Text] {
-  below = printed[(printed.find(heading) else panic("no such heading")) + 1..]
-  below[..below.find("") else below.size]
 }
 
 test "the reveal dates each misjudged witness, so two diggings on one square can be told apart" {
