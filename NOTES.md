@@ -1,8 +1,7 @@
 # Notes
 
 ## Open questions about the spec
-- The reveal lists misjudged witnesses by square, so two diggings on one square can put it under both
-  "Otto saw" and "Otto didn't see". Should it date each one, or keep only the last?
+None.
 
 ## Rules that must always hold
 1. Every bone is in exactly one place. None is lost or doubled, and no mouth or hole holds two.
@@ -14,6 +13,8 @@
 7. Until the reveal, what I'm shown depends only on what my dog has seen.
 8. A cache of mine is marked `x` only if every dog that I counted as watching a burial or a fake there
    has since, to my knowledge, seen that hole dug out.
+9. The reveal gives every misjudged witness once, and no others, and no two of its rows contradict
+   each other.
 
 ## Other rules
 The game's `help` gives the main ones. These add to it:
@@ -43,8 +44,11 @@ The game's `help` gives the main ones. These add to it:
 - A line that can't be obeyed costs no turn.
 - The end of the input ends the week, as `quit` does, and shows the reveal.
 - Each bone has a worth, and the richest dog wins. Equal scores tie.
-- The reveal gives the beliefs about holes and finds that are wrong at the end, and each square
-  where a dog misjudged who was watching at any time in the week.
+- The reveal gives the beliefs about holes and finds that are wrong at the end. Each dog's section
+  then ends with a row for each digging in the week and each witness to it that the dog misjudged, in
+  the order of the diggings, and for one digging in the order you, Mabel, Otto.
+- Such a row gives the square, the day and the turn, from 1 to 30. It says "dig" of a burial or a fake
+  too, and calls the digger "me" if that's the dog whose thought it is.
 - "My ham bone is here" is wrong once a thief has dug it up, even if the thief put it back.
 - Where a dog wrongly thinks that there's a bone, the reveal blames the fake that it watched, unless
   a bone has been dug up there since.

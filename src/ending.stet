@@ -80,8 +80,8 @@ fn mistakes_of(game: Game, dog: Dog) -> List<Text> {
     rows.append(wrapped_row("{landmark.spot}", story))
   }
 
-  for witness in Dog.all.filter(other => other != dog) {
-    rows.append(wrong_witness(witness, mistakes.misjudged(game, dog, witness)))
+  for mistake in mistakes.misjudged(game, dog) {
+    rows.append(wrapped_row("{mistake.digging.spot}", wrong_witness(dog, mistake)))
   }
 
   section("What {name(dog)} got wrong", rows)
@@ -117,19 +117,15 @@ fn corrected(thought: Str, event: Event, what_it_did: Str) -> Text {
   "\"{thought}.\" {event.dog.title} {what_it_did} on {event.time}."
 }
 
-fn wrong_witness(witness: Dog, found: Misjudged) -> List<Text> {
-  var rows = List<Text>()
-  if not found.overlooked.is_empty() {
-    thought = "{witness.title} didn't see the digging at {squares(found.overlooked)}"
-    rows.append(wrapped_row("--", "\"{thought}.\" Oh, but {name(witness)} did."))
+fn wrong_witness(dog: Dog, mistake: Misjudged) -> Text {
+  Misjudged { digging, witness, was_watching } = mistake
+  date = "{digging.time.day.title}, turn {digging.time.turn + 1}"
+  digger = if digging.dog == dog { "me" } else { name(digging.dog) }
+  if was_watching {
+    "{date}: \"{witness.title} didn't see {digger} dig.\" Oh, but {name(witness)} did."
+  } else {
+    "{date}: \"{witness.title} saw {digger} dig.\" It was too far to make out."
   }
-
-  if not found.imagined.is_empty() {
-    thought = "{witness.title} saw the digging at {squares(found.imagined)}"
-    rows.append(wrapped_row("--", "\"{thought}.\" It was too far to make out."))
-  }
-
-  rows
 }
 
 fn verdict(world: World) -> Text {
@@ -191,5 +187,3 @@ fn wrapped_row(label: Str, text: Str) -> List<Text> {
   rows = wrapping.at_spaces(text, F64(line_width - 6), word => F64(word.size))
   List.filled_by(rows.size, at => "  {if at == 0 { label } else { "  " }}  {rows[at]}")
 }
-
-fn squares(spots: [Spot]) -> Text { spots.map(spot => "{spot}").sorted().join(", ") }

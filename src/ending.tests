@@ -45,14 +45,14 @@ test "the reveal tells of a theft and a fake" {
     What you got wrong
       G4  "There's a bone here." Otto faked it on Wednesday afternoon.
       G5  "My pig's trotter is here." Otto dug it up on Tuesday afternoon.
-      --  "Mabel saw the digging at G4." It was too far to make out.
-      --  "Otto didn't see the digging at G5." Oh, but Otto did.
+      G5  Monday, turn 20: "Otto didn't see me dig." Oh, but Otto did.
+      G4  Wednesday, turn 16: "Mabel saw Otto dig." It was too far to make out.
 
     What Mabel got wrong
       Nothing at all.
 
     What Otto got wrong
-      --  "Mabel saw the digging at G4." It was too far to make out.
+      G4  Wednesday, turn 16: "Mabel saw me dig." It was too far to make out.
 
     You win, with 5 points. Good dog!
     """

@@ -2,6 +2,7 @@
 import ./cast { Bone, Dog }
 import ./game { Game, Record }
 import ./mind { Contents, Memory, Mind }
+import ./senses { Event }
 import ./world { World }
 import ./yard { Landmark, Spot, all_spots }
 
@@ -49,19 +50,21 @@ pub fn vanished_finds(world: World, mind: Mind) -> List<(Landmark, Bone)> {
   })
 }
 
-// Where one dog was wrong about what another had seen of the digging.
-pub data Misjudged { overlooked: List<Spot>, imagined: List<Spot> }
+// A dog who watched a digging and wasn't counted, or who was counted and made nothing out.
+pub data Misjudged { digging: Event, witness: Dog, was_watching: Bool }
 
-pub fn misjudged(game: Game, dog: Dog, witness: Dog) -> Misjudged {
-  require witness != dog
-
-  var found = Misjudged { overlooked: [], imagined: [] }
+// These go in the order of the diggings, and then of the witnesses.
+pub fn misjudged(game: Game, dog: Dog) -> List<Misjudged> {
+  var found = List<Misjudged>()
   for memory in game.mind_of(dog).journal {
     if memory.event.deed is :picked_up(_) { continue }
-    was_counted = memory.witnesses.has(witness)
-    was_watching = record_of(game, memory).watchers.has(witness)
-    if was_watching and not was_counted { found.overlooked.push_unique(memory.event.spot) }
-    if was_counted and not was_watching { found.imagined.push_unique(memory.event.spot) }
+    watchers = record_of(game, memory).watchers
+    for witness in Dog.all.filter(other => other != dog) {
+      was_watching = watchers.has(witness)
+      if was_watching != memory.witnesses.has(witness) {
+        found.push(Misjudged { digging: memory.event, witness, was_watching })
+      }
+    }
   }
 
   found

@@ -15,9 +15,9 @@ test "seeing a hole dug open puts a mistake right" {
 }
 
 test "you overlooked the dog in the grass, and counted the one who was too far off" {
-  game = after_a_theft()
-  expect misjudged(game, :you, :otto) == Misjudged { overlooked: [at("G5")], imagined: [] }
-  expect misjudged(game, :you, :mabel) == Misjudged { overlooked: [], imagined: [at("G4")] }
+  found = misjudged(after_a_theft(), :you)
+  expect found.map(mistake => (mistake.digging.spot, mistake.witness, mistake.was_watching))
+    == [(at("G5"), Dog.otto, true), (at("G4"), Dog.mabel, false)]
 }
 
 test "a find that's fetched behind your back has vanished" {
