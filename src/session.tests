@@ -153,6 +153,20 @@ test "a dog whom you saw find the hole empty is no witness to your later cache" 
   expect session.reply_to(["bury", "notes"]).has("  H5  Monday afternoon: your mutton shank (3).")
 }
 
+test "your burial is told before a dog who then comes into sight" {
+  var session = at_h5(week: 1)
+  _ = session.respond("bury")
+  session.wait_for(turns: 5)
+  expect session.reply_to(["dig", "bury"])
+    == ["You bury the biscuit bone at H5. You see nobody.", "Mabel comes into sight at H4."]
+}
+
+test "your fetch is told before a dog who then comes into sight" {
+  var session = Session(1)
+  expect session.reply_to(["n", "n", "n"])
+    == ["You pick up the biscuit bone (1) at H6.", "Mabel comes into sight at D2."]
+}
+
 fn reveal_after(week: Int, rests: Int) -> List<Text> {
   var session = Session(week)
   for _ in 0..rests { _ = session.respond("rest") }
