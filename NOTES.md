@@ -19,6 +19,7 @@ None.
 ## Other rules
 The game's `help` gives the main ones. These add to it:
 - You move first in each turn, then Mabel, then Otto. Dogs may share a square.
+- A turn is told in this order: what you did, who came into sight, what the others did, and the finds.
 - The yard has long grass, which hides a dog without blocking its view, so sight isn't always mutual.
 - A line of sight that only grazes a corner is clear, and a dog may step diagonally past a corner.
 - Nobody can dig in long grass, or at a landmark.
