@@ -240,15 +240,8 @@ spec fn counts_who_may_expect(journal: [Memory], spot: Spot) -> Bool {
 proof fn caches_count_who_may_expect(journal: [Memory], spot: Spot) {
   claim counts_who_may_expect(journal, spot)
 
-  if journal.last() is some(last) {
-    earlier = journal[..journal.size - 1]
-    caches_count_who_may_expect(earlier, spot)
-    if cache_at(journal, spot) is not none {
-      prove not (last.event.spot == spot and last.event.deed is :unearthed(_) | :found_nothing)
-      prove every dog: Dog {
-        if may_expect_a_bone(earlier, spot, dog) { may_expect_a_bone(journal, spot, dog) }
-      }
-    }
+  if not journal.is_empty() {
+    caches_count_who_may_expect(journal[..journal.size - 1], spot)
   }
 }
 
