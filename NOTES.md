@@ -6,7 +6,7 @@ None.
 ## Rules that must always hold
 1. Every bone is in exactly one place. None is lost or doubled, and no mouth or hole holds two.
 2. A dog's beliefs change only through what it sees or digs up.
-3. A computer dog never counts a witness whom it couldn't see itself at the time. Nor do I.
+3. No dog, mine included, counts a witness whom it couldn't see itself at the time.
 4. Nobody can tell a fake burial from a real one by watching it.
 5. The computer dogs don't cheat. They act on their own beliefs, under the same rules as I do.
 6. The reveal tells the truth: it lists every cache, and calls a belief mistaken just when it is.
@@ -36,6 +36,7 @@ The game's `help` gives the main ones. These add to it:
   it at anyone's `dig` there, whether or not a bone comes up. No dog is a witness to its own digging.
 - Those earlier witnesses show only in the mark and the notes of your own caches. The line that tells
   of a digging, and the reveal's "seen by", speak of that digging alone.
+- The notes name a new cache's witnesses as Mabel and then Otto. One that a later fake adds goes last.
 - A computer dog that has dug up nothing twice in a day, where it saw one dog burying, ignores that
   dog's burials until the next morning.
 - A computer dog buries in another's sight only on the day's last turn, or once it has been watched
