@@ -11,15 +11,20 @@ None.
 5. The computer dogs don't cheat. They act on their own beliefs, under the same rules as I do.
 6. The reveal tells the truth: it lists every cache, and calls a belief mistaken just when it is.
 7. Until the reveal, what I'm shown depends only on what my dog has seen.
-8. A cache of mine is marked `x` only if every dog that I counted as watching a burial or a fake there
-   has since, to my knowledge, seen that hole dug out.
+8. A cache of mine is marked `x` only if every dog that I counted there, as a passer-by or as watching
+   a burial or a fake, has since, to my knowledge, seen that hole dug out.
 9. The reveal gives every misjudged witness once, and no others, and no two of its rows contradict
    each other.
+10. Loose earth tells a dog only that someone dug there that day: never who, nor whether there's a bone.
+11. No dog notices loose earth that isn't there, or from more than one square away.
+12. No dog counts a passer-by whom it couldn't see, or at a square that it didn't know to be loose.
 
 ## Other rules
 The game's `help` gives the main ones. These add to it:
 - You move first in each turn, then Mabel, then Otto. Dogs may share a square.
-- A turn is told in this order: what you did, who came into sight, what the others did, and the finds.
+- A turn is told in this order: what you did, the loose earth that you noticed, who came into sight,
+  what the others did, who is nosing around your caches, and the finds. Lines of noticing or of nosing
+  go in the notes' order of squares, and then Mabel before Otto. Both interrupt any order but `rest`.
 - The yard has long grass, which hides a dog without blocking its view, so sight isn't always mutual.
 - A line of sight that only grazes a corner is clear, and a dog may step diagonally past a corner.
 - Nobody can dig in long grass, or at a landmark.
@@ -36,9 +41,28 @@ The game's `help` gives the main ones. These add to it:
   it at anyone's `dig` there, whether or not a bone comes up. No dog is a witness to its own digging.
 - Those earlier witnesses show only in the mark and the notes of your own caches. The line that tells
   of a digging, and the reveal's "seen by", speak of that digging alone.
-- The notes name a new cache's witnesses as Mabel and then Otto. One that a later fake adds goes last.
+- The notes name a new cache's witnesses as Mabel and then Otto. One that's added later goes last.
+- Every digging leaves loose earth until nightfall. A dog on or beside the square notices it, unless it
+  already knows that it's loose: it did or watched a digging there, or noticed it, that day.
+- Noticing puts a suspicion (`o`) in place of whatever the dog thought, even a `?` or an older suspicion.
+  That lasts until it buries or digs there, or watches another's digging there. Its note gives the latest
+  noticing and names nobody, even after your own fake there.
+- Noticing over its own cache leaves a dog believing in its bone, but the cache counts as seen (`X`) for
+  as long as it lasts. If that bone turns up elsewhere, the cache is forgotten and leaves no suspicion.
+- A dog counts as a passer-by any dog that it sees on or beside a square that it knows is loose, unless
+  it saw that dog digging there, or already counted it there in any way, that day. A passer-by is a
+  witness to its cache there, present or later, as if it had watched a fake. The note on a `?` doesn't
+  name passers-by.
+- Nosing is told when a passer-by is a new witness to a cache that you have at that moment, even if the
+  cache is dug up later in the same turn.
 - A computer dog that has dug up nothing twice in a day, where it saw one dog burying, ignores that
-  dog's burials until the next morning.
+  dog's burials until the next morning. Finding nothing under a suspicion counts against no dog.
+- A computer dog never buries where it has noticed loose earth, on any day. It fakes only where it might
+  bury, or the square would give the fake away.
+- With an empty mouth, two digs and no other errand, a computer dog makes for the suspicion that's the
+  shortest walk away, and digs there, whoever is in sight. Any other errand that comes up goes first.
+- With no suspicion either, Mabel lies in the grass. Otto makes for the nearest diggable square that he
+  hasn't been on or beside that day, picking among equals by chance. If there's none, he lies in the grass.
 - A computer dog buries in another's sight only on the day's last turn, or once it has been watched
   with that bone for more than five turns (Mabel) or two (Otto).
 - Otto may raid before he moves a cache that was seen, and neither dog sets out to move one with
@@ -54,4 +78,7 @@ The game's `help` gives the main ones. These add to it:
 - "My ham bone is here" is wrong once a thief has dug it up, even if the thief put it back.
 - Where a dog wrongly thinks that there's a bone, the reveal blames the fake that it watched, unless
   a bone has been dug up there since.
+- A suspicion is a mistake just if its hole is empty at the end. The reveal blames the last dig that
+  brought a bone up there since the noticing, or else the last digging before the noticing.
+- "Seen by" and the rows about misjudged witnesses speak only of watching a digging, not of passers-by.
 - The reveal's map marks only the caches. Finds that are still lying about are listed below it.
