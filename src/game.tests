@@ -1,4 +1,5 @@
-import ./helpers { each_random_turn, sees, take_turn }
+import crc
+import ./helpers { each_chosen_move, each_random_turn, sees, take_turn }
 
 test "a week is seven days of thirty turns, with three new finds a day" {
   var turns = 0
@@ -24,6 +25,26 @@ test "each dawn's finds go to three different landmarks" {
     places = finds.map(bone => game.world.place_of(bone))
     expect Landmark.all.count(landmark => places.has(:lying(landmark))) == 3
   }
+}
+
+// A player can go back to a week by its number, so this holds however the dogs come to play.
+test "the first twenty weeks have the finds that they always have" {
+  var checksum: u32 = 0
+  for seed in 0..20 {
+    var found = Set<Bone>()
+    _ = each_chosen_move(seed, (game, _, _) => {
+      for bone in Bone.all {
+        if game.world.place_of(bone) is :lying(landmark) and not found.has(bone) {
+          found.add(bone)
+          checksum = crc.crc32(checksum, "{game.time} {bone} {landmark}\n")
+        }
+      }
+    })
+
+    expect found.size == bone_count
+  }
+
+  expect checksum == 4_205_600_916
 }
 
 test "no mouth or hole ever holds two bones" {
