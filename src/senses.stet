@@ -17,7 +17,8 @@ pub data View {
   body: Body,
   others: [Spot?; dog_count],  // Where each other dog is, if it's in sight.
   glances: List<Glance>,
-  event: Event?,  // What it has just done, or watched another dog do.
+  loose_earth: List<Spot>,  // It all looks alike, and its order says nothing of who dug first.
+  event: Event?,            // What it has just done, or watched another dog do.
 }
 
 pub fn View.spot_of(self, dog: Dog) -> Spot? { @others[Int(dog)] }
@@ -57,6 +58,12 @@ pub fn view_of(world: World, viewer: Dog, time: Time, event: Event?) -> View {
     }
   }
 
+  // It sees loose earth just from that square or the eight around it.
+  claim every spot: Spot {
+    result.loose_earth.has(spot)
+      == (world.is_loose(spot) and world.spot_of(viewer).distance(spot) <= 1)
+  }
+
   // It learns of an event just if it did it, or was near enough to watch.
   claim (result.event is not none)
     == (event is some(happened)
@@ -74,6 +81,7 @@ pub fn view_of(world: World, viewer: Dog, time: Time, event: Event?) -> View {
     glances: Landmark.all
       .filter(landmark => can_see(eye, landmark.spot))
       .map(landmark => Glance { landmark, find: world.top_find(landmark) }),
+    loose_earth: eye.surroundings().filter(spot => world.is_loose(spot)),
     event: if event is some(happened) { as_seen_by(happened, viewer, eye) } else { none },
   }
 }
@@ -118,10 +126,14 @@ pub proof fn views_keep_secrets(
   prove first.glances == second.glances
 }
 
-// Whether two worlds agree on the viewer's own body, and on each dog and landmark in its sight.
+// Whether two worlds agree on the viewer's own body, on which earth is loose around it, and on each
+// dog and landmark in its sight.
 pub spec fn looks_alike(one: World, other: World, viewer: Dog) -> Bool {
   eye = one.spot_of(viewer)
   one.body(viewer) == other.body(viewer)
+    and every spot: Spot {
+      if eye.distance(spot) <= 1 { one.is_loose(spot) == other.is_loose(spot) }
+    }
     and every dog: Dog {
       one.spot_of(dog) == other.spot_of(dog)
         or not (can_see(eye, one.spot_of(dog)) or can_see(eye, other.spot_of(dog)))

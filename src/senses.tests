@@ -49,3 +49,37 @@ test "a hedge hides the dog, the digging and the finds" {
   expect view.glances
     == [Glance { landmark: :door, find: none }, Glance { landmark: :gate, find: none }]
 }
+
+test "loose earth is seen only from its square or the eight around it, long grass included" {
+  var world = World.new()
+  _ = walk(edit world, :you, "C8")
+  _ = world.act(:you, :fake)
+  near = ["B7", "C7", "B8", "C8", "D8", "B9", "C9", "D9"].map(at)  // D7 is a hedge.
+  for spot in all_spots().filter(each => not each.is_solid()) {
+    _ = walk(edit world, :otto, "{spot}")
+    expect view_of(world, :otto, clock.start, none).loose_earth
+      == if near.has(spot) { [at("C8")] } else { [] }
+  }
+}
+
+// What Otto sees from C7, after a dog has done the same at each of these squares and gone home.
+fn ottos_view_after(dog: Dog, action: Action, squares: [Str]) -> View {
+  var world = World.new()
+  for index, name in squares {
+    if action is :bury { bring(edit world, dog, Bone.all[index], name) }
+    _ = walk(edit world, dog, name)
+    _ = world.act(dog, action)
+  }
+
+  _ = walk(edit world, dog, "{dog.kennel}")
+  _ = walk(edit world, :otto, "C7")
+  view_of(world, :otto, clock.start, none)
+}
+
+test "loose earth looks the same whoever dug, in whatever order, and with a bone or without" {
+  view = ottos_view_after(each(Dog.you, Dog.mabel), each(Action.bury, Action.fake, Action.dig), [
+    "B8", "C8",
+  ])
+  expect view.loose_earth.size == 2
+  expect view == ottos_view_after(:you, :bury, ["C8", "B8"])
+}

@@ -1,4 +1,5 @@
-// What's really so: where each dog and each bone is, and what an action does to them.
+// What's really so: where each dog and each bone is, which earth is loose, and what an action does
+// to them.
 import ./cast { Bone, Dog, bone_count, dog_count }
 import ./yard { Direction, Landmark, Spot }
 
@@ -45,12 +46,17 @@ pub type World {
   places: [Place; bone_count],
   spots: [Spot; dog_count],
   digs_left: [Digs; dog_count],
+  loose_earth: Set<Spot> = Set(),
 }
   // No mouth or hole holds two bones.
   claim every one: Bone {
     every other: Bone {
       if is_same_mouth_or_hole(@places[Int(one)], @places[Int(other)]) { one == other }
     }
+  }
+
+  claim every spot: Spot {
+    if @loose_earth.has(spot) { spot.is_diggable() }
   }
 
 spec fn is_same_mouth_or_hole(one: Place, other: Place) -> Bool {
@@ -63,6 +69,7 @@ spec fn is_same_mouth_or_hole(one: Place, other: Place) -> Bool {
 
 pub fn World.new() -> World {
   claim every bone: Bone { result.place_of(bone) is :indoors }
+  claim every spot: Spot { not result.is_loose(spot) }
 
   World { places: [:indoors; bone_count], spots: kennels(), digs_left: [digs_per_day; dog_count] }
 }
@@ -72,6 +79,8 @@ fn kennels() -> [Spot; dog_count] { [Dog.you.kennel, Dog.mabel.kennel, Dog.otto.
 pub fn World.place_of(self, bone: Bone) -> Place { @places[Int(bone)] }
 
 pub fn World.spot_of(self, dog: Dog) -> Spot { @spots[Int(dog)] }
+
+pub fn World.is_loose(self, spot: Spot) -> Bool { @loose_earth.has(spot) }
 
 pub fn World.body(self, dog: Dog) -> Body {
   Body { spot: @spot_of(dog), carrying: @carried_by(dog), digs_left: @digs_left[Int(dog)] }
@@ -120,13 +129,16 @@ fn Place.owner(self) -> Dog? {
   }
 }
 
-// The dogs sleep in their kennels, and keep what they're carrying.
+// The dogs sleep in their kennels, and keep what they're carrying. The earth settles.
 pub fn World.pass_night(edit self) {
   claim @places == old @places
   claim every dog: Dog {
     @spot_of(dog) == dog.kennel and @body(dog).digs_left == digs_per_day
   }
 
+  claim every spot: Spot { not @is_loose(spot) }
+
+  @loose_earth = Set()
   @spots = kennels()
   @digs_left = [digs_per_day; dog_count]
 }
@@ -178,8 +190,19 @@ pub fn World.act(edit self, dog: Dog, action: Action) -> Deed? {
 
   claim moves_and_tires(old self, self, dog, action)
 
+  // Every digging leaves loose earth on its square, and nothing else does.
+  claim every square: Spot {
+    @is_loose(square)
+      == ((old self).is_loose(square)
+        or (action is :bury | :fake | :dig and square == @spot_of(dog)))
+  }
+
   spot = @spot_of(dog)
-  if action is :bury | :fake | :dig { @digs_left[Int(dog)] -= 1 }
+  if action is :bury | :fake | :dig {
+    @digs_left[Int(dog)] -= 1
+    @loose_earth.add(spot)
+  }
+
   match action {
     :step(direction) => {
       @spots[Int(dog)] = spot.step(direction) else panic("a blocked step is refused")

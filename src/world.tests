@@ -59,3 +59,27 @@ test "what can't be done is refused" {
   expect Body { ..empty, carrying: :ham }.refusal(:dig) == :mouth_full
   expect Body { ..empty, spot: at(each("G3", "H1")) }.refusal(:dig) == :hard_ground
 }
+
+test "every digging leaves loose earth on its square until nightfall" {
+  var world = World.new()
+  if each(true, false) {
+    bring(edit world, :otto, :rib, "F6")
+    _ = world.act(:otto, :bury)
+    world.pass_night()
+  }
+
+  action = each(Action.bury, Action.fake, Action.dig)
+  if action is :bury {
+    bring(edit world, :you, :ham, "F6")
+  } else {
+    _ = walk(edit world, :you, "F6")
+  }
+
+  expect world.loose_earth.is_empty()
+
+  _ = world.act(:you, action)
+  expect world.loose_earth == Set.of([at("F6")])
+
+  world.pass_night()
+  expect world.loose_earth.is_empty()
+}

@@ -84,6 +84,15 @@ pub fn Spot.distance(self, other: Spot) -> Int {
   max((@column - other.column).abs(), (@row - other.row).abs())
 }
 
+pub fn Spot.is_on_or_beside(self, other: Spot) -> Bool { @distance(other) <= 1 }
+
+// This square and those around it.
+pub fn Spot.surroundings(self) -> List<Spot> {
+  claim every spot: Spot { result.has(spot) == (@distance(spot) <= 1) }
+
+  all_spots().filter(spot => @is_on_or_beside(spot))
+}
+
 // Returns the next square in that direction, or none if it's solid or beyond the fence.
 pub fn Spot.step(self, direction: Direction) -> Spot? {
   next = Spot {
