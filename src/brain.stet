@@ -55,8 +55,7 @@ pub fn Brain.choose(edit self, mind: Mind) -> Action {
   }
 
   // Alone, and able to move a bone that it thinks was seen, it makes for a hole to dig up.
-  claim if mind.view.body.carrying is none
-      and has_chance_to_rescue(mind.view, mind.beliefs(), @dog) {
+  claim if mind.view.body.carrying is none and has_chance_to_rescue(mind.view, mind.beliefs()) {
     @plan is :dig_up(hole)
       and is_tempting(mind.beliefs().get(hole))
       and result
@@ -77,13 +76,13 @@ spec fn is_exposed(belief: Belief?) -> Bool {
 }
 
 spec fn is_tempting(belief: Belief?) -> Bool {
-  is_exposed(belief) or belief?.contents == :some_bone
+  is_exposed(belief) or belief?.contents is some(:some_bone(_))
 }
 
-spec fn has_chance_to_rescue(view: View, beliefs: Map<Spot, Belief>, dog: Dog) -> Bool {
-  view.body.digs_left >= 2 and view.dogs_in_sight().is_empty() and any spot: Spot {
-    is_exposed(beliefs.get(spot)) and beliefs[spot].digger == dog
-  }
+spec fn has_chance_to_rescue(view: View, beliefs: Map<Spot, Belief>) -> Bool {
+  view.body.digs_left >= 2
+    and view.dogs_in_sight().is_empty()
+    and any spot: Spot { is_exposed(beliefs.get(spot)) }
 }
 
 fn Brain.hide_bone(edit self, mind: Mind) -> Action {
@@ -150,7 +149,7 @@ fn Brain.next_errand(self, mind: Mind) -> Errand? {
     mind.view.body.digs_left >= 2 and is_tempting(mind.beliefs().get(spot))
   }
 
-  claim if has_chance_to_rescue(mind.view, mind.beliefs(), @dog) { result is some(:dig_up(_)) }
+  claim if has_chance_to_rescue(mind.view, mind.beliefs()) { result is some(:dig_up(_)) }
 
   holes = @holes_worth_digging(mind)
 
@@ -165,15 +164,15 @@ fn Brain.next_errand(self, mind: Mind) -> Errand? {
     invariant every each in rescues { holes.has(each) }
     invariant every each in raids { holes.has(each) }
 
-    if belief.digger == @dog {
-      if in_sight.is_empty() { rescues.push(spot) }
-    } else if is_brazen or not in_sight.has(belief.digger) {
-      raids.push(spot)
+    if belief.contents is :some_bone(digger) {
+      if is_brazen or not in_sight.has(digger) { raids.push(spot) }
+    } else if in_sight.is_empty() {
+      rescues.push(spot)
     }
   }
 
   prove every spot: Spot {
-    if in_sight.is_empty() and holes.get(spot)?.digger == @dog { rescues.has(spot) }
+    if in_sight.is_empty() and is_exposed(holes.get(spot)) { rescues.has(spot) }
   }
 
   rescue = nearest(rescues, distances).map(spot => Errand.dig_up(spot))
@@ -204,7 +203,7 @@ fn Brain.holes_worth_digging(self, mind: Mind) -> Map<Spot, Belief> {
   holes.retain((_, belief) => match belief.contents {
     :nothing => false
     :known(_) => not belief.witnesses.is_empty()
-    :some_bone => @times_fooled_today(mind, belief.digger) < max_times_fooled
+    :some_bone(digger) => @times_fooled_today(mind, digger) < max_times_fooled
   })
 
   holes

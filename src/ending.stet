@@ -93,10 +93,10 @@ fn wrong_hole(game: Game, spot: Spot, belief: Belief) -> Text {
       theft = last_at(game, spot, event => taken_out(event.deed) == bone).event
       corrected("My {bone.title} is here", theft, "dug it up")
     }
-    :some_bone => {
+    :some_bone(digger) => {
       // A fake may have had a real bone below it, so any later theft is the better story.
       cause = last_at(game, spot, event => {
-        is_the_one_seen = event.time == belief.since and event.dog == belief.digger
+        is_the_one_seen = event.time == belief.since and event.dog == digger
         is_the_one_seen or taken_out(event.deed) is not none
       }).event
 

@@ -203,7 +203,7 @@ fn Chronicle.mistakes_of(self, game: Game, dog: Dog) -> List<Text> {
       some(:known(bone)) if world.place_of(bone) != :buried(spot, dog) => {
         rows.push("{spot} \"My {bone.title} is here.\" {@thefts[(spot, bone)]}")
       }
-      some(:some_bone) if not is_full => {
+      some(:some_bone(_)) if not is_full => {
         rows.push("{spot} \"There's a bone here.\" {@letdowns[(dog, spot)]}")
       }
       some(:nothing) if is_full => rows.push("{spot} \"This hole is empty.\" {@fillings[spot]}")

@@ -2,16 +2,15 @@
 import ./cast { Bone, Dog }
 import ./clock { Day, Time }
 import ./senses { Event, Glance, View }
-import ./world { Deed }
 import ./yard { Landmark, Spot, has_clear_line }
 
 // The witnesses are the dogs who it thinks were watching, apart from itself and the one who acted.
 pub data Memory { event: Event, witnesses: List<Dog> }
 
-pub type Contents = nothing | some_bone | known(Bone)
+pub type Contents = nothing | some_bone(digger: Dog) | known(Bone)
 
-// What a dog thinks is in a hole, who dug there last, and who else it thinks knows of it.
-pub data Belief { contents: Contents, digger: Dog, since: Time, witnesses: List<Dog> }
+// What a dog thinks is in a hole, since when, and who else it thinks knows of it.
+pub data Belief { contents: Contents, since: Time, witnesses: List<Dog> }
 
 pub type Mind {
   pub readonly view: View,  // The latest one.
@@ -178,8 +177,7 @@ spec fn may_expect_a_bone(journal: [Memory], spot: Spot, dog: Dog) -> Bool {
 spec fn is_borne_out(belief: Belief?, journal: [Memory], spot: Spot) -> Bool {
   event = grounds(journal, spot) else return belief is none
   belief is some(held)
-    and held.contents == left_by(event.deed)
-    and held.digger == event.dog
+    and held.contents == left_by(event)
     and held.since == event.time
     and every dog: Dog { held.witnesses.has(dog) == is_counted(journal, spot, dog) }
 }
@@ -191,7 +189,7 @@ pub spec fn grounds(journal: [Memory], spot: Spot) -> Event? {
   earlier = grounds(journal[..journal.size - 1], spot)
   if starts_afresh(last.event, spot) { return last.event }
   has_turned_up = earlier is some(burial)
-    and left_by(burial.deed) is :known(bone)
+    and left_by(burial) is :known(bone)
     and last.event.deed is :unearthed(found) | :swapped(_, found)
     and found == bone
   if has_turned_up { none } else { earlier }
@@ -199,7 +197,7 @@ pub spec fn grounds(journal: [Memory], spot: Spot) -> Event? {
 
 // The bone that a dog thinks it has in a hole.
 pub spec fn cache_at(journal: [Memory], spot: Spot) -> Bone? {
-  if left_by((try grounds(journal, spot)).deed) is :known(bone) { bone } else { none }
+  if left_by(try grounds(journal, spot)) is :known(bone) { bone } else { none }
 }
 
 pub spec fn knows_only_diggable_holes(journal: [Memory]) -> Bool {
@@ -211,9 +209,9 @@ spec fn starts_afresh(event: Event, spot: Spot) -> Bool {
   event.spot == spot and event.deed is not :picked_up(_) | :faked
 }
 
-pub spec fn left_by(deed: Deed) -> Contents {
-  if deed is :buried(bone) | :swapped(bone, _) { return :known(bone) }
-  if deed is :seemed_to_bury { :some_bone } else { :nothing }
+pub spec fn left_by(event: Event) -> Contents {
+  if event.deed is :buried(bone) | :swapped(bone, _) { return :known(bone) }
+  if event.deed is :seemed_to_bury { :some_bone(event.dog) } else { :nothing }
 }
 
 // It counts those whom it noted at the digging that its belief rests on, or at a fake there since.
@@ -223,7 +221,7 @@ spec fn is_counted(journal: [Memory], spot: Spot, dog: Dog) -> Bool {
   earlier = journal[..journal.size - 1]
   if starts_afresh(last.event, spot) {
     return last.witnesses.has(dog)
-      or (left_by(last.event.deed) is :known(_) and may_expect_a_bone(earlier, spot, dog))
+      or (left_by(last.event) is :known(_) and may_expect_a_bone(earlier, spot, dog))
   }
 
   is_counted(earlier, spot, dog)
@@ -268,7 +266,7 @@ fn revise(edit beliefs: Map<Spot, Belief>, event: Event, witnesses: [Dog]) {
   contents: Contents = match event.deed {
     :picked_up(_) => return
     :buried(bone) | :swapped(bone, _) => :known(bone)
-    :seemed_to_bury => :some_bone
+    :seemed_to_bury => :some_bone(event.dog)
     :unearthed(_) | :found_nothing => :nothing
     :faked => {
       // A fake uncovers nothing, but it does draw eyes to whatever is below.
@@ -280,7 +278,7 @@ fn revise(edit beliefs: Map<Spot, Belief>, event: Event, witnesses: [Dog]) {
     }
   }
 
-  beliefs[event.spot] = Belief { contents, digger: event.dog, since: event.time, witnesses }
+  beliefs[event.spot] = Belief { contents, since: event.time, witnesses }
 }
 
 fn add_witnesses(edit witnesses: List<Dog>, more: [Dog]) {
@@ -299,7 +297,7 @@ pub spec fn is_revised(
   event: Event,
   witnesses: [Dog],
 ) -> Bool {
-  Event { time, dog, deed, .. } = event
+  Event { time, deed, .. } = event
   if spot != event.spot or deed is :picked_up(_) {
     // Other holes are left alone, except for one whose bone has just turned up.
     has_turned_up = deed is :unearthed(bone) | :swapped(_, bone) and was?.contents == :known(bone)
@@ -315,5 +313,5 @@ pub spec fn is_revised(
       }
   }
 
-  now == Belief { contents: left_by(deed), digger: dog, since: time, witnesses }
+  now == Belief { contents: left_by(event), since: time, witnesses }
 }

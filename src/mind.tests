@@ -37,7 +37,7 @@ test "she falls for a fake until she digs it up" {
   var scene = Scene(mabel: "H4", you: "F4", otto: "C4")
   scene.happen(:you, :faked)
   expect scene.belief("F4")
-    == Belief { contents: :some_bone, digger: :you, since: clock.start, witnesses: [:otto] }
+    == Belief { contents: :some_bone(:you), since: clock.start, witnesses: [:otto] }
 
   _ = walk(edit scene.world, :mabel, "F4")
   scene.happen(:mabel, :found_nothing)
@@ -80,7 +80,7 @@ test "faking over her own cache keeps the bone, and adds the witnesses" {
   _ = walk(edit scene.world, :otto, "F4")
   scene.happen(:mabel, :faked)
   expect scene.belief("H4")
-    == Belief { contents: :known(:ham), digger: :mabel, since: clock.start, witnesses: [:otto] }
+    == Belief { contents: :known(:ham), since: clock.start, witnesses: [:otto] }
 }
 
 test "whoever watched a burial or a fake is a witness to her later cache there, even in a swap" {

@@ -57,7 +57,7 @@ fn mark(mind: Mind, belief: Belief?, spot: Spot) -> Text? {
   if belief is some(hole) {
     match hole.contents {
       :known(_) => return if hole.witnesses.is_empty() { " x " } else { " X " }
-      :some_bone => return " ? "
+      :some_bone(_) => return " ? "
       :nothing => {}
     }
   }
@@ -130,7 +130,7 @@ pub fn notes(mind: Mind) -> List<Text> {
   for spot, belief in mind.beliefs() {
     what = match belief.contents {
       :known(bone) => "your {with_worth(bone)}"
-      :some_bone => "{name(belief.digger)} seemed to bury something"
+      :some_bone(digger) => "{name(digger)} seemed to bury something"
       :nothing => continue
     }
 

@@ -14,7 +14,7 @@ pub proof fn new_beliefs_are_true(was: Game, now: Game, dog: Dog, spot: Spot, th
   claim match thought {
     :nothing => now.world.buried_at(spot) is none
     :known(bone) => now.world.place_of(bone) == :buried(spot, dog)
-    :some_bone => now.world.buried_at(spot) is not none
+    :some_bone(_) => now.world.buried_at(spot) is not none
       or (event is some(real) and real.deed is :faked and real.spot == spot and real.dog != dog)
   }
 
