@@ -45,7 +45,7 @@ pub fn Brain.choose(edit self, mind: Mind) -> Action {
 
   // It never hides a bone where it has dug or faked before, or has seen another dog do so.
   claim if result is :bury {
-    every memory in mind.journal { memory.event.spot != mind.view.body.spot }
+    every memory in mind.journal { memory.spot() != mind.view.body.spot }
   }
 
   // It digs only where it watched a burial, or to move a bone that it thinks was seen, and
@@ -213,7 +213,7 @@ fn Brain.holes_worth_digging(self, mind: Mind) -> Map<Spot, Belief> {
 fn Brain.times_fooled_today(self, mind: Mind, trickster: Dog) -> Int {
   var last_diggers = Map<Spot, Dog>(), times = 0
   for memory in mind.journal {
-    event = memory.event
+    event = memory.event() else continue
     is_letdown = event.dog == @dog and event.deed is :found_nothing
     if is_letdown and event.time.day == mind.view.time.day {
       if last_diggers.get(event.spot) == trickster { times += 1 }

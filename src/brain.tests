@@ -78,7 +78,11 @@ test "a dog who turns up a bone in a hurried burial starts afresh with that one"
   var scene = with_ham(:worrier, 0, your_spot: "F5")
   bring(edit scene.world, :otto, :marrow, "{hole}")
   _ = scene.world.act(:otto, :bury)
-  _ = helpers.walk(edit scene.world, :otto, "O1")
+
+  // A night settles the earth, or she would notice it.
+  scene.world.pass_night()
+  _ = helpers.walk(edit scene.world, :mabel, "G5")
+  _ = helpers.walk(edit scene.world, :you, "F5")
   expect deeds(scene.let_her_play(is_followed: true, turns: 6)) == [:faked, :swapped(:ham, :marrow)]
   expect scene.let_her_play(is_followed: true, turns: 5) == []
 }
@@ -98,6 +102,28 @@ test "even at nightfall, a dog doesn't bury in a hole that she knows has been ro
   scene.time = clock.Time { ..evening, turn: turns_per_day - 1 }
   scene.send_you_to("O9")
   expect scene.brain.choose(scene.mind) is :step(_)
+}
+
+test "even at nightfall, a dog doesn't bury where she has noticed loose earth, on any day" {
+  has_dug = each(true, false)
+  var world = World.new()
+  _ = helpers.walk(edit world, :you, "G5")
+  if has_dug { _ = world.act(:you, :fake) }
+  _ = helpers.walk(edit world, :you, "O9")
+  bring(edit world, :mabel, :ham, "G5")
+  var scene = Scene(each(Temper.all), 1, world)
+  scene.time = clock.Time {
+    day: each(clock.Day.monday, clock.Day.tuesday),
+    turn: turns_per_day - 1,
+  }
+
+  if scene.time.day is :tuesday {
+    scene.world.pass_night()
+    _ = helpers.walk(edit scene.world, :mabel, "G5")
+  }
+
+  scene.send_you_to("O9")
+  expect (scene.brain.choose(scene.mind) is :bury) == not has_dug
 }
 
 // She watches from G3 while you do these things at G5, F5 and F6, and then you leave.
@@ -194,5 +220,5 @@ test "in the first twenty weeks, the computer dogs make the moves that they alwa
     _ = each_chosen_move(seed, (_, _, action) => { checksum = crc.crc32(checksum, "{action}\n") })
   }
 
-  expect checksum == 1_559_373_533
+  expect checksum == 1_703_824_790
 }

@@ -5,7 +5,8 @@ import random
 import ./cast { Bone, Dog, bone_count, dog_count }
 import ./clock { Day, Time }
 import ./learning { knows_just_what_it_sees, learns_what_it_sees }
-import ./mind { Contents, Memory, Mind, cache_at, knows_only_diggable_holes }
+import ./memory { Memory }
+import ./mind { Contents, Mind, cache_at, knows_only_diggable_holes }
 import ./senses { Event, View, can_see, can_watch, view_of }
 import ./world { Action, Place, World, moved_to, moves_and_tires, really_did }
 import ./yard { Landmark, Spot }
@@ -99,15 +100,18 @@ pub spec fn last_move(history: [Record], bone: Bone) -> Record? {
 
 spec fn new_record(was: Game, now: Game) -> Record? { now.history.get(was.history.size) }
 
-// A dog forgets nothing, and whatever it newly remembers, it did or watched. It could see each
-// witness that it noted, and each landmark about which it changed its mind.
+// A dog forgets nothing, and whatever it newly remembers, it did, watched or found beside it. It
+// could see each witness that it noted, and each landmark about which it changed its mind.
 spec fn learns_only_by_sight(was: Mind, now: Mind, dog: Dog, world: World) -> Bool {
   eye = world.spot_of(dog)
   now.journal.size >= was.journal.size
     and now.journal[..was.journal.size] == was.journal
     and every memory in now.journal[was.journal.size..] {
-      (memory.event.dog == dog or can_watch(eye, world.spot_of(memory.event.dog)))
-        and every witness in memory.witnesses { can_see(eye, world.spot_of(witness)) }
+      match memory {
+        :deed(event, witnesses) => (event.dog == dog or can_watch(eye, world.spot_of(event.dog)))
+          and every witness in witnesses { can_see(eye, world.spot_of(witness)) }
+        :loose_earth(_, spot) => world.is_loose(spot) and eye.distance(spot) <= 1
+      }
     }
     and every landmark: Landmark {
       now.find_at(landmark) == was.find_at(landmark) or can_see(eye, landmark.spot)

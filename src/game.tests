@@ -64,10 +64,11 @@ test "beliefs change only by sight, and count only witnesses in sight" {
         (was, now) = (before.mind_of(dog), game.mind_of(dog))
         if dog != actor and not sees(game, dog, actor) { expect now.beliefs() == was.beliefs() }
         for memory in now.journal[was.journal.size..] {
-          expect memory.witnesses.all(witness => sees(game, dog, witness))
-          witnessed += memory.witnesses.size
+          expect Dog.all.all(other => not memory.counts(other) or sees(game, dog, other))
+          :deed(_, witnesses) = memory else continue
+          witnessed += witnesses.size
           watchers = game.history[game.history.size - 1].watchers
-          missed += watchers.count(other => other != dog and not memory.witnesses.has(other))
+          missed += watchers.count(other => other != dog and not witnesses.has(other))
         }
       }
     })

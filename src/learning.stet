@@ -1,7 +1,7 @@
 // Just what a dog comes to know, said in terms of what's really so. The game proves this of every
 // dog at each turn and each dawn. None of it is run.
 import ./cast { Dog }
-import ./mind { Mind }
+import ./mind { Mind, adds_no_deed }
 import ./senses { Event, can_see, can_watch }
 import ./world { Deed, World }
 import ./yard { Landmark, has_clear_line }
@@ -40,7 +40,7 @@ pub spec fn learns_what_it_sees(
     and tracks_the_finds(was, now, dog, world)
 }
 
-// It gains a memory just if it did the deed or could watch it. The witnesses that it notes are the
+// It remembers a deed just if it did it or could watch it. The witnesses that it notes are the
 // bystanders whom it can see, and who have a clear line to the spot.
 pub spec fn remembers_what_it_watched(
   was: Mind,
@@ -50,14 +50,17 @@ pub spec fn remembers_what_it_watched(
   event: Event?,
 ) -> Bool {
   eye = world.spot_of(dog)
-  real = event else return now.journal == was.journal
-  if real.dog != dog and not can_watch(eye, real.spot) { return now.journal == was.journal }
-  memory = now.journal.last() else return false
-  now.journal == was.journal + [memory]
-    and memory.event
+  real = event else return adds_no_deed(was.journal, now.journal)
+  if real.dog != dog and not can_watch(eye, real.spot) {
+    return adds_no_deed(was.journal, now.journal)
+  }
+
+  memory = now.journal.get(was.journal.size) else return false
+  adds_no_deed(was.journal + [memory], now.journal)
+    and memory.event()
       == if real.dog == dog { real } else { Event { ..real, deed: disguised(real.deed) } }
     and every other: Dog {
-      memory.witnesses.has(other)
+      memory.counts(other)
         == (other != dog
           and other != real.dog
           and can_see(eye, world.spot_of(other))

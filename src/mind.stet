@@ -1,11 +1,9 @@
 // What one dog remembers and believes. A Mind is built from that dog's Views and nothing else.
 import ./cast { Bone, Dog }
 import ./clock { Day, Time }
+import ./memory { Memory, newly_noticed, witnesses_in }
 import ./senses { Event, Glance, View }
-import ./yard { Landmark, Spot, has_clear_line }
-
-// The witnesses are the dogs who it thinks were watching, apart from itself and the one who acted.
-pub data Memory { event: Event, witnesses: List<Dog> }
+import ./yard { Landmark, Spot }
 
 pub type Contents = nothing | some_bone(digger: Dog) | known(Bone)
 
@@ -32,9 +30,9 @@ pub fn Mind.observe(edit self, view: View) {
   proved require Int(view.time.day) >= Int(@view.time.day)
   claim @view == view
   claim if view.event is some(event) {
-    @journal == old @journal + [Memory { event, witnesses: witnesses_in(view, event) }]
+    adds_no_deed(old @journal + [Memory.deed(event, witnesses_in(view, event))], @journal)
   } else {
-    @journal == old @journal
+    adds_no_deed(old @journal, @journal)
   }
 
   claim every landmark: Landmark {
@@ -58,9 +56,9 @@ pub fn Mind.observe(edit self, view: View) {
   }
 
   @view = view
-  if view.event is some(event) {
-    @journal.push(Memory { event, witnesses: witnesses_in(view, event) })
-  }
+  if view.event is some(event) { @journal.push(:deed(event, witnesses_in(view, event))) }
+
+  @journal.append(newly_noticed(@journal, view))
 
   for dog in Dog.all {
     if view.spot_of(dog) is some(spot) { @last_seen[dog] = (view.time.day, spot) }
@@ -71,13 +69,10 @@ pub fn Mind.observe(edit self, view: View) {
   }
 }
 
-// A dog takes no chances with distance: it counts anyone in sight who has a clear line to the spot.
-fn witnesses_in(view: View, event: Event) -> List<Dog> {
-  claim every dog in result { view.spot_of(dog) is not none }
-
-  Dog.all.filter(
-    dog => dog != event.dog and view.spot_of(dog) is some(spot) and has_clear_line(spot, event.spot)
-  )
+pub spec fn adds_no_deed(was: [Memory], now: [Memory]) -> Bool {
+  now.size >= was.size
+    and now[..was.size] == was
+    and every memory in now[was.size..] { memory is not :deed(_, _) }
 }
 
 // Where it last saw that dog today.
@@ -96,9 +91,9 @@ pub fn Mind.find_at(self, landmark: Landmark) -> Bone? {
   find
 }
 
-// Whether it remembers nothing being done at that square, not even a fake.
+// Whether it remembers nothing at that square, not even a fake or loose earth.
 pub fn Mind.is_fresh_ground(self, spot: Spot) -> Bool {
-  @journal.all(memory => memory.event.spot != spot)
+  @journal.all(memory => memory.spot() != spot)
 }
 
 // What it believes of each hole that it knows of. This follows from the journal alone.
@@ -124,12 +119,13 @@ pub fn Mind.beliefs(self) -> Map<Spot, Belief> {
   for at, memory in @journal {
     invariant every spot: Spot { is_borne_out(beliefs.get(spot), @journal[..at], spot) }
 
+    :deed(event, onlookers) = memory else continue
+
     // Whoever already expects a bone at a square is a witness to a cache that's made there.
-    event = memory.event
     witnesses = if event.deed is :buried(_) | :swapped(_, _) {
       Dog.all.filter(dog => expects_a_bone(@journal[..at + 1], event.spot, dog))
     } else {
-      memory.witnesses
+      onlookers
     }
 
     revise(edit beliefs, event, witnesses)
@@ -147,11 +143,12 @@ fn expects_a_bone(journal: [Memory], spot: Spot, dog: Dog) -> Bool {
   claim result == may_expect_a_bone(journal, spot, dog)
 
   for memory in reverse journal {
-    if memory.event.spot != spot { continue }
-    was_watching = memory.witnesses.has(dog)
-    match memory.event.deed {
+    if memory.spot() != spot { continue }
+    :deed(event, witnesses) = memory else continue
+    was_watching = witnesses.has(dog)
+    match event.deed {
       :buried(_) | :swapped(_, _) | :faked | :seemed_to_bury => if was_watching { return true }
-      :unearthed(_) | :found_nothing => if was_watching or memory.event.dog == dog { return false }
+      :unearthed(_) | :found_nothing => if was_watching or event.dog == dog { return false }
       :picked_up(_) => {}
     }
   }
@@ -163,13 +160,14 @@ fn expects_a_bone(journal: [Memory], spot: Spot, dog: Dog) -> Bool {
 // since.
 spec fn may_expect_a_bone(journal: [Memory], spot: Spot, dog: Dog) -> Bool {
   any at, memory in journal {
-    memory.event.spot == spot
-      and memory.event.deed is :buried(_) | :swapped(_, _) | :faked | :seemed_to_bury
-      and memory.witnesses.has(dog)
+    memory.spot() == spot
+      and memory.event()?.deed is some(:buried(_) | :swapped(_, _) | :faked | :seemed_to_bury)
+      and memory.counts(dog)
       and every later in journal[at + 1..] {
-        not (later.event.spot == spot
-          and later.event.deed is :unearthed(_) | :found_nothing
-          and (later.event.dog == dog or later.witnesses.has(dog)))
+        not (later is :deed(event, witnesses)
+          and event.spot == spot
+          and event.deed is :unearthed(_) | :found_nothing
+          and (event.dog == dog or witnesses.has(dog)))
       }
   }
 }
@@ -187,10 +185,11 @@ spec fn is_borne_out(belief: Belief?, journal: [Memory], spot: Spot) -> Bool {
 pub spec fn grounds(journal: [Memory], spot: Spot) -> Event? {
   last = journal.last() else return none
   earlier = grounds(journal[..journal.size - 1], spot)
-  if starts_afresh(last.event, spot) { return last.event }
+  event = last.event() else return earlier
+  if starts_afresh(event, spot) { return event }
   has_turned_up = earlier is some(burial)
     and left_by(burial) is :known(bone)
-    and last.event.deed is :unearthed(found) | :swapped(_, found)
+    and event.deed is :unearthed(found) | :swapped(_, found)
     and found == bone
   if has_turned_up { none } else { earlier }
 }
@@ -219,13 +218,14 @@ pub spec fn left_by(event: Event) -> Contents {
 spec fn is_counted(journal: [Memory], spot: Spot, dog: Dog) -> Bool {
   last = journal.last() else return false
   earlier = journal[..journal.size - 1]
-  if starts_afresh(last.event, spot) {
-    return last.witnesses.has(dog)
-      or (left_by(last.event) is :known(_) and may_expect_a_bone(earlier, spot, dog))
+  :deed(event, witnesses) = last else return is_counted(earlier, spot, dog)
+  if starts_afresh(event, spot) {
+    return witnesses.has(dog)
+      or (left_by(event) is :known(_) and may_expect_a_bone(earlier, spot, dog))
   }
 
   is_counted(earlier, spot, dog)
-    or (last.event.spot == spot and last.event.deed is :faked and last.witnesses.has(dog))
+    or (event.spot == spot and event.deed is :faked and witnesses.has(dog))
 }
 
 spec fn counts_who_may_expect(journal: [Memory], spot: Spot) -> Bool {
@@ -244,7 +244,7 @@ proof fn caches_count_who_may_expect(journal: [Memory], spot: Spot) {
 }
 
 spec fn was_noted(journal: [Memory], spot: Spot, witness: Dog) -> Bool {
-  any memory in journal { memory.event.spot == spot and memory.witnesses.has(witness) }
+  any memory in journal { memory.spot() == spot and memory.counts(witness) }
 }
 
 pub proof fn beliefs_follow_from_the_journal(one: Mind, other: Mind) {

@@ -1,7 +1,7 @@
 // Sets what each dog believes beside what's really so.
 import ./cast { Bone, Dog }
 import ./game { Game, Record }
-import ./mind { Contents, Memory, Mind }
+import ./mind { Contents, Mind }
 import ./senses { Event }
 import ./world { World }
 import ./yard { Landmark, Spot, all_spots }
@@ -57,12 +57,13 @@ pub data Misjudged { digging: Event, witness: Dog, was_watching: Bool }
 pub fn misjudged(game: Game, dog: Dog) -> List<Misjudged> {
   var found = List<Misjudged>()
   for memory in game.mind_of(dog).journal {
-    if memory.event.deed is :picked_up(_) { continue }
-    watchers = record_of(game, memory).watchers
+    :deed(event, witnesses) = memory else continue
+    if event.deed is :picked_up(_) { continue }
+    watchers = record_of(game, event).watchers
     for witness in Dog.all.filter(other => other != dog) {
       was_watching = watchers.has(witness)
-      if was_watching != memory.witnesses.has(witness) {
-        found.push(Misjudged { digging: memory.event, witness, was_watching })
+      if was_watching != witnesses.has(witness) {
+        found.push(Misjudged { digging: event, witness, was_watching })
       }
     }
   }
@@ -71,8 +72,7 @@ pub fn misjudged(game: Game, dog: Dog) -> List<Misjudged> {
 }
 
 // A dog acts once in a turn, so the time and the dog are enough to find an event by.
-fn record_of(game: Game, memory: Memory) -> read Record {
-  event = memory.event
+fn record_of(game: Game, event: Event) -> read Record {
   game.history.first_where(
     record => record.event.time == event.time and record.event.dog == event.dog
   ) else panic("dogs only remember what happened")

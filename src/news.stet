@@ -9,6 +9,7 @@ import ./yard { Landmark }
 // Each field has the lines that tell of one kind of news.
 pub type News {
   your_deeds: List<Text>,
+  loose_earth: List<Text>,
   their_deeds: List<Text>,
   finds: List<Text>,
   arrivals: List<Text>,
@@ -18,9 +19,12 @@ pub fn between(before: Mind, now: Mind, order: Order) -> News {
   // Dogs flit in and out of sight, so that's only told if it will be the end of the order.
   is_wary = order is :once(_) | :go(_, some(_)) | :watch
   memories = now.journal[before.journal.size..]
+  deeds = memories.filter(memory => memory is :deed(_, _))
+  noticed = memories.filter(memory => memory is :loose_earth(_, _))
   News {
-    your_deeds: memories.filter(memory => memory.event.dog is :you).map(screen.tell),
-    their_deeds: memories.filter(memory => memory.event.dog is not :you).map(screen.tell),
+    your_deeds: deeds.filter(memory => memory.event()?.dog == :you).map(screen.tell),
+    loose_earth: noticed.sorted_by(memory => "{memory.spot()}").map(screen.tell),
+    their_deeds: deeds.filter(memory => memory.event()?.dog != :you).map(screen.tell),
     finds: Landmark.all.filter_map(landmark => landmark_news(before, now, order, landmark)),
     arrivals: if is_wary { Dog.all.filter_map(dog => arrival(before, now, dog)) } else { [] },
   }
@@ -51,12 +55,14 @@ fn arrival(before: Mind, now: Mind, dog: Dog) -> Text? {
   if before.view.spot_of(dog) is none { "{dog.title} comes into sight at {spot}." } else { none }
 }
 
-// You move first, so your deed comes before anything that the others' moves brought about.
-pub fn News.lines(self) -> List<Text> { @your_deeds + @arrivals + @their_deeds + @finds }
+// You move first, so what came of your move is told before anything that came of the others'.
+pub fn News.lines(self) -> List<Text> {
+  @your_deeds + @loose_earth + @arrivals + @their_deeds + @finds
+}
 
 // An order to dig has to stop at every event, since picking a bone up makes it impossible.
 pub fn News.interrupts(self, order: Order) -> Bool {
-  has_event = not (@your_deeds.is_empty() and @their_deeds.is_empty())
+  has_event = not (@your_deeds + @loose_earth + @their_deeds).is_empty()
   match order {
     :go(_, none) => has_event or not @finds.is_empty()
     :go(_, some(_)) | :watch => has_event or not @arrivals.is_empty()

@@ -1,8 +1,9 @@
 // What you're shown during the week. It's all drawn from your own Mind, so it can't leak a secret.
 import ./cast { Dog }
 import ./clock { turns_per_day }
-import ./mind { Belief, Memory, Mind }
-import ./senses { can_see }
+import ./memory { Memory }
+import ./mind { Belief, Mind }
+import ./senses { Event, can_see }
 import ./words { name, names, with_worth }
 import ./yard { Landmark, Spot }
 
@@ -99,11 +100,18 @@ fn is_hidden(mind: Mind) -> Bool {
     and not Dog.all.any(dog => mind.view.spot_of(dog) is some(spot) and can_see(spot, here))
 }
 
-// Tells of something that you did or watched.
 pub fn tell(memory: Memory) -> Text {
-  (dog, spot) = (memory.event.dog, memory.event.spot)
+  match memory {
+    :deed(event, witnesses) => tell_deed(event, witnesses)
+    :loose_earth(_, spot) => "You notice loose earth at {spot}."
+  }
+}
+
+// Tells of something that you did or watched.
+fn tell_deed(event: Event, witnesses: [Dog]) -> Text {
+  (dog, spot) = (event.dog, event.spot)
   s = if dog is :you { "" } else { "s" }
-  story = match memory.event.deed {
+  story = match event.deed {
     :picked_up(bone) => return "{dog.title} pick{s} up the {with_worth(bone)} at {spot}."
     :buried(bone) => "bury the {bone.title} at {spot}"
     :swapped(left, found) => "bury the {left.title} at {spot}, and turn up the {with_worth(found)}"
@@ -113,8 +121,8 @@ pub fn tell(memory: Memory) -> Text {
     :found_nothing => "dig{s} at {spot}, and find{s} nothing"
   }
 
-  audience = if not memory.witnesses.is_empty() {
-    " {names(memory.witnesses)} may have seen."
+  audience = if not witnesses.is_empty() {
+    " {names(witnesses)} may have seen."
   } else if dog is :you {
     " You see nobody."
   } else {

@@ -108,7 +108,7 @@ test "swaps, fakes, digs and fetches are each told as what they were" {
     (Dog.otto, Deed.picked_up(:ham), "Otto picks up the ham bone (4) at G5."),
   )
   event = Event { time: clock.start, dog, spot: at("G5"), deed }
-  expect tell(Memory { event, witnesses: [:mabel] }) == story
+  expect tell(:deed(event, [:mabel])) == story
 }
 
 test "the notes list your caches and the burials that you watched" {
@@ -186,8 +186,9 @@ test "the notes and the map warn of just the dogs who may expect a bone at your 
 
 // Whether you noted that dog at the making of your cache there, or later.
 fn was_noted_since(mind: Mind, spot: Spot, dog: Dog) -> Bool {
-  there = mind.journal.filter(memory => memory.event.spot == spot)
-  burial = there.find_last_where(memory => memory.event.deed is :buried(_) | :swapped(_, _))
-    else panic("you have a cache there")
-  there[burial..].any(memory => memory.witnesses.has(dog))
+  there = mind.journal.filter(memory => memory.spot() == spot)
+  burial = there.find_last_where(
+    memory => memory.event()?.deed is some(:buried(_) | :swapped(_, _))
+  ) else panic("you have a cache there")
+  there[burial..].any(memory => memory.counts(dog))
 }

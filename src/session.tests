@@ -53,8 +53,8 @@ test "an order to dig somewhere walks there, and digs once" {
   (verb, deed) = each(("fake", Deed.faked), ("dig", Deed.found_nothing))
   var session = Session(3)
   _ = session.respond("{verb} k9")
-  expect session.mind().journal.map(memory => (memory.event.spot, memory.event.deed))
-    == [(at("K9"), deed)]
+  expect session.mind().journal.map(memory => (memory.spot(), memory.event()?.deed))
+    == [(at("K9"), some(deed))]
   expect session.mind().view.time.turn == 4
 }
 
@@ -86,13 +86,16 @@ test "a dog who comes into sight ends a watch, but goes unremarked during a rest
 }
 
 test "you're told when a dog whom you follow gives you the slip" {
-  var session = Session(3), slips = 0
-  while not session.is_over() {
-    line = if session.mind().view.spot_of(:otto) is none { "watch" } else { "follow otto" }
-    if session.reply_to([line]).has("You've lost sight of Otto.") {
-      expect session.mind().view.spot_of(:otto) is none
-      expect session.mind().last_spot_of(:otto) == session.mind().view.body.spot
-      slips += 1
+  var slips = 0
+  for week in 0..6 {
+    var session = Session(week)
+    while not session.is_over() {
+      line = if session.mind().view.spot_of(:otto) is none { "watch" } else { "follow otto" }
+      if session.reply_to([line]).has("You've lost sight of Otto.") {
+        expect session.mind().view.spot_of(:otto) is none
+        expect session.mind().last_spot_of(:otto) == session.mind().view.body.spot
+        slips += 1
+      }
     }
   }
 
@@ -165,6 +168,31 @@ test "your fetch is told before a dog who then comes into sight" {
   var session = Session(1)
   expect session.reply_to(["n", "n", "n"])
     == ["You pick up the biscuit bone (1) at H6.", "Mabel comes into sight at D2."]
+}
+
+// Out of your range, Otto has faked at H2 and buried at I2. You walk up to H5.
+fn near_ottos_diggings() -> Session {
+  var session = Session(12)
+  session.wait_for(turns: 8)
+  _ = session.reply_to(["n", "n", "n", "n"])
+  session
+}
+
+test "you notice loose earth when you step beside it, and not a step sooner" {
+  var session = near_ottos_diggings()
+  expect not session.reply_to(["n"]).any(line => line.contains("notice"))
+  expect session.reply_to(["n"])
+    == ["You notice loose earth at H2.", "You notice loose earth at I2."]
+}
+
+test "noticing loose earth interrupts a walk" {
+  var session = near_ottos_diggings()
+  expect session.reply_to(["n", "go h2"]) == [
+    "You notice loose earth at H2.",
+    "You notice loose earth at I2.",
+    "You prick up your ears. (An empty line carries on.)",
+  ]
+  expect session.reply_to([""]) == [] and session.mind().view.body.spot == at("H2")
 }
 
 fn reveal_after(week: Int, rests: Int) -> List<Text> {

@@ -21,6 +21,6 @@ pub proof fn new_beliefs_are_true(was: Game, now: Game, dog: Dog, spot: Spot, th
   (before, after) = (was.mind_of(dog).journal, now.mind_of(dog).journal)
   prove mind.grounds(before, spot) != mind.grounds(after, spot)
   prove not after.is_empty() and after[..after.size - 1] == before
-  prove mind.grounds(after, spot) == after.last()?.event
+  prove mind.grounds(after, spot) == after.last()?.event()
   prove event is some(real) and real.spot == spot and real.deed is not :picked_up(_)
 }
