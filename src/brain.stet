@@ -72,7 +72,9 @@ pub fn Brain.choose(edit self, mind: Mind) -> Action {
 }
 
 spec fn is_exposed(belief: Belief?) -> Bool {
-  belief is some(held) and held.contents is :known(_) and not held.witnesses.is_empty()
+  belief is some(held)
+    and held.contents is :known(_)
+    and (held.is_disturbed or not held.witnesses.is_empty())
 }
 
 spec fn is_tempting(belief: Belief?) -> Bool {
@@ -186,7 +188,7 @@ fn Brain.next_errand(self, mind: Mind) -> Errand? {
   }
 }
 
-// These are its own caches that it thinks were witnessed, and the burials that it watched.
+// These are its own caches that it thinks were seen, and the burials that it watched.
 fn Brain.holes_worth_digging(self, mind: Mind) -> Map<Spot, Belief> {
   claim every spot, _ in result {
     mind.view.body.digs_left >= 2 and is_tempting(mind.beliefs().get(spot))
@@ -201,8 +203,8 @@ fn Brain.holes_worth_digging(self, mind: Mind) -> Map<Spot, Belief> {
   if mind.view.body.digs_left < digs_to_move_a_bone { return Map() }
   var holes = mind.beliefs()
   holes.retain((_, belief) => match belief.contents {
-    :nothing => false
-    :known(_) => not belief.witnesses.is_empty()
+    :nothing | :suspected => false
+    :known(_) => belief.may_have_been_seen()
     :some_bone(digger) => @times_fooled_today(mind, digger) < max_times_fooled
   })
 

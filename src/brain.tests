@@ -26,6 +26,17 @@ fn Scene.send_you_to(edit self, name: Str) {
   _ = @act(:you, :wait)
 }
 
+fn Scene.send_her_to(edit self, name: Str) {
+  _ = helpers.walk(edit @world, :mabel, name)
+  _ = @act(:mabel, :wait)
+}
+
+fn Scene.wait_for_tuesday(edit self) {
+  @world.pass_night()
+  @time = clock.Time { ..evening, day: :tuesday }
+  _ = @act(:you, :wait)
+}
+
 // Lets her have some turns, and returns what she did. You may stay on her heels.
 fn Scene.let_her_play(edit self, is_followed: Bool = false, turns: Int = 30) -> List<Event> {
   var events = List<Event>()
@@ -57,6 +68,20 @@ test "a dog who was seen burying digs the bone up, and reburies it unobserved" {
   expect deeds(scene.let_her_play()) == [:unearthed(:ham), :buried(:ham)]
   expect scene.world.buried_at(at("G5")) is none
   expect scene.mind.beliefs().all((_, belief) => belief.witnesses.is_empty())
+}
+
+test "a dog who notices loose earth over her cache moves the bone" {
+  var scene = with_ham(each(Temper.all), each(0..5), your_spot: "O9")
+  _ = scene.act(:mabel, :bury)
+  scene.wait_for_tuesday()
+  scene.send_you_to("G5")
+  _ = scene.act(:you, :fake)
+  scene.send_you_to("O9")
+  expect not scene.mind.beliefs()[at("G5")].may_have_been_seen()
+
+  scene.send_her_to("G4")
+  expect deeds(scene.let_her_play()) == [:unearthed(:ham), :buried(:ham)]
+  expect scene.world.buried_at(at("G5")) is none
 }
 
 test "a spy in the long grass doesn't make her move her bone" {
@@ -112,17 +137,10 @@ test "even at nightfall, a dog doesn't bury where she has noticed loose earth, o
   _ = helpers.walk(edit world, :you, "O9")
   bring(edit world, :mabel, :ham, "G5")
   var scene = Scene(each(Temper.all), 1, world)
-  scene.time = clock.Time {
-    day: each(clock.Day.monday, clock.Day.tuesday),
-    turn: turns_per_day - 1,
-  }
-
-  if scene.time.day is :tuesday {
-    scene.world.pass_night()
-    _ = helpers.walk(edit scene.world, :mabel, "G5")
-  }
-
+  if each(true, false) { scene.wait_for_tuesday() }
+  scene.time.turn = turns_per_day - 1
   scene.send_you_to("O9")
+  scene.send_her_to("G5")
   expect (scene.brain.choose(scene.mind) is :bury) == not has_dug
 }
 
@@ -154,9 +172,7 @@ test "a dog who has been fooled twice gives up on that trickster for the day" {
 test "a dog who was fooled twice yesterday raids that trickster again" {
   var scene = watching_you(each(Temper.all), [:fake, :fake, :bury])
   _ = scene.let_her_play()
-  scene.world.pass_night()
-  scene.time = clock.Time { ..evening, day: :tuesday }
-  _ = scene.act(:you, :wait)
+  scene.wait_for_tuesday()
   expect deeds(scene.let_her_play()) == [:unearthed(:ham), :buried(:ham)]
 }
 
@@ -220,5 +236,5 @@ test "in the first twenty weeks, the computer dogs make the moves that they alwa
     _ = each_chosen_move(seed, (_, _, action) => { checksum = crc.crc32(checksum, "{action}\n") })
   }
 
-  expect checksum == 1_703_824_790
+  expect checksum == 3_299_631_372
 }

@@ -1,6 +1,7 @@
 // The reveal at the week's end. It's the only thing printed that isn't drawn from your own Mind.
 import unicode/wrapping
 import ./cast { Bone, Dog }
+import ./clock { Time }
 import ./game { Game, Record, last_move }
 import ./mind { Belief }
 import ./mistakes { Misjudged }
@@ -71,7 +72,7 @@ fn mistakes_of(game: Game, dog: Dog) -> List<Text> {
   beliefs = mind.beliefs()
   var rows = List<Text>()
   for spot in mistakes.wrong_holes(game.world, dog, mind).sorted_by(spot => "{spot}") {
-    rows.append(wrapped_row("{spot}", wrong_hole(game, spot, beliefs[spot])))
+    rows.append(wrapped_row("{spot}", wrong_hole(game, dog, spot, beliefs[spot])))
   }
 
   for (landmark, bone) in mistakes.vanished_finds(game.world, mind) {
@@ -87,7 +88,7 @@ fn mistakes_of(game: Game, dog: Dog) -> List<Text> {
   section("What {name(dog)} got wrong", rows)
 }
 
-fn wrong_hole(game: Game, spot: Spot, belief: Belief) -> Text {
+fn wrong_hole(game: Game, dog: Dog, spot: Spot, belief: Belief) -> Text {
   match belief.contents {
     :known(bone) => {
       theft = last_at(game, spot, event => taken_out(event.deed) == bone).event
@@ -100,11 +101,15 @@ fn wrong_hole(game: Game, spot: Spot, belief: Belief) -> Text {
         is_the_one_seen or taken_out(event.deed) is not none
       }).event
 
-      corrected(
-        "There's a bone here",
-        cause,
-        if cause.deed is :faked { "faked it" } else { "dug it up" },
-      )
+      corrected("There's a bone here", cause, letdown(cause.deed))
+    }
+    :suspected => {
+      cause = last_at(game, spot, event => {
+        event.deed is :unearthed(_)
+          or move_order(event.time, event.dog) < move_order(belief.since, dog)
+      }).event
+
+      corrected("That loose earth hides a bone", cause, letdown(cause.deed))
     }
     :nothing => {
       burial = burial_at(game, spot).event
@@ -112,6 +117,15 @@ fn wrong_hole(game: Game, spot: Spot, belief: Belief) -> Text {
     }
   }
 }
+
+// How a digging came to leave a hole without the bone that a dog expects.
+table letdown(deed: Deed) -> Str {
+  :faked         => "faked it"
+  :found_nothing => "found nothing"
+  else           => "dug it up"
+}
+
+fn move_order(time: Time, dog: Dog) -> (Int, Int, Int) { (Int(time.day), time.turn, Int(dog)) }
 
 fn corrected(thought: Str, event: Event, what_it_did: Str) -> Text {
   "\"{thought}.\" {event.dog.title} {what_it_did} on {event.time}."

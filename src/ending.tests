@@ -1,6 +1,6 @@
 import ./helpers {
   after_a_theft, bring, each_random_turn, each_squabbling_turn, go, rows_under, sees, self_play,
-  take_turn,
+  sleep, take_turn,
 }
 import ./yard { Landmark, all_spots, has_clear_line }
 
@@ -106,6 +106,7 @@ test "faking over a bone that you don't know of gives you nothing to be wrong ab
   go(edit game, :otto, "H1")
   go(edit game, :otto, "G4")
   take_turn(edit game, :otto, :bury)
+  sleep(edit game)
   go(edit game, :you, "G4")
   take_turn(edit game, :you, :fake)
   expect_section(lines(game), "What you got wrong", [])
@@ -128,7 +129,9 @@ type Chronicle {
   burials: Map<Spot, Text> = Map(),   // When a hole was last filled, and who saw.
   fillings: Map<Spot, Text> = Map(),  // The same, for a dog who thinks that it's empty.
   thefts: Map<(Spot, Bone), Text> = Map(),
-  letdowns: Map<(Dog, Spot), Text> = Map(),  // Why a burial that a dog watched has left no bone.
+  letdowns: Map<(Dog, Spot), Text> = Map(),     // Why a burial that a dog watched has left no bone.
+  diggings: Map<Spot, Text> = Map(),            // The last one at each square.
+  false_hopes: Map<(Dog, Spot), Text> = Map(),  // Why loose earth that a dog noticed hides no bone.
   fetches: Map<Bone, Text> = Map(),
   misjudgments: List<(Dog, Text)> = [],  // Who was wrong about a witness, and the row that says so.
 }
@@ -153,6 +156,18 @@ fn Chronicle.note(edit self, game: Game, event: Event) {
   if deed is :unearthed(bone) | :swapped(_, bone) {
     @thefts[(spot, bone)] = "{dog.title} dug it up on {time}."
     for each in Dog.all { @letdowns[(each, spot)] = "{dog.title} dug it up on {time}." }
+  }
+
+  what_it_did = match deed {
+    :unearthed(_) => "dug it up"
+    :faked => "faked it"
+    :found_nothing => "found nothing"
+    else => "left a bone, so this is never to blame,"
+  }
+
+  @diggings[spot] = "{dog.title} {what_it_did} on {time}."
+  if deed is :unearthed(_) {
+    for each in Dog.all { @false_hopes[(each, spot)] = @diggings[spot] }
   }
 
   if deed is :faked {
@@ -206,6 +221,9 @@ fn Chronicle.mistakes_of(self, game: Game, dog: Dog) -> List<Text> {
       some(:some_bone(_)) if not is_full => {
         rows.push("{spot} \"There's a bone here.\" {@letdowns[(dog, spot)]}")
       }
+      some(:suspected) if not is_full => {
+        rows.push("{spot} \"That loose earth hides a bone.\" {@false_hopes[(dog, spot)]}")
+      }
       some(:nothing) if is_full => rows.push("{spot} \"This hole is empty.\" {@fillings[spot]}")
       else => {}
     }
@@ -233,6 +251,12 @@ fn expect_section(printed: [Text], heading: Str, rows: [Text]) {
 // Notes the turn that has just been played, and now and then compares the reveal with the model.
 fn Chronicle.follow(edit self, before: Game, game: Game, edit told: Set<Text>) {
   for record in game.history[before.history.size..] { @note(game, record.event) }
+  for dog in Dog.all {
+    for memory in game.mind_of(dog).journal[before.mind_of(dog).journal.size..] {
+      if memory is :loose_earth(_, spot) { @false_hopes[(dog, spot)] = @diggings[spot] }
+    }
+  }
+
   if game.phase != :turn_of(:you) or game.time.turn % 5 != 4 { return }
   printed = lines(game)
   for dog in Dog.all {
@@ -262,6 +286,9 @@ test "whenever the week is ended, each story in the reveal is the one that a chr
   }
 
   expect told.count(row => row.contains("There's a bone") and row.contains("dug it up")) >= 10
+  for cause in ["dug it up", "faked it", "found nothing"] {
+    expect told.count(row => row.contains("loose earth") and row.contains(cause)) >= 10
+  }
 }
 
 // This reads only the printed rows, as a player would.

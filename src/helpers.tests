@@ -78,6 +78,12 @@ pub fn go(edit game: Game, dog: Dog, name: Str) {
   }
 }
 
+// Lets the dogs wait for the next morning.
+pub fn sleep(edit game: Game) {
+  while game.phase is not :night { take_turn(edit game, :otto, :wait) }
+  game.start_day()
+}
+
 // On Monday of week 3, you bury the trotter at G5, in front of Otto, who is hidden in the grass.
 // On Tuesday he takes it to K9. On Wednesday he fakes a burial in front of you, with Mabel far off.
 pub fn after_a_theft() -> Game {
@@ -86,15 +92,13 @@ pub fn after_a_theft() -> Game {
   go(edit game, :otto, "G3")
   go(edit game, :you, "G5")
   take_turn(edit game, :you, :bury)
-  while game.phase is not :night { take_turn(edit game, :otto, :wait) }
-  game.start_day()
+  sleep(edit game)
   go(edit game, :you, "E9")
   go(edit game, :otto, "G5")
   take_turn(edit game, :otto, :dig)
   go(edit game, :otto, "K9")
   take_turn(edit game, :otto, :bury)
-  while game.phase is not :night { take_turn(edit game, :otto, :wait) }
-  game.start_day()
+  sleep(edit game)
   go(edit game, :mabel, "A4")
   go(edit game, :you, "H4")
   go(edit game, :otto, "G4")

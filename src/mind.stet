@@ -5,10 +5,21 @@ import ./memory { Memory, newly_noticed, witnesses_in }
 import ./senses { Event, Glance, View }
 import ./yard { Landmark, Spot }
 
-pub type Contents = nothing | some_bone(digger: Dog) | known(Bone)
+pub type Contents =
+  | nothing
+  | suspected               // It noticed loose earth.
+  | some_bone(digger: Dog)  // It watched what seemed to be a burial.
+  | known(Bone)             // This is its own cache.
 
 // What a dog thinks is in a hole, since when, and who else it thinks knows of it.
-pub data Belief { contents: Contents, since: Time, witnesses: List<Dog> }
+pub data Belief {
+  contents: Contents,
+  since: Time,
+  witnesses: List<Dog>,
+  is_disturbed: Bool = false,  // It has noticed loose earth over this cache of its own.
+}
+
+pub fn Belief.may_have_been_seen(self) -> Bool { @is_disturbed or not @witnesses.is_empty() }
 
 pub type Mind {
   pub readonly view: View,  // The latest one.
@@ -119,16 +130,15 @@ pub fn Mind.beliefs(self) -> Map<Spot, Belief> {
   for at, memory in @journal {
     invariant every spot: Spot { is_borne_out(beliefs.get(spot), @journal[..at], spot) }
 
-    :deed(event, onlookers) = memory else continue
-
-    // Whoever already expects a bone at a square is a witness to a cache that's made there.
-    witnesses = if event.deed is :buried(_) | :swapped(_, _) {
-      Dog.all.filter(dog => expects_a_bone(@journal[..at + 1], event.spot, dog))
-    } else {
-      onlookers
+    match memory {
+      // Whoever already expects a bone at a square is a witness to a cache that's made there.
+      :deed(event, _) if event.deed is :buried(_) | :swapped(_, _) => {
+        witnesses = Dog.all.filter(dog => expects_a_bone(@journal[..at + 1], event.spot, dog))
+        revise(edit beliefs, event, witnesses)
+      }
+      :deed(event, witnesses) => revise(edit beliefs, event, witnesses)
+      :loose_earth(time, spot) => suspect(edit beliefs, time, spot)
     }
-
-    revise(edit beliefs, event, witnesses)
   }
 
   prove every spot: Spot { counts_who_may_expect(@journal, spot) } by {
@@ -173,30 +183,51 @@ spec fn may_expect_a_bone(journal: [Memory], spot: Spot, dog: Dog) -> Bool {
 }
 
 spec fn is_borne_out(belief: Belief?, journal: [Memory], spot: Spot) -> Bool {
-  event = grounds(journal, spot) else return belief is none
+  (contents, since) = grounds(journal, spot) else return belief is none
   belief is some(held)
-    and held.contents == left_by(event)
-    and held.since == event.time
-    and every dog: Dog { held.witnesses.has(dog) == is_counted(journal, spot, dog) }
+    and held.contents == contents
+    and held.since == since
+    and held.is_disturbed == (contents is :known(_) and has_noticed_since(journal, spot))
+    and every dog: Dog {
+      held.witnesses.has(dog) == (contents is not :suspected and is_counted(journal, spot, dog))
+    }
 }
 
-// The event that a dog's belief about a hole rests on. That's the last digging that it knows of
-// there, unless its bone has since turned up elsewhere.
-pub spec fn grounds(journal: [Memory], spot: Spot) -> Event? {
+// What a dog has grounds to think is in a hole, and since when. That's what the last digging that
+// it knows of there seemed to leave, unless its bone has since turned up elsewhere. Loose earth
+// replaces anything but a cache.
+pub spec fn grounds(journal: [Memory], spot: Spot) -> (Contents, Time)? {
   last = journal.last() else return none
   earlier = grounds(journal[..journal.size - 1], spot)
-  event = last.event() else return earlier
-  if starts_afresh(event, spot) { return event }
-  has_turned_up = earlier is some(burial)
-    and left_by(burial) is :known(bone)
-    and event.deed is :unearthed(found) | :swapped(_, found)
-    and found == bone
-  if has_turned_up { none } else { earlier }
+  match last {
+    :deed(event, _) => {
+      if starts_afresh(event, spot) { return (left_by(event), event.time) }
+      has_turned_up = earlier is some((:known(bone), _))
+        and event.deed is :unearthed(found) | :swapped(_, found)
+        and found == bone
+      if has_turned_up { none } else { earlier }
+    }
+    :loose_earth(time, noticed) => {
+      if noticed == spot and earlier is not some((:known(_), _)) {
+        (Contents.suspected, time)
+      } else {
+        earlier
+      }
+    }
+  }
 }
 
 // The bone that a dog thinks it has in a hole.
 pub spec fn cache_at(journal: [Memory], spot: Spot) -> Bone? {
-  if left_by(try grounds(journal, spot)) is :known(bone) { bone } else { none }
+  if grounds(journal, spot) is some((:known(bone), _)) { bone } else { none }
+}
+
+// Whether it has noticed loose earth there since the digging that its belief rests on.
+spec fn has_noticed_since(journal: [Memory], spot: Spot) -> Bool {
+  last = journal.last() else return false
+  if last is :deed(event, _) and starts_afresh(event, spot) { return false }
+  (last is :loose_earth(_, noticed) and noticed == spot)
+    or has_noticed_since(journal[..journal.size - 1], spot)
 }
 
 pub spec fn knows_only_diggable_holes(journal: [Memory]) -> Bool {
@@ -269,8 +300,9 @@ fn revise(edit beliefs: Map<Spot, Belief>, event: Event, witnesses: [Dog]) {
     :seemed_to_bury => :some_bone(event.dog)
     :unearthed(_) | :found_nothing => :nothing
     :faked => {
-      // A fake uncovers nothing, but it does draw eyes to whatever is below.
-      if edit beliefs.get(event.spot) is some(belief) {
+      // A fake uncovers nothing, but it does draw eyes to whatever is below. A suspicion names
+      // nobody.
+      if edit beliefs.get(event.spot) is some(belief) and belief.contents is not :suspected {
         add_witnesses(edit belief.witnesses, witnesses)
       }
 
@@ -279,6 +311,15 @@ fn revise(edit beliefs: Map<Spot, Belief>, event: Event, witnesses: [Dog]) {
   }
 
   beliefs[event.spot] = Belief { contents, since: event.time, witnesses }
+}
+
+// Loose earth takes the place of whatever the dog thought, unless it has a cache there.
+fn suspect(edit beliefs: Map<Spot, Belief>, time: Time, spot: Spot) {
+  if edit beliefs.get(spot) is some(belief) and belief.contents is :known(_) {
+    belief.is_disturbed = true
+  } else {
+    beliefs[spot] = Belief { contents: :suspected, since: time, witnesses: [] }
+  }
 }
 
 fn add_witnesses(edit witnesses: List<Dog>, more: [Dog]) {
@@ -306,6 +347,7 @@ pub spec fn is_revised(
 
   if deed is :faked {
     held = was else return now is none
+    if held.contents is :suspected { return now == was }
     return now is some(kept)
       and kept == Belief { ..held, witnesses: kept.witnesses }
       and every other: Dog {

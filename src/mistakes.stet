@@ -30,7 +30,7 @@ spec fn is_mistaken(world: World, dog: Dog, spot: Spot, contents: Contents) -> B
 fn is_right(world: World, dog: Dog, spot: Spot, contents: Contents) -> Bool {
   match contents {
     :nothing => world.buried_at(spot) is none
-    :some_bone(_) => world.buried_at(spot) is not none
+    :suspected | :some_bone(_) => world.buried_at(spot) is not none
     :known(bone) => world.place_of(bone) == :buried(spot, dog)
   }
 }

@@ -57,8 +57,9 @@ fn mark(mind: Mind, belief: Belief?, spot: Spot) -> Text? {
 
   if belief is some(hole) {
     match hole.contents {
-      :known(_) => return if hole.witnesses.is_empty() { " x " } else { " X " }
+      :known(_) => return if hole.may_have_been_seen() { " X " } else { " x " }
       :some_bone(_) => return " ? "
+      :suspected => return " o "
       :nothing => {}
     }
   }
@@ -132,23 +133,25 @@ fn tell_deed(event: Event, witnesses: [Dog]) -> Text {
   "{dog.title} {story}.{audience}"
 }
 
-// Lists the holes where you believe that there's a bone.
+// Lists the holes where you believe or suspect that there's a bone.
 pub fn notes(mind: Mind) -> List<Text> {
   var lines = List<Text>()
   for spot, belief in mind.beliefs() {
     what = match belief.contents {
       :known(bone) => "your {with_worth(bone)}"
       :some_bone(digger) => "{name(digger)} seemed to bury something"
+      :suspected => "you noticed loose earth"
       :nothing => continue
     }
 
+    warning = if belief.is_disturbed { " Someone has dug here since." } else { "" }
     audience = if belief.witnesses.is_empty() {
       ""
     } else {
       " {names(belief.witnesses)} may have seen."
     }
 
-    lines.push("  {spot}  {belief.since}: {what}.{audience}")
+    lines.push("  {spot}  {belief.since}: {what}.{warning}{audience}")
   }
 
   if lines.is_empty() {

@@ -1,3 +1,4 @@
+import ./cast { Bone }
 import ./clock
 import ./game { Game }
 import ./helpers { at, bring, each_squabbling_turn, sees, walk }
@@ -136,52 +137,106 @@ test "the notes go by square, and leave out the holes that you know are empty" {
   ]
 }
 
-// A model of who you think expects a bone at each square. It goes by the game, and not your mind.
-fn note_who_expects_a_bone(edit expecting: Set<(Spot, Dog)>, game: Game, event: Event) {
-  Event { dog: digger, spot, deed, .. } = event
+// A model of your caches and suspicions. It goes by the game, and not your mind.
+type Notebook {
+  caches: Map<Spot, Bone> = Map(),
+  disturbed: Set<Spot> = Set(),
+  suspicions: Map<Spot, clock.Time> = Map(),
+  expecting: Set<(Spot, Dog)> = Set(),  // Who you think expects a bone at each square.
+  dug: Set<(clock.Day, Spot)> = Set(),
+  known_loose: Set<(clock.Day, Spot)> = Set(),
+}
+
+fn Notebook.note_digging(edit self, game: Game, event: Event) {
+  Event { time, dog: digger, spot, deed } = event
+  @dug.add((time.day, spot))
   is_in_view = sees(game, :you, digger) and game.world.spot_of(:you).distance(spot) <= 5
-  if deed is :picked_up(_) or not is_in_view { return }
+  if not is_in_view { return }
+  @known_loose.add((time.day, spot))
+  if digger is not :you or deed is not :faked {
+    _ = @caches.swap_remove(spot)
+    _ = @disturbed.swap_remove(spot)
+    _ = @suspicions.swap_remove(spot)
+  }
+
+  if deed is :unearthed(found) | :swapped(_, found) and (digger is :you or deed is :unearthed(_)) {
+    @caches.retain((_, bone) => bone != found)
+  }
+
+  if digger is :you and deed is :buried(bone) | :swapped(bone, _) { @caches[spot] = bone }
   for dog in [Dog.mabel, Dog.otto] {
     is_counted =
       dog != digger and sees(game, :you, dog) and yard.has_clear_line(game.world.spot_of(dog), spot)
     if deed is :unearthed(_) | :found_nothing {
-      if is_counted or dog == digger { _ = expecting.swap_remove((spot, dog)) }
+      if is_counted or dog == digger { _ = @expecting.swap_remove((spot, dog)) }
     } else if is_counted {
-      expecting.add((spot, dog))
+      @expecting.add((spot, dog))
     }
   }
 }
 
-test "the notes and the map warn of just the dogs who may expect a bone at your cache" {
-  var safe_caches = 0, earlier_witnesses = 0
-  for seed in 0..40 {
-    var expecting = Set<(Spot, Dog)>()
-    each_squabbling_turn(seed, (before, _, game) => {
-      for record in game.history[before.history.size..] {
-        note_who_expects_a_bone(edit expecting, game, record.event)
-      }
+fn Notebook.follow(edit self, before: Game, game: Game) {
+  for record in game.history[before.history.size..] {
+    if record.event.deed is not :picked_up(_) { @note_digging(game, record.event) }
+  }
 
+  for (day, spot) in @dug {
+    if day != before.time.day { continue }
+    if game.world.spot_of(:you).distance(spot) <= 1 and not @known_loose.has((day, spot)) {
+      @known_loose.add((day, spot))
+      if @caches.has(spot) { @disturbed.add(spot) } else { @suspicions[spot] = before.time }
+    }
+  }
+}
+
+test "the notes and the map give just your suspicions, and what's a danger to each cache" {
+  var safe_caches = 0, earlier_witnesses = 0, only_disturbed = 0, suspicions = 0
+  for seed in 0..40 {
+    var notebook = Notebook {}
+    each_squabbling_turn(seed, (before, _, game) => {
+      notebook.follow(before, game)
       mind = game.mind_of(:you)
-      for row in notes(mind).filter(line => line.contains(": your ")) {
+      rows = notes(mind)
+      expect rows.filter(row => row.contains("loose earth"))
+        == notebook.suspicions
+          .map((spot, time) => "  {spot}  {time}: you noticed loose earth.")
+          .sorted()
+      for spot, _ in notebook.suspicions { expect_mark(mind, spot, 'o') }
+      suspicions += notebook.suspicions.size
+
+      caches = rows.filter(row => row.contains(": your "))
+      expect Set.of(caches.map(row => at(row[2..4]))) == Set.of(notebook.caches.keys())
+      for row in caches {
         spot = at(row[2..4])
-        dogs = Dog.all.filter(dog => expecting.has((spot, dog)))
+        dogs = Dog.all.filter(dog => notebook.expecting.has((spot, dog)))
         for dog in Dog.all {
           expect row.count(dog.title) == dogs.count(each => each == dog)
         }
 
-        // A dog who stands on a cache hides its mark.
-        if Dog.all.any(dog => game.world.spot_of(dog) == spot) { continue }
-        expect look(mind)[spot.row + 2][3 * spot.column + 4]
-          == if dogs.is_empty() { 'x' } else { 'X' }
+        is_disturbed = notebook.disturbed.has(spot)
+        expect row.contains("). Someone has dug here since.") == is_disturbed
+        expect_mark(mind, spot, if dogs.is_empty() and not is_disturbed { 'x' } else { 'X' })
 
-        if dogs.is_empty() { safe_caches += 1 }
+        if is_under_a_dog(mind, spot) { continue }
+        if dogs.is_empty() and not is_disturbed { safe_caches += 1 }
+        if dogs.is_empty() and is_disturbed { only_disturbed += 1 }
         if dogs.any(dog => not was_noted_since(mind, spot, dog)) { earlier_witnesses += 1 }
       }
     })
   }
 
-  // Both have to come up often, or this would show little.
+  // Each has to come up often, or this would show little.
   expect safe_caches >= 100 and earlier_witnesses >= 100
+  expect suspicions >= 100 and only_disturbed >= 10
+}
+
+fn is_under_a_dog(mind: Mind, spot: Spot) -> Bool {
+  mind.view.body.spot == spot or Dog.all.any(dog => mind.view.spot_of(dog) == spot)
+}
+
+// A dog who stands on a square hides its mark.
+fn expect_mark(mind: Mind, spot: Spot, letter: u8) {
+  expect is_under_a_dog(mind, spot) or look(mind)[spot.row + 2][3 * spot.column + 4] == letter
 }
 
 // Whether you noted that dog at the making of your cache there, or later.

@@ -185,6 +185,22 @@ test "you notice loose earth when you step beside it, and not a step sooner" {
     == ["You notice loose earth at H2.", "You notice loose earth at I2."]
 }
 
+test "loose earth is marked and noted alike, and only the reveal tells the fake from the burial" {
+  var session = near_ottos_diggings()
+  _ = session.respond("n")
+  expect session.respond("n").any(line => line.starts_with("2 |") and line[24..30] == " o  o ")
+  expect session.respond("notes") == [
+    "You believe:",
+    "  H2  Monday afternoon: you noticed loose earth.",
+    "  I2  Monday afternoon: you noticed loose earth.",
+  ]
+
+  _ = session.respond("quit")
+  printed = session.finish()
+  expect rows_under(printed, "What you got wrong")
+    == [`  H2  "That loose earth hides a bone." Otto faked it on Monday morning.`]
+}
+
 test "noticing loose earth interrupts a walk" {
   var session = near_ottos_diggings()
   expect session.reply_to(["n", "go h2"]) == [
@@ -211,7 +227,7 @@ test "the reveal dates each misjudged witness, so two diggings on one square can
       I5  Monday, turn 22: "Mabel didn't see Otto dig." Oh, but Mabel did.
 
     What Mabel got wrong
-      I5  "There's a bone here." Otto dug it up on Tuesday morning.
+      I5  "That loose earth hides a bone." Otto dug it up on Tuesday morning.
       I6  "There's a bone here." Otto faked it on Monday afternoon.
       F2  Monday, turn 10: "You saw me dig." It was too far to make out.
 
@@ -233,7 +249,7 @@ test "sleeping through week 3 gives the reveal that the README shows" {
   expect ottos.has(`  I2  Monday, turn 17: "Mabel didn't see me dig." Oh, but Mabel did.`)
   expect rows_under(printed, "What Mabel got wrong")
     .has(`  H5  Tuesday, turn 18: "You didn't see Otto dig." Oh, but you did.`)
-  expect printed.last() == "Mabel wins, with 32 points."
+  expect printed.last() == "Mabel wins, with 30 points."
 }
 
 // What you knew after each line of one day, what you were told, and what was really going on.

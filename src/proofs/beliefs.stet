@@ -2,6 +2,7 @@
 part of game
 
 // Whatever a dog comes to think is in a hole is true just then, unless another's fake fooled it.
+// It comes to suspect a bone only in loose earth that's beside it.
 // The first two requirements are what Game claims of every turn and every dawn.
 pub proof fn new_beliefs_are_true(was: Game, now: Game, dog: Dog, spot: Spot, thought: Contents) {
   spec event = new_record(was, now)?.event
@@ -13,6 +14,7 @@ pub proof fn new_beliefs_are_true(was: Game, now: Game, dog: Dog, spot: Spot, th
 
   claim match thought {
     :nothing => now.world.buried_at(spot) is none
+    :suspected => now.world.is_loose(spot) and now.world.spot_of(dog).distance(spot) <= 1
     :known(bone) => now.world.place_of(bone) == :buried(spot, dog)
     :some_bone(_) => now.world.buried_at(spot) is not none
       or (event is some(real) and real.deed is :faked and real.spot == spot and real.dog != dog)
@@ -20,7 +22,4 @@ pub proof fn new_beliefs_are_true(was: Game, now: Game, dog: Dog, spot: Spot, th
 
   (before, after) = (was.mind_of(dog).journal, now.mind_of(dog).journal)
   prove mind.grounds(before, spot) != mind.grounds(after, spot)
-  prove not after.is_empty() and after[..after.size - 1] == before
-  prove mind.grounds(after, spot) == after.last()?.event()
-  prove event is some(real) and real.spot == spot and real.deed is not :picked_up(_)
 }

@@ -1,0 +1,81 @@
+import ./ending
+import ./game { Game }
+import ./helpers { at, go, rows_under, sleep, take_turn }
+import ./screen
+import ./world { Action }
+
+fn told_of_c8(game: Game) -> List<Text> {
+  game.mind_of(:you).journal.filter(memory => memory.spot() == at("C8")).map(screen.tell)
+}
+
+fn your_notes(game: Game) -> List<Text> { copy screen.notes(game.mind_of(:you))[1..] }
+
+fn mark_at_c8(game: Game) -> Text { screen.look(game.mind_of(:you))[9][10..11] }
+
+// A dog goes to C8, does that there, and goes off behind the hedge.
+fn visit_c8(edit game: Game, dog: Dog, action: Action) {
+  go(edit game, dog, "C8")
+  take_turn(edit game, dog, action)
+  go(edit game, dog, "E6")
+}
+
+// You're behind the shed.
+fn after_otto_buries_at_c8() -> Game {
+  var game = Game(29)
+  go(edit game, :otto, "H6")
+  visit_c8(edit game, :otto, :bury)
+  game
+}
+
+test "yesterday's digging leaves nothing to notice" {
+  var game = after_otto_buries_at_c8()
+  sleep(edit game)
+  go(edit game, :you, "D8")
+  expect told_of_c8(game) == [] and mark_at_c8(game) == "."
+}
+
+test "you notice loose earth once, and the suspicion outlasts the night and the bone" {
+  var game = after_otto_buries_at_c8()
+  for name in ["D8", "E8", "D8", "C8", "C7"] { go(edit game, :you, name) }
+  expect game.time.day is :monday
+  expect told_of_c8(game) == ["You notice loose earth at C8."]
+
+  sleep(edit game)
+  expect mark_at_c8(game) == "o"
+  expect your_notes(game) == ["  C8  Monday evening: you noticed loose earth."]
+
+  sleep(edit game)
+  go(edit game, :mabel, "B5")
+  visit_c8(edit game, :mabel, :dig)
+  printed = ending.lines(game)
+  expect rows_under(printed, "What you got wrong")
+    == [`  C8  "That loose earth hides a bone." Mabel dug it up on Wednesday morning.`]
+}
+
+test "a suspicion outlasts your own fake there, but not your dig, or any digging that you watch" {
+  (dog, action, notes) = each(
+    (Dog.you, Action.fake, "  C8  Monday evening: you noticed loose earth."),
+    (Dog.you, Action.dig, ""),
+    (Dog.otto, Action.fake, "  C8  Monday evening: Otto seemed to bury something."),
+    (Dog.otto, Action.dig, ""),
+  )
+  var game = after_otto_buries_at_c8()
+  for visitor in [Dog.you, Dog.otto] { go(edit game, visitor, "C8") }
+  take_turn(edit game, dog, action)
+  expect your_notes(game).join("\n") == notes
+}
+
+test "loose earth over your cache reads the same, whether it was robbed or only faked at" {
+  var game = Game(29)
+  go(edit game, :you, "H6")
+  visit_c8(edit game, :you, :bury)
+  sleep(edit game)
+  go(edit game, :otto, "C4")
+  visit_c8(edit game, :otto, each(Action.dig, Action.fake))
+  expect mark_at_c8(game) == "x"
+
+  go(edit game, :you, "C7")
+  expect told_of_c8(game).last() == "You notice loose earth at C8."
+  expect mark_at_c8(game) == "X"
+  expect your_notes(game) == ["  C8  Monday morning: your oxtail (3). Someone has dug here since."]
+}
