@@ -84,6 +84,27 @@ test "a dog who notices loose earth over her cache moves the bone" {
   expect scene.world.buried_at(at("G5")) is none
 }
 
+test "a dog moves a bone only if she saw you beside it while the earth was loose" {
+  var scene = with_ham(each(Temper.all), each(0..5), your_spot: "O9")
+  scene.send_her_to("C8")
+  _ = scene.act(:mabel, :bury)
+  (is_next_day, your_spot) = each((false, "C7"), (true, "C7"), (false, "B7"))
+  if is_next_day { scene.wait_for_tuesday() }
+  scene.send_her_to("C4")
+  scene.send_you_to(your_spot)
+  is_seen = scene.mind.view.spot_of(:you) is not none
+  expect is_seen == (your_spot == "C7")
+
+  scene.send_you_to("O9")
+  expected: List<Deed> = if is_seen and not is_next_day {
+    [:unearthed(:ham), :buried(:ham)]
+  } else {
+    []
+  }
+
+  expect deeds(scene.let_her_play()) == expected
+}
+
 test "a spy in the long grass doesn't make her move her bone" {
   var scene = with_ham(each(Temper.all), each(0..5), your_spot: "G3")
   _ = scene.act(:mabel, :bury)
@@ -236,5 +257,5 @@ test "in the first twenty weeks, the computer dogs make the moves that they alwa
     _ = each_chosen_move(seed, (_, _, action) => { checksum = crc.crc32(checksum, "{action}\n") })
   }
 
-  expect checksum == 3_299_631_372
+  expect checksum == 3_505_395_635
 }

@@ -101,7 +101,7 @@ pub spec fn last_move(history: [Record], bone: Bone) -> Record? {
 spec fn new_record(was: Game, now: Game) -> Record? { now.history.get(was.history.size) }
 
 // A dog forgets nothing, and whatever it newly remembers, it did, watched or found beside it. It
-// could see each witness that it noted, and each landmark about which it changed its mind.
+// could see each witness and passer-by, and each landmark about which it changed its mind.
 spec fn learns_only_by_sight(was: Mind, now: Mind, dog: Dog, world: World) -> Bool {
   eye = world.spot_of(dog)
   now.journal.size >= was.journal.size
@@ -111,6 +111,8 @@ spec fn learns_only_by_sight(was: Mind, now: Mind, dog: Dog, world: World) -> Bo
         :deed(event, witnesses) => (event.dog == dog or can_watch(eye, world.spot_of(event.dog)))
           and every witness in witnesses { can_see(eye, world.spot_of(witness)) }
         :loose_earth(_, spot) => world.is_loose(spot) and eye.distance(spot) <= 1
+        :passer_by(_, spot, passer) =>
+          can_see(eye, world.spot_of(passer)) and world.spot_of(passer).distance(spot) <= 1
       }
     }
     and every landmark: Landmark {

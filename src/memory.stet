@@ -7,8 +7,9 @@ import ./yard { Spot, has_clear_line }
 // A deed's witnesses are the dogs who it thinks were watching, apart from itself and the one who
 // acted.
 pub type Memory =
-  | deed(event: Event, witnesses: List<Dog>)  // It did this, or watched it.
-  | loose_earth(time: Time, spot: Spot)       // It noticed this, and had missed the digging.
+  | deed(event: Event, witnesses: List<Dog>)     // It did this, or watched it.
+  | loose_earth(time: Time, spot: Spot)          // It noticed this, and had missed the digging.
+  | passer_by(time: Time, spot: Spot, dog: Dog)  // It saw that dog on or beside loose earth.
 
 pub fn Memory.event(self) -> Event? {
   if self is :deed(event, _) { event } else { none }
@@ -17,14 +18,14 @@ pub fn Memory.event(self) -> Event? {
 pub fn Memory.time(self) -> Time {
   match self {
     :deed(event, _) => event.time
-    :loose_earth(time, _) => time
+    :loose_earth(time, _) | :passer_by(time, _, _) => time
   }
 }
 
 pub fn Memory.spot(self) -> Spot {
   match self {
     :deed(event, _) => event.spot
-    :loose_earth(_, spot) => spot
+    :loose_earth(_, spot) | :passer_by(_, spot, _) => spot
   }
 }
 
@@ -33,6 +34,7 @@ pub fn Memory.counts(self, dog: Dog) -> Bool {
   match self {
     :deed(_, witnesses) => witnesses.has(dog)
     :loose_earth(_, _) => false
+    :passer_by(_, _, passer) => passer == dog
   }
 }
 
@@ -50,6 +52,29 @@ pub fn newly_noticed(journal: [Memory], view: View) -> List<Memory> {
   view.loose_earth
     .filter(spot => not knows_is_loose(journal, view.time.day, spot))
     .map(spot => Memory.loose_earth(view.time, spot))
+}
+
+// The dogs that it sees on or beside earth that it knows is loose, and hasn't yet accounted for.
+pub fn new_passers_by(journal: [Memory], view: View) -> List<Memory> {
+  day = view.time.day
+  Dog.all.flat_map(dog => {
+    seen_at = view.spot_of(dog) else return List<Memory>()
+    seen_at.surroundings()
+      .filter(
+        spot => knows_is_loose(journal, day, spot)
+          and not has_accounted_for(journal, day, spot, dog)
+      )
+      .map(spot => Memory.passer_by(view.time, spot, dog))
+  })
+}
+
+// Whether it saw that dog digging there that day, or counted it there in any way.
+fn has_accounted_for(journal: [Memory], day: Day, spot: Spot, dog: Dog) -> Bool {
+  journal.any(
+    memory => memory.spot() == spot
+      and memory.time().day == day
+      and (memory.event()?.dog == dog or memory.counts(dog))
+  )
 }
 
 fn knows_is_loose(journal: [Memory], day: Day, spot: Spot) -> Bool {

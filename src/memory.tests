@@ -79,3 +79,41 @@ test "loose earth over your cache reads the same, whether it was robbed or only 
   expect mark_at_c8(game) == "X"
   expect your_notes(game) == ["  C8  Monday morning: your oxtail (3). Someone has dug here since."]
 }
+
+test "a passer-by at your fake is a witness to your later cache, if the earth was still loose" {
+  is_same_day = each(true, false)
+  var game = Game(29)
+  go(edit game, :you, "H6")
+  go(edit game, :you, "C8")
+  take_turn(edit game, :you, :fake)
+  if not is_same_day {
+    sleep(edit game)
+    go(edit game, :you, "C8")
+  }
+
+  go(edit game, :mabel, "C7")
+  if is_same_day { sleep(edit game) } else { go(edit game, :mabel, "A1") }
+  visit_c8(edit game, :you, :bury)
+  expect told_of_c8(game).last() == "You bury the oxtail at C8. You see nobody."
+  expect (mark_at_c8(game), your_notes(game).join("\n"))
+    == if is_same_day {
+      ("X", "  C8  Tuesday morning: your oxtail (3). Mabel may have seen.")
+    } else {
+      ("x", "  C8  Tuesday afternoon: your oxtail (3).")
+    }
+}
+
+test "the thief is a passer-by like any other, if you missed his digging" {
+  var game = Game(29)
+  go(edit game, :you, "H6")
+  visit_c8(edit game, :you, :bury)
+  sleep(edit game)
+  go(edit game, :otto, "C8")
+  take_turn(edit game, :otto, :dig)
+  go(edit game, :you, "E8")
+  expect your_notes(game) == ["  C8  Monday morning: your oxtail (3)."]
+
+  go(edit game, :you, "D8")
+  expect your_notes(game)
+    == ["  C8  Monday morning: your oxtail (3). Someone has dug here since. Otto may have seen."]
+}

@@ -1,7 +1,7 @@
 // What one dog remembers and believes. A Mind is built from that dog's Views and nothing else.
 import ./cast { Bone, Dog }
 import ./clock { Day, Time }
-import ./memory { Memory, newly_noticed, witnesses_in }
+import ./memory { Memory, new_passers_by, newly_noticed, witnesses_in }
 import ./senses { Event, Glance, View }
 import ./yard { Landmark, Spot }
 
@@ -70,6 +70,7 @@ pub fn Mind.observe(edit self, view: View) {
   if view.event is some(event) { @journal.push(:deed(event, witnesses_in(view, event))) }
 
   @journal.append(newly_noticed(@journal, view))
+  @journal.append(new_passers_by(@journal, view))
 
   for dog in Dog.all {
     if view.spot_of(dog) is some(spot) { @last_seen[dog] = (view.time.day, spot) }
@@ -108,52 +109,57 @@ pub fn Mind.is_fresh_ground(self, spot: Spot) -> Bool {
 }
 
 // What it believes of each hole that it knows of. This follows from the journal alone.
-pub fn Mind.beliefs(self) -> Map<Spot, Belief> {
+pub fn Mind.beliefs(self) -> Map<Spot, Belief> { beliefs_from(@journal) }
+
+pub fn beliefs_from(journal: [Memory]) -> Map<Spot, Belief> {
   // It counts a witness to a hole only if it noted that one there at the time.
   claim every spot, belief in result {
-    every dog in belief.witnesses { was_noted(@journal, spot, dog) }
+    every dog in belief.witnesses { was_noted(journal, spot, dog) }
   }
 
   // A cache's witnesses are just the dogs who, for all that it knows, expect a bone there.
   claim every spot, belief in result {
     if belief.contents is :known(_) {
       every dog: Dog {
-        belief.witnesses.has(dog) == may_expect_a_bone(@journal, spot, dog)
+        belief.witnesses.has(dog) == may_expect_a_bone(journal, spot, dog)
       }
     }
   }
 
   // What it believes of each square is just what its memories of digging bear out.
-  claim every spot: Spot { is_borne_out(result.get(spot), @journal, spot) }
+  claim every spot: Spot { is_borne_out(result.get(spot), journal, spot) }
 
   var beliefs = Map<Spot, Belief>()
-  for at, memory in @journal {
-    invariant every spot: Spot { is_borne_out(beliefs.get(spot), @journal[..at], spot) }
+  for at, memory in journal {
+    invariant every spot: Spot { is_borne_out(beliefs.get(spot), journal[..at], spot) }
 
     match memory {
       // Whoever already expects a bone at a square is a witness to a cache that's made there.
       :deed(event, _) if event.deed is :buried(_) | :swapped(_, _) => {
-        witnesses = Dog.all.filter(dog => expects_a_bone(@journal[..at + 1], event.spot, dog))
+        witnesses = Dog.all.filter(dog => expects_a_bone(journal[..at + 1], event.spot, dog))
         revise(edit beliefs, event, witnesses)
       }
       :deed(event, witnesses) => revise(edit beliefs, event, witnesses)
       :loose_earth(time, spot) => suspect(edit beliefs, time, spot)
+      :passer_by(_, spot, dog) => count_passer_by(edit beliefs, spot, dog)
     }
   }
 
-  prove every spot: Spot { counts_who_may_expect(@journal, spot) } by {
-    caches_count_who_may_expect(@journal, spot)
+  prove every spot: Spot { counts_who_may_expect(journal, spot) } by {
+    caches_count_who_may_expect(journal, spot)
   }
 
   beliefs
 }
 
-// This goes by the last burial, fake or dig there that the dog watched, or its own last dig.
+// This goes by the last burial, fake or dig there that the dog watched, its own last dig, or its
+// last passing by.
 fn expects_a_bone(journal: [Memory], spot: Spot, dog: Dog) -> Bool {
   claim result == may_expect_a_bone(journal, spot, dog)
 
   for memory in reverse journal {
     if memory.spot() != spot { continue }
+    if memory is :passer_by(_, _, passer) and passer == dog { return true }
     :deed(event, witnesses) = memory else continue
     was_watching = witnesses.has(dog)
     match event.deed {
@@ -166,12 +172,13 @@ fn expects_a_bone(journal: [Memory], spot: Spot, dog: Dog) -> Bool {
   false
 }
 
-// That dog was noted at a burial or a fake there, and isn't known to have seen the hole dug out
-// since.
+// That dog was noted at a burial or a fake there, or passing by, and isn't known to have seen the
+// hole dug out since.
 spec fn may_expect_a_bone(journal: [Memory], spot: Spot, dog: Dog) -> Bool {
   any at, memory in journal {
     memory.spot() == spot
-      and memory.event()?.deed is some(:buried(_) | :swapped(_, _) | :faked | :seemed_to_bury)
+      and (memory is :passer_by(_, _, _)
+        or memory.event()?.deed is some(:buried(_) | :swapped(_, _) | :faked | :seemed_to_bury))
       and memory.counts(dog)
       and every later in journal[at + 1..] {
         not (later is :deed(event, witnesses)
@@ -207,6 +214,7 @@ pub spec fn grounds(journal: [Memory], spot: Spot) -> (Contents, Time)? {
         and found == bone
       if has_turned_up { none } else { earlier }
     }
+    :passer_by(_, _, _) => earlier
     :loose_earth(time, noticed) => {
       if noticed == spot and earlier is not some((:known(_), _)) {
         (Contents.suspected, time)
@@ -245,10 +253,18 @@ pub spec fn left_by(event: Event) -> Contents {
 }
 
 // It counts those whom it noted at the digging that its belief rests on, or at a fake there since.
-// If that digging made a cache, it also counts those who already expected a bone there.
+// If that digging made a cache, it also counts those who already expected a bone there, and those
+// who have passed by since.
 spec fn is_counted(journal: [Memory], spot: Spot, dog: Dog) -> Bool {
   last = journal.last() else return false
   earlier = journal[..journal.size - 1]
+  if last is :passer_by(_, passed, passer)
+      and passed == spot
+      and passer == dog
+      and cache_at(earlier, spot) is not none {
+    return true
+  }
+
   :deed(event, witnesses) = last else return is_counted(earlier, spot, dog)
   if starts_afresh(event, spot) {
     return witnesses.has(dog)
@@ -319,6 +335,12 @@ fn suspect(edit beliefs: Map<Spot, Belief>, time: Time, spot: Spot) {
     belief.is_disturbed = true
   } else {
     beliefs[spot] = Belief { contents: :suspected, since: time, witnesses: [] }
+  }
+}
+
+fn count_passer_by(edit beliefs: Map<Spot, Belief>, spot: Spot, dog: Dog) {
+  if edit beliefs.get(spot) is some(belief) and belief.contents is :known(_) {
+    belief.witnesses.push_unique(dog)
   }
 }
 

@@ -1,7 +1,8 @@
 // What you noticed during one round, and whether it's worth interrupting an order for.
 import ./cast { Dog }
 import ./command { Order }
-import ./mind { Mind }
+import ./memory { Memory }
+import ./mind { Mind, beliefs_from }
 import ./screen
 import ./words { with_worth }
 import ./yard { Landmark }
@@ -11,6 +12,7 @@ pub type News {
   your_deeds: List<Text>,
   loose_earth: List<Text>,
   their_deeds: List<Text>,
+  nosing: List<Text>,
   finds: List<Text>,
   arrivals: List<Text>,
 }
@@ -25,9 +27,26 @@ pub fn between(before: Mind, now: Mind, order: Order) -> News {
     your_deeds: deeds.filter(memory => memory.event()?.dog == :you).map(screen.tell),
     loose_earth: noticed.sorted_by(memory => "{memory.spot()}").map(screen.tell),
     their_deeds: deeds.filter(memory => memory.event()?.dog != :you).map(screen.tell),
+    nosing: new_witnesses(before, now).map(screen.tell),
     finds: Landmark.all.filter_map(landmark => landmark_news(before, now, order, landmark)),
     arrivals: if is_wary { Dog.all.filter_map(dog => arrival(before, now, dog)) } else { [] },
   }
+}
+
+// The passers-by who gave a cache of yours a new witness, even if it has since been dug up.
+fn new_witnesses(before: Mind, now: Mind) -> List<Memory> {
+  var found = List<Memory>()
+  for at in before.journal.size..now.journal.size {
+    :passer_by(_, spot, dog) = now.journal[at] else continue
+    beliefs = beliefs_from(now.journal[..at])
+    if beliefs.get(spot) is some(belief)
+        and belief.contents is :known(_)
+        and not belief.witnesses.has(dog) {
+      found.push(now.journal[at])
+    }
+  }
+
+  found.sorted_by(memory => ("{memory.spot()}", memory.counts(:otto)))
 }
 
 // A new find is always news, but a bare landmark is news only while you're on your way there.
@@ -57,12 +76,12 @@ fn arrival(before: Mind, now: Mind, dog: Dog) -> Text? {
 
 // You move first, so what came of your move is told before anything that came of the others'.
 pub fn News.lines(self) -> List<Text> {
-  @your_deeds + @loose_earth + @arrivals + @their_deeds + @finds
+  @your_deeds + @loose_earth + @arrivals + @their_deeds + @nosing + @finds
 }
 
 // An order to dig has to stop at every event, since picking a bone up makes it impossible.
 pub fn News.interrupts(self, order: Order) -> Bool {
-  has_event = not (@your_deeds + @loose_earth + @their_deeds).is_empty()
+  has_event = not (@your_deeds + @loose_earth + @their_deeds + @nosing).is_empty()
   match order {
     :go(_, none) => has_event or not @finds.is_empty()
     :go(_, some(_)) | :watch => has_event or not @arrivals.is_empty()

@@ -1,19 +1,23 @@
+import ./cast { Bone }
+import ./clock
 import ./game { Game }
-import ./helpers { at, each_squabbling_turn, go, take_turn }
-import ./world { Action }
+import ./helpers { act, at, bring, each_squabbling_turn, go, take_turn, walk }
+import ./senses { view_of }
+import ./world { Action, World }
 
 // The kinds of line that tell of a turn, in the order that they're told.
-type Kind = your_deed | noticing | arrival | mabels_deed | ottos_deed | find
+type Kind = your_deed | noticing | arrival | mabels_deed | ottos_deed | nosing | find
 
 fn kind_of(line: Str) -> Kind {
   if line.starts_with("You notice") { return :noticing }
+  if line.contains("is nosing") { return :nosing }
   if line.contains("comes into sight") { return :arrival }
   if line.starts_with("You spot") or line.starts_with("There's nothing") { return :find }
   if line.starts_with("You ") { return :your_deed }
   if line.starts_with("Mabel ") { :mabels_deed } else { :ottos_deed }
 }
 
-test "a turn's lines tell of your deed, loose earth, who came, what they did, and the finds" {
+test "a turn's lines tell of your deed, loose earth, who came, what they did, nosing and finds" {
   order = each(Order.once(:wait), Order.go(at("H1"), none), Order.go(at("G4"), :dig), Order.rest)
   var neighbors = Set<(Kind, Kind)>()
   for seed in 0..40 {
@@ -42,21 +46,17 @@ test "a turn's lines tell of your deed, loose earth, who came, what they did, an
     expect neighbors.has((:your_deed, kind))
   }
 
+  expect neighbors.has((:ottos_deed, :nosing)) and neighbors.has((:nosing, :find))
   for kind in [Kind.your_deed, Kind.noticing] {
     expect neighbors.has((kind, :arrival)) == (order is :once(_) | :go(_, some(_)))
   }
 }
 
 // Plays the next whole round, and returns its news.
-fn news_of_round(
-  edit game: Game,
-  yours: Action,
-  mabels: Action = :wait,
-  ottos: Action = :wait,
-) -> News {
+fn news_of_round(edit game: Game, yours: Action, mabels: Action = :wait) -> News {
   take_turn(edit game, :otto, :wait)
   before = copy game.mind_of(:you)
-  for index, action in [yours, mabels, ottos] { game.play(Dog.all[index], action) }
+  for index, action in [yours, mabels, :wait] { game.play(Dog.all[index], action) }
   between(before, game.mind_of(:you), :once(yours))
 }
 
@@ -89,4 +89,43 @@ test "loose earth is told in the notes' order, and interrupts any order but a re
   news = news_of_round(edit game, :step(:nw))
   expect news.lines() == ["You notice loose earth at A8.", "You notice loose earth at C7."]
   expect_it_interrupts_all_but_rest(news)
+}
+
+test "nosing is told by square, then Mabel before Otto, and interrupts any order but a rest" {
+  var world = World.new()
+  _ = walk(edit world, :mabel, "C1")
+  var mind = Mind(view_of(world, :you, clock.start, none))
+  for (bone, hole) in [(Bone.ham, "C7"), (Bone.rib, "B8")] {
+    bring(edit world, :you, bone, hole)
+    act(edit world, edit mind, :you, :bury)
+  }
+
+  // Otto is beside both caches before Mabel is.
+  before = copy mind
+  _ = walk(edit world, :otto, "B7")
+  _ = walk(edit world, :mabel, "A6")
+  act(edit world, edit mind, :you, :wait)
+  act(edit world, edit mind, :mabel, :step(:se))
+  news = between(before, mind, :rest)
+  expect news.lines() == [
+    "Mabel is nosing around your cache at B8.",
+    "Otto is nosing around your cache at B8.",
+    "Mabel is nosing around your cache at C7.",
+    "Otto is nosing around your cache at C7.",
+  ]
+  expect_it_interrupts_all_but_rest(news)
+}
+
+test "nosing is told even if the cache is dug up in the same turn" {
+  var game = Game(29)
+  go(edit game, :you, "H6")
+  go(edit game, :you, "C7")
+  take_turn(edit game, :you, :bury)
+  go(edit game, :you, "E7")
+  for name in ["C4", "C7"] { go(edit game, :mabel, name) }
+  expect news_of_round(edit game, :step(:sw), mabels: :dig).lines() == [
+    "Mabel comes into sight at C7.",
+    "Mabel digs up the oxtail (3) at C7.",
+    "Mabel is nosing around your cache at C7.",
+  ]
 }

@@ -105,6 +105,7 @@ pub fn tell(memory: Memory) -> Text {
   match memory {
     :deed(event, witnesses) => tell_deed(event, witnesses)
     :loose_earth(_, spot) => "You notice loose earth at {spot}."
+    :passer_by(_, spot, dog) => "{dog.title} is nosing around your cache at {spot}."
   }
 }
 

@@ -1,15 +1,10 @@
 import ./cast { Bone }
 import ./clock
 import ./game { Game }
-import ./helpers { at, bring, each_squabbling_turn, sees, walk }
+import ./helpers { act, at, bring, each_chosen_move, each_squabbling_turn, sees, walk }
+import ./news
 import ./senses { Event, view_of }
-import ./world { Action, Deed, World }
-
-fn act(edit world: World, edit mind: Mind, dog: Dog, action: Action) {
-  deed = world.act(dog, action)
-  event = deed.map(done => Event { time: clock.start, dog, spot: world.spot_of(dog), deed: done })
-  mind.observe(view_of(world, :you, clock.start, event))
-}
+import ./world { Deed, World }
 
 // You bury one bone alone and another in front of Otto, who then fakes. Mabel hides in the grass.
 fn after_a_busy_morning() -> Mind {
@@ -145,6 +140,7 @@ type Notebook {
   expecting: Set<(Spot, Dog)> = Set(),  // Who you think expects a bone at each square.
   dug: Set<(clock.Day, Spot)> = Set(),
   known_loose: Set<(clock.Day, Spot)> = Set(),
+  accounted_for: Set<(clock.Day, Spot, Dog)> = Set(),
 }
 
 fn Notebook.note_digging(edit self, game: Game, event: Event) {
@@ -167,6 +163,7 @@ fn Notebook.note_digging(edit self, game: Game, event: Event) {
   for dog in [Dog.mabel, Dog.otto] {
     is_counted =
       dog != digger and sees(game, :you, dog) and yard.has_clear_line(game.world.spot_of(dog), spot)
+    if is_counted or dog == digger { @accounted_for.add((time.day, spot, dog)) }
     if deed is :unearthed(_) | :found_nothing {
       if is_counted or dog == digger { _ = @expecting.swap_remove((spot, dog)) }
     } else if is_counted {
@@ -175,27 +172,61 @@ fn Notebook.note_digging(edit self, game: Game, event: Event) {
   }
 }
 
-fn Notebook.follow(edit self, before: Game, game: Game) {
+// Notes one dog's move, and returns the nosing that it gives you to read of.
+fn Notebook.follow(edit self, before: Game, game: Game) -> Set<Text> {
   for record in game.history[before.history.size..] {
     if record.event.deed is not :picked_up(_) { @note_digging(game, record.event) }
   }
 
+  var nosing = Set<Text>()
   for (day, spot) in @dug {
     if day != before.time.day { continue }
     if game.world.spot_of(:you).distance(spot) <= 1 and not @known_loose.has((day, spot)) {
       @known_loose.add((day, spot))
       if @caches.has(spot) { @disturbed.add(spot) } else { @suspicions[spot] = before.time }
     }
+
+    for dog in [Dog.mabel, Dog.otto] {
+      is_passing = sees(game, :you, dog) and game.world.spot_of(dog).distance(spot) <= 1
+      if is_passing and @known_loose.has((day, spot)) and not @accounted_for.has((day, spot, dog)) {
+        if @caches.has(spot) and not @expecting.has((spot, dog)) {
+          nosing.add("{dog.title} is nosing around your cache at {spot}.")
+        }
+
+        @accounted_for.add((day, spot, dog))
+        @expecting.add((spot, dog))
+      }
+    }
   }
+
+  nosing
 }
 
-test "the notes and the map give just your suspicions, and what's a danger to each cache" {
-  var safe_caches = 0, earlier_witnesses = 0, only_disturbed = 0, suspicions = 0
-  for seed in 0..40 {
+// The dogs squabble over three holes in the first forty weeks, and play properly in the rest.
+fn each_turn_of_week(seed: Int, check: fn(Game, Game)) {
+  if seed < 40 {
+    each_squabbling_turn(seed, (before, _, game) => check(before, game))
+    return
+  }
+
+  _ = each_chosen_move(seed, (before, dog, action) => {
+    var game = copy before
+    game.play(dog, action)
+    check(before, game)
+  })
+}
+
+test "the notes, the map and the news give just your suspicions, and what's a danger to each cache" {
+  var safe_caches = 0, earlier_witnesses = 0, only_disturbed = 0, suspicions = 0, nosings = 0
+  for seed in 0..80 {
     var notebook = Notebook {}
-    each_squabbling_turn(seed, (before, _, game) => {
-      notebook.follow(before, game)
+    each_turn_of_week(seed, (before, game) => {
+      nosing = notebook.follow(before, game)
       mind = game.mind_of(:you)
+      told = news.between(before.mind_of(:you), mind, :rest).lines()
+      expect told.filter(line => line.contains("nosing")).sorted() == nosing.keys().sorted()
+      nosings += nosing.size
+
       rows = notes(mind)
       expect rows.filter(row => row.contains("loose earth"))
         == notebook.suspicions
@@ -227,7 +258,7 @@ test "the notes and the map give just your suspicions, and what's a danger to ea
 
   // Each has to come up often, or this would show little.
   expect safe_caches >= 100 and earlier_witnesses >= 100
-  expect suspicions >= 100 and only_disturbed >= 10
+  expect suspicions >= 100 and only_disturbed >= 10 and nosings >= 10
 }
 
 fn is_under_a_dog(mind: Mind, spot: Spot) -> Bool {

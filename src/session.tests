@@ -211,6 +211,24 @@ test "noticing loose earth interrupts a walk" {
   expect session.reply_to([""]) == [] and session.mind().view.body.spot == at("H2")
 }
 
+// You fetch the T-bone, and stand at H4 with nobody in sight.
+fn alone_at_h4() -> Session {
+  var session = at_h5(week: 5)
+  _ = session.respond("n")
+  session
+}
+
+test "a dog whom you see beside your new cache is nosing around it, and you're told so once" {
+  var session = alone_at_h4()
+  expect session.reply_to(["bury"])[0] == "You bury the T-bone at H4. You see nobody."
+  session.wait_for(turns: 6)
+  expect session.reply_to(["wait"])
+    == ["Otto comes into sight at J6.", "Mabel is nosing around your cache at H4."]
+  expect session.mind().view.spot_of(:mabel) == at("G3")
+  expect session.respond("notes").has("  H4  Monday morning: your T-bone (3). Mabel may have seen.")
+  expect not session.reply_to(["wait"]).has("Mabel is nosing around your cache at H4.")
+}
+
 fn reveal_after(week: Int, rests: Int) -> List<Text> {
   var session = Session(week)
   for _ in 0..rests { _ = session.respond("rest") }
