@@ -43,15 +43,17 @@ pub fn Brain.choose(edit self, mind: Mind) -> Action {
   // It never chooses a move that the rules would refuse.
   claim if knows_only_diggable_holes(mind.journal) { mind.view.body.refusal(result) is none }
 
-  // It never hides a bone where it has dug or faked before, or has seen another dog do so.
+  // It never hides a bone where it has dug or faked before, has seen another dog do so, or has
+  // noticed loose earth.
   claim if result is :bury {
     every memory in mind.journal { memory.spot() != mind.view.body.spot }
   }
 
-  // It digs only where it watched a burial, or to move a bone that it thinks was seen, and
-  // always keeps a dig to bury the bone with.
+  // It digs only where it watched a burial or suspects one, or to move a bone that it thinks was
+  // seen, and always keeps a dig to bury the bone with.
   claim if result is :dig {
-    mind.view.body.digs_left >= 2 and is_tempting(mind.beliefs().get(mind.view.body.spot))
+    belief = mind.beliefs().get(mind.view.body.spot)
+    mind.view.body.digs_left >= 2 and (is_tempting(belief) or belief?.contents == :suspected)
   }
 
   // Alone, and able to move a bone that it thinks was seen, it makes for a hole to dig up.
@@ -68,7 +70,11 @@ pub fn Brain.choose(edit self, mind: Mind) -> Action {
     return if body.digs_left > 0 { @hide_bone(mind) } else { @spy(mind) }
   }
 
-  if @next_errand(mind) is some(errand) { @run(errand, body.spot) } else { @spy(mind) }
+  if (@next_errand(mind) else pastime(mind)) is some(errand) {
+    @run(errand, body.spot)
+  } else {
+    @spy(mind)
+  }
 }
 
 spec fn is_exposed(belief: Belief?) -> Bool {
@@ -144,7 +150,7 @@ fn Brain.pick_hideout(edit self, mind: Mind) -> Spot {
   cheapest(costs) else panic("the yard has earth")
 }
 
-type Errand = fetch(Spot) | dig_up(Spot)
+type Errand = fetch(Spot) | dig_up(Spot) | probe(suspicion: Spot)
 
 fn Brain.next_errand(self, mind: Mind) -> Errand? {
   claim if result is some(:dig_up(spot)) {
@@ -188,6 +194,15 @@ fn Brain.next_errand(self, mind: Mind) -> Errand? {
   }
 }
 
+// What it would sooner do than lie in the grass, when it has no other errand.
+fn pastime(mind: Mind) -> Errand? {
+  if mind.view.body.digs_left < digs_to_move_a_bone { return none }
+  beliefs = mind.beliefs()
+  suspicions = beliefs.keys().filter(spot => beliefs[spot].contents is :suspected)
+  if suspicions.is_empty() { return none }
+  :probe(try nearest(suspicions, walking_distances(mind.view.body.spot)))
+}
+
 // These are its own caches that it thinks were seen, and the burials that it watched.
 fn Brain.holes_worth_digging(self, mind: Mind) -> Map<Spot, Belief> {
   claim every spot, _ in result {
@@ -215,6 +230,8 @@ fn Brain.holes_worth_digging(self, mind: Mind) -> Map<Spot, Belief> {
 fn Brain.times_fooled_today(self, mind: Mind, trickster: Dog) -> Int {
   var last_diggers = Map<Spot, Dog>(), times = 0
   for memory in mind.journal {
+    // Anyone may have left loose earth, so finding nothing below it counts against no dog.
+    if memory is :loose_earth(_, spot) { _ = last_diggers.swap_remove(spot) }
     event = memory.event() else continue
     is_letdown = event.dog == @dog and event.deed is :found_nothing
     if is_letdown and event.time.day == mind.view.time.day {
@@ -243,6 +260,10 @@ fn Brain.run(edit self, errand: Errand, here: Spot) -> Action {
     }
     :dig_up(spot) => {
       @plan = :dig_up(spot)
+      if here == spot { :dig } else { walk(here, spot) }
+    }
+    :probe(spot) => {
+      @plan = :idle
       if here == spot { :dig } else { walk(here, spot) }
     }
   }

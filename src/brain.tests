@@ -208,6 +208,65 @@ test "a dog isn't put off by holes that she only watched another dog find empty"
   expect deeds(scene.let_her_play()) == [:unearthed(:ham), :buried(:ham)]
 }
 
+// Behind her back you do these things at G5, F5 and F6. She then comes to G6, beside all three.
+fn finding_your_diggings(temper: Temper, actions: [Action]) -> Scene {
+  var world = World.new()
+  bring(edit world, :you, :ham, "G5")
+  for index, action in actions {
+    _ = helpers.walk(edit world, :you, ["G5", "F5", "F6"][index])
+    _ = world.act(:you, action)
+  }
+
+  _ = helpers.walk(edit world, :you, "O9")
+  _ = helpers.walk(edit world, :mabel, "G6")
+  Scene(temper, 1, world)
+}
+
+test "an idle dog digs at her nearest suspicion, whoever is in sight" {
+  var scene = finding_your_diggings(each(Temper.all), [:fake, :fake, :bury])
+  (start, nearest_one) = each(("H4", "G5"), ("E7", "F6"))
+  scene.send_her_to(start)
+  scene.send_you_to(each("O9", "G6"))
+  expect scene.let_her_play(turns: 2).map(event => event.spot) == [at(nearest_one)]
+}
+
+test "a dog fetches a find before she digs at a suspicion" {
+  var scene = finding_your_diggings(each(Temper.all), [:bury])
+  scene.world.put_out(:rib, :bench)
+  scene.send_her_to("G5")
+  expect deeds(scene.let_her_play())
+    == [:picked_up(:rib), :buried(:rib), :unearthed(:ham), :buried(:ham)]
+}
+
+test "a dog with one dig left keeps her suspicion for the next day" {
+  var scene = finding_your_diggings(each(Temper.all), [:bury])
+  for _ in 0..5 { _ = scene.act(:mabel, :fake) }
+  expect scene.let_her_play() == []
+  expect scene.brain.plan is :spy(_)
+
+  scene.wait_for_tuesday()
+  scene.send_you_to("O9")
+  expect deeds(scene.let_her_play()) == [:unearthed(:ham), :buried(:ham)]
+}
+
+test "finding nothing under loose earth counts against no dog, even one she once saw bury there" {
+  var scene = watching_you(each(Temper.all), [:fake, :fake])
+  scene.wait_for_tuesday()
+  for name in ["G5", "F5"] {
+    scene.send_you_to(name)
+    _ = scene.act(:you, :fake)
+  }
+
+  scene.send_you_to("O9")
+  expect deeds(scene.let_her_play()) == [:found_nothing, :found_nothing]
+
+  scene.send_her_to("G3")
+  scene.send_you_to("F6")
+  _ = scene.act(:you, :bury)
+  scene.send_you_to("O9")
+  expect deeds(scene.let_her_play()) == [:unearthed(:ham), :buried(:ham)]
+}
+
 // `Game.play` panics at an action that's refused, so this also tests that they choose none.
 test "over a few weeks, each computer dog fakes, raids, is fooled and moves its own bones" {
   var seen = Set<(Dog, Text)>()
@@ -257,5 +316,5 @@ test "in the first twenty weeks, the computer dogs make the moves that they alwa
     _ = each_chosen_move(seed, (_, _, action) => { checksum = crc.crc32(checksum, "{action}\n") })
   }
 
-  expect checksum == 3_505_395_635
+  expect checksum == 31_955_718
 }

@@ -227,6 +227,30 @@ test "a dog whom you see beside your new cache is nosing around it, and you're t
   expect session.mind().view.spot_of(:mabel) == at("G3")
   expect session.respond("notes").has("  H4  Monday morning: your T-bone (3). Mabel may have seen.")
   expect not session.reply_to(["wait"]).has("Mabel is nosing around your cache at H4.")
+  expect session.reply_to(["wait"]).has("Mabel digs up the T-bone (3) at H4. Otto may have seen.")
+}
+
+test "a dog who is hidden beside your cache isn't counted until you see her" {
+  var session = alone_at_h4()
+  _ = session.reply_to(["bury", "s"])
+  for _ in 0..6 {
+    expect not session.respond("wait").any(line => line.contains("nosing"))
+  }
+
+  expect session.look()[5][24..27] == " x "
+  expect session.respond("notes").has("  H4  Monday morning: your T-bone (3).")
+  expect session.reply_to(["wait"])
+    == ["Mabel comes into sight at H4.", "Mabel is nosing around your cache at H4."]
+}
+
+test "a fake that nobody watched still draws a dog to dig, and no cache means no nosing" {
+  var session = alone_at_h4()
+  _ = session.respond("fake")
+  for _ in 0..8 {
+    expect not session.respond("wait").any(line => line.contains("nosing"))
+  }
+
+  expect session.reply_to(["wait"]) == ["Mabel digs at H4, and finds nothing. Otto may have seen."]
 }
 
 fn reveal_after(week: Int, rests: Int) -> List<Text> {
@@ -247,6 +271,8 @@ test "the reveal dates each misjudged witness, so two diggings on one square can
     What Mabel got wrong
       I5  "That loose earth hides a bone." Otto dug it up on Tuesday morning.
       I6  "There's a bone here." Otto faked it on Monday afternoon.
+      J6  "That loose earth hides a bone." Otto faked it on Tuesday morning.
+      K6  "That loose earth hides a bone." Otto dug it up on Tuesday afternoon.
       F2  Monday, turn 10: "You saw me dig." It was too far to make out.
 
     What Otto got wrong
@@ -267,7 +293,7 @@ test "sleeping through week 3 gives the reveal that the README shows" {
   expect ottos.has(`  I2  Monday, turn 17: "Mabel didn't see me dig." Oh, but Mabel did.`)
   expect rows_under(printed, "What Mabel got wrong")
     .has(`  H5  Tuesday, turn 18: "You didn't see Otto dig." Oh, but you did.`)
-  expect printed.last() == "Mabel wins, with 30 points."
+  expect printed.last() == "Mabel wins, with 34 points."
 }
 
 // What you knew after each line of one day, what you were told, and what was really going on.
