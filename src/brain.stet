@@ -70,7 +70,7 @@ pub fn Brain.choose(edit self, mind: Mind) -> Action {
     return if body.digs_left > 0 { @hide_bone(mind) } else { @spy(mind) }
   }
 
-  if (@next_errand(mind) else pastime(mind)) is some(errand) {
+  if (@next_errand(mind) else @pastime(mind)) is some(errand) {
     @run(errand, body.spot)
   } else {
     @spy(mind)
@@ -150,7 +150,7 @@ fn Brain.pick_hideout(edit self, mind: Mind) -> Spot {
   cheapest(costs) else panic("the yard has earth")
 }
 
-type Errand = fetch(Spot) | dig_up(Spot) | probe(suspicion: Spot)
+type Errand = visit(Spot) | dig_up(Spot) | probe(suspicion: Spot)
 
 fn Brain.next_errand(self, mind: Mind) -> Errand? {
   claim if result is some(:dig_up(spot)) {
@@ -185,7 +185,7 @@ fn Brain.next_errand(self, mind: Mind) -> Errand? {
 
   rescue = nearest(rescues, distances).map(spot => Errand.dig_up(spot))
   raid = nearest(raids, distances).map(spot => Errand.dig_up(spot))
-  forage = nearest(landmarks_to_visit(mind), distances).map(spot => Errand.fetch(spot))
+  forage = nearest(landmarks_to_visit(mind), distances).map(spot => Errand.visit(spot))
   prove if rescue is some(:dig_up(spot)) { holes.has(spot) }
   prove if raid is some(:dig_up(spot)) { holes.has(spot) }
   match @temper {
@@ -195,12 +195,24 @@ fn Brain.next_errand(self, mind: Mind) -> Errand? {
 }
 
 // What it would sooner do than lie in the grass, when it has no other errand.
-fn pastime(mind: Mind) -> Errand? {
-  if mind.view.body.digs_left < digs_to_move_a_bone { return none }
+fn Brain.pastime(edit self, mind: Mind) -> Errand? {
+  body = mind.view.body
+  if body.digs_left < digs_to_move_a_bone { return none }
   beliefs = mind.beliefs()
   suspicions = beliefs.keys().filter(spot => beliefs[spot].contents is :suspected)
-  if suspicions.is_empty() { return none }
-  :probe(try nearest(suspicions, walking_distances(mind.view.body.spot)))
+  if not suspicions.is_empty() {
+    return :probe(try nearest(suspicions, walking_distances(body.spot)))
+  }
+
+  if @temper is :rogue { :visit(try @pick_unsearched(mind)) } else { none }
+}
+
+// Picks the nearest earth that it hasn't been on or beside today. Chance settles a tie, so that no
+// corner of the yard is always left until last.
+fn Brain.pick_unsearched(edit self, mind: Mind) -> Spot? {
+  distances = walking_distances(mind.view.body.spot)
+  unsearched = all_spots().filter(spot => spot.is_diggable() and not mind.has_been_near_today(spot))
+  cheapest(unsearched.map(spot => (spot, (distances[spot], @rng.below(100)))))
 }
 
 // These are its own caches that it thinks were seen, and the burials that it watched.
@@ -254,7 +266,7 @@ fn landmarks_to_visit(mind: Mind) -> List<Spot> {
 
 fn Brain.run(edit self, errand: Errand, here: Spot) -> Action {
   match errand {
-    :fetch(spot) => {
+    :visit(spot) => {
       @plan = :idle
       walk(here, spot)
     }

@@ -76,7 +76,7 @@ test "a dog who notices loose earth over her cache moves the bone" {
   scene.wait_for_tuesday()
   scene.send_you_to("G5")
   _ = scene.act(:you, :fake)
-  scene.send_you_to("O9")
+  scene.send_you_to("M9")
   expect not scene.mind.beliefs()[at("G5")].may_have_been_seen()
 
   scene.send_her_to("G4")
@@ -194,6 +194,7 @@ test "a dog who was fooled twice yesterday raids that trickster again" {
   var scene = watching_you(each(Temper.all), [:fake, :fake, :bury])
   _ = scene.let_her_play()
   scene.wait_for_tuesday()
+  scene.send_you_to("M9")
   expect deeds(scene.let_her_play()) == [:unearthed(:ham), :buried(:ham)]
 }
 
@@ -267,6 +268,53 @@ test "finding nothing under loose earth counts against no dog, even one she once
   expect deeds(scene.let_her_play()) == [:unearthed(:ham), :buried(:ham)]
 }
 
+test "a rogue with nothing to do prowls until he finds a far cache, and a worrier lies in the grass" {
+  var world = World.new()
+  bring(edit world, :you, :ham, each("A9", "N1"))
+  _ = world.act(:you, :bury)
+  _ = helpers.walk(edit world, :you, "M9")
+  temper = each(Temper.all)
+  var scene = Scene(temper, each(0..3), world)
+  expect deeds(scene.let_her_play(turns: 150)).has(:unearthed(:ham)) == (temper is :rogue)
+
+  // Even he lies down, once he has been everywhere.
+  expect scene.brain.plan is :spy(_)
+}
+
+test "an idle Otto steps towards the nearest earth that he hasn't been on or beside that day" {
+  var prowls = 0
+  for seed in 0..20 {
+    var searched = Set<(clock.Day, Spot)>()
+    _ = each_chosen_move(seed, (game, dog, action) => {
+      if dog is not :otto { return }
+      (mind, body, day) = (game.mind_of(dog), game.world.body(dog), game.time.day)
+      for spot in all_spots() {
+        if spot.distance(body.spot) <= 1 { searched.add((day, spot)) }
+      }
+
+      has_no_hole_in_mind = mind.beliefs().all(
+        (_, belief) => belief.contents is :nothing
+          or (belief.contents is :known(_) and not belief.may_have_been_seen())
+      )
+      is_free =
+        body.carrying is none and body.digs_left >= 2 and landmarks_to_visit(mind).is_empty()
+      if not (is_free and has_no_hole_in_mind) { return }
+      goals = all_spots().filter(spot => spot.is_diggable() and not searched.has((day, spot)))
+      :step(direction) = action else panic("he stood still")
+      next = body.spot.step(direction) else panic("he was blocked")
+      expect steps_to_nearest(goals, next) < steps_to_nearest(goals, body.spot)
+      prowls += 1
+    })
+  }
+
+  expect prowls >= 100
+}
+
+fn steps_to_nearest(goals: [Spot], from: Spot) -> Int {
+  distances = walking_distances(from)
+  goals.map(goal => distances[goal]).min() else panic("a day is too short to search the whole yard")
+}
+
 // `Game.play` panics at an action that's refused, so this also tests that they choose none.
 test "over a few weeks, each computer dog fakes, raids, is fooled and moves its own bones" {
   var seen = Set<(Dog, Text)>()
@@ -310,11 +358,37 @@ test "a dog buries in another's sight only at nightfall, or once it's out of pat
 }
 
 // A player can go back to a week by its number, so this changes only when the dogs are meant to.
-test "in the first twenty weeks, the computer dogs make the moves that they always have" {
+test "in the first twenty weeks, the computer dogs make the moves that are on record" {
   var checksum: u32 = 0
   for seed in 0..20 {
     _ = each_chosen_move(seed, (_, _, action) => { checksum = crc.crc32(checksum, "{action}\n") })
   }
 
-  expect checksum == 31_955_718
+  expect checksum == 3_291_041_748
+}
+
+// Whether the dog has noticed loose earth, counted a passer-by, or may be free to prowl.
+fn has_met_loose_earth_rules(mind: Mind, dog: Dog) -> Bool {
+  body = mind.view.body
+  may_prowl = dog is not :mabel
+    and body.carrying is none
+    and body.digs_left >= 2
+    and Brain(dog, :rogue, 0).next_errand(mind) is none
+  may_prowl or mind.journal.any(memory => memory is not :deed(_, _))
+}
+
+// This checksum is of the same moves in the game as it was before it had loose earth.
+test "until a rule about loose earth applies, the computer dogs move as they did without it" {
+  var checksum: u32 = 0, moves = 0
+  for seed in 0..60 {
+    var has_applied = false
+    _ = each_chosen_move(seed, (game, dog, action) => {
+      has_applied = has_applied or has_met_loose_earth_rules(game.mind_of(dog), dog)
+      if has_applied { return }
+      checksum = crc.crc32(checksum, "{action}\n")
+      moves += 1
+    })
+  }
+
+  expect moves == 2271 and checksum == 3_113_475_518
 }

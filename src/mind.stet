@@ -24,6 +24,7 @@ pub fn Belief.may_have_been_seen(self) -> Bool { @is_disturbed or not @witnesses
 pub type Mind {
   pub readonly view: View,  // The latest one.
   pub readonly journal: List<Memory> = [],
+  trail: List<Spot> = [],  // The squares that it has been on today.
   last_seen: Map<Dog, (Day, Spot)> = Map(),
   last_glances: Map<Landmark, (Day, Bone?)> = Map(),
 }
@@ -66,6 +67,14 @@ pub fn Mind.observe(edit self, view: View) {
     }
   }
 
+  claim every spot: Spot {
+    @has_been_near_today(spot)
+      == (view.body.spot.distance(spot) <= 1
+        or (is_same_day and (old self).has_been_near_today(spot)))
+  }
+
+  if view.time.day != @view.time.day { @trail.clear() }
+  @trail.push_unique(view.body.spot)
   @view = view
   if view.event is some(event) { @journal.push(:deed(event, witnesses_in(view, event))) }
 
@@ -91,6 +100,10 @@ pub spec fn adds_no_deed(was: [Memory], now: [Memory]) -> Bool {
 pub fn Mind.last_spot_of(self, dog: Dog) -> Spot? {
   (day, spot) = try @last_seen.get(dog)
   if day == @view.time.day { spot } else { none }
+}
+
+pub fn Mind.has_been_near_today(self, spot: Spot) -> Bool {
+  @trail.any(visited => visited.is_on_or_beside(spot))
 }
 
 pub fn Mind.has_checked_today(self, landmark: Landmark) -> Bool {

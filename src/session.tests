@@ -152,8 +152,8 @@ test "a dog who watched you dig the bone up is no witness when you put it back" 
 test "a dog whom you saw find the hole empty is no witness to your later cache" {
   var session = at_h5(week: 2)
   _ = session.respond("fake")
-  session.wait_for(turns: 12)
-  expect session.reply_to(["bury", "notes"]).has("  H5  Monday afternoon: your mutton shank (3).")
+  session.wait_for(turns: 17)
+  expect session.reply_to(["bury", "notes"]).has("  H5  Monday evening: your mutton shank (3).")
 }
 
 test "your burial is told before a dog who then comes into sight" {
@@ -260,27 +260,19 @@ fn reveal_after(week: Int, rests: Int) -> List<Text> {
 }
 
 test "the reveal dates each misjudged witness, so two diggings on one square can be told apart" {
-  expect reveal_after(week: 91, rests: 2).join("\n").contains("""
+  expect reveal_after(week: 112, rests: 2).join("\n").contains("""
     What you got wrong
-      H5  "There's a bone here." Mabel faked it on Tuesday afternoon.
-      I6  "There's a bone here." Otto faked it on Monday afternoon.
-      J6  "There's a bone here." Otto faked it on Tuesday morning.
-      I6  Monday, turn 20: "Mabel didn't see Otto dig." Oh, but Mabel did.
-      I5  Monday, turn 22: "Mabel didn't see Otto dig." Oh, but Mabel did.
+      H4  Tuesday, turn 16: "Mabel didn't see Otto dig." Oh, but Mabel did.
 
     What Mabel got wrong
-      I5  "That loose earth hides a bone." Otto dug it up on Tuesday morning.
-      I6  "There's a bone here." Otto faked it on Monday afternoon.
-      J6  "That loose earth hides a bone." Otto faked it on Tuesday morning.
-      K6  "That loose earth hides a bone." Otto dug it up on Tuesday afternoon.
-      F2  Monday, turn 10: "You saw me dig." It was too far to make out.
+      G1  "There's a bone here." Otto faked it on Tuesday morning.
+      G1  Tuesday, turn 10: "You saw Otto dig." It was too far to make out.
+      H4  Tuesday, turn 16: "You didn't see Otto dig." Oh, but you did.
 
     What Otto got wrong
-      F2  Monday, turn 10: "You saw Mabel dig." It was too far to make out.
-      F2  Monday, turn 14: "You saw me dig." It was too far to make out.
-      I5  Monday, turn 22: "Mabel didn't see me dig." Oh, but Mabel did.
-      I5  Tuesday, turn 8: "Mabel saw me dig." It was too far to make out.
-      J6  Tuesday, turn 10: "Mabel saw me dig." It was too far to make out.
+      J3  Monday, turn 10: "Mabel saw me dig." It was too far to make out.
+      J3  Monday, turn 27: "Mabel didn't see me dig." Oh, but Mabel did.
+      G1  Tuesday, turn 10: "You saw me dig." It was too far to make out.
 
 
     """)
@@ -289,11 +281,11 @@ test "the reveal dates each misjudged witness, so two diggings on one square can
 test "sleeping through week 3 gives the reveal that the README shows" {
   printed = reveal_after(week: 3, rests: 7)
   ottos = rows_under(printed, "What Otto got wrong")
-  expect ottos.has(`  I2  "My pig's trotter is here." Mabel dug it up on Tuesday evening.`)
+  expect ottos.has(`  A8  "My antler is here." Mabel dug it up on Sunday morning.`)
   expect ottos.has(`  I2  Monday, turn 17: "Mabel didn't see me dig." Oh, but Mabel did.`)
   expect rows_under(printed, "What Mabel got wrong")
-    .has(`  H5  Tuesday, turn 18: "You didn't see Otto dig." Oh, but you did.`)
-  expect printed.last() == "Mabel wins, with 34 points."
+    .has(`  G1  Thursday, turn 27: "Otto didn't see me dig." Oh, but Otto did.`)
+  expect printed.last() == "Otto wins, with 26 points."
 }
 
 // What you knew after each line of one day, what you were told, and what was really going on.
