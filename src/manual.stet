@@ -28,10 +28,15 @@ pub const help = """
     (@) you    (M) Mabel    (O) Otto    +  a landmark    !  one with a find
     ### hedge  [=] shed     ''' long grass               .  earth in sight
     x  your cache    X  one that may have been seen    ?  someone else's?
+    o  loose earth that you noticed, which may hide a bone
   The rules
     A day has 30 turns and 6 digs. To bury, fake or dig takes one of each.
     You carry one bone at a time, and pick a find up by stepping on it.
     Hedges and sheds block the view. In long grass you can see out, but only a
     dog right next to you can see you. Digging can be made out from 5 squares.
+    Any digging, even a fake, leaves loose earth until nightfall. It all looks
+    alike, and a dog notices it only from that square or the eight around it.
+    Your cache is marked X if you notice loose earth over it, or see a dog
+    nosing around it on a day when you know that the earth there is loose.
     A bone counts for the dog who carries it, or who buried it last.
   """

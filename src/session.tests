@@ -253,6 +253,12 @@ test "a fake that nobody watched still draws a dog to dig, and no cache means no
   expect session.reply_to(["wait"]) == ["Mabel digs at H4, and finds nothing. Otto may have seen."]
 }
 
+test "the help explains loose earth and its mark" {
+  var session = Session(3)
+  help = session.respond("help").join("\n")
+  expect help.contains("leaves loose earth until nightfall") and help.contains("  o  loose earth")
+}
+
 fn reveal_after(week: Int, rests: Int) -> List<Text> {
   var session = Session(week)
   for _ in 0..rests { _ = session.respond("rest") }
