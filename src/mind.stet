@@ -103,7 +103,7 @@ pub fn Mind.last_spot_of(self, dog: Dog) -> Spot? {
 }
 
 pub fn Mind.has_been_near_today(self, spot: Spot) -> Bool {
-  @trail.any(visited => visited.is_on_or_beside(spot))
+  @trail.any(visited => visited.distance(spot) <= 1)
 }
 
 pub fn Mind.has_checked_today(self, landmark: Landmark) -> Bool {

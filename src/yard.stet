@@ -84,13 +84,16 @@ pub fn Spot.distance(self, other: Spot) -> Int {
   max((@column - other.column).abs(), (@row - other.row).abs())
 }
 
-pub fn Spot.is_on_or_beside(self, other: Spot) -> Bool { @distance(other) <= 1 }
-
 // This square and those around it.
 pub fn Spot.surroundings(self) -> List<Spot> {
   claim every spot: Spot { result.has(spot) == (@distance(spot) <= 1) }
 
-  all_spots().filter(spot => @is_on_or_beside(spot))
+  var spots = List<Spot>()
+  for row in max(@row - 1, 0)..min(@row + 2, height) {
+    for column in max(@column - 1, 0)..min(@column + 2, width) { spots.push(Spot { column, row }) }
+  }
+
+  spots
 }
 
 // Returns the next square in that direction, or none if it's solid or beyond the fence.
