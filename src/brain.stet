@@ -64,6 +64,11 @@ pub fn Brain.choose(edit self, mind: Mind) -> Action {
         == if mind.view.body.spot == hole { Action.dig } else { walk(mind.view.body.spot, hole) }
   }
 
+  // It doesn't lie in the grass while it could be following up a suspicion.
+  claim if mind.view.body.carrying is none and has_chance_to_probe(mind.view, mind.beliefs()) {
+    @plan is not :spy(_)
+  }
+
   body = mind.view.body
   if mind.view.time.turn == 0 { @plan = :idle }
   if body.carrying is not none {
@@ -91,6 +96,10 @@ spec fn has_chance_to_rescue(view: View, beliefs: Map<Spot, Belief>) -> Bool {
   view.body.digs_left >= 2
     and view.dogs_in_sight().is_empty()
     and any spot: Spot { is_exposed(beliefs.get(spot)) }
+}
+
+spec fn has_chance_to_probe(view: View, beliefs: Map<Spot, Belief>) -> Bool {
+  view.body.digs_left >= 2 and any spot: Spot { beliefs.get(spot)?.contents == :suspected }
 }
 
 fn Brain.hide_bone(edit self, mind: Mind) -> Action {
@@ -196,6 +205,13 @@ fn Brain.next_errand(self, mind: Mind) -> Errand? {
 
 // What it would sooner do than lie in the grass, when it has no other errand.
 fn Brain.pastime(edit self, mind: Mind) -> Errand? {
+  claim result is not some(:dig_up(_))
+  claim if result is some(:probe(spot)) {
+    mind.view.body.digs_left >= 2 and mind.beliefs().get(spot)?.contents == :suspected
+  }
+
+  claim if has_chance_to_probe(mind.view, mind.beliefs()) { result is some(:probe(_)) }
+
   body = mind.view.body
   if body.digs_left < digs_to_move_a_bone { return none }
   beliefs = mind.beliefs()

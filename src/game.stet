@@ -1,11 +1,11 @@
 // A week in the yard. This takes the dogs' turns in order, and shows each dog what it can see.
-part proofs/beliefs, proofs/caches, proofs/fakes
+part proofs/beliefs, proofs/caches, proofs/earth, proofs/fakes
 
 import random
 import ./cast { Bone, Dog, bone_count, dog_count }
 import ./clock { Day, Time }
-import ./learning { knows_just_what_it_sees, learns_what_it_sees }
-import ./memory { Memory }
+import ./learning { knows_just_what_it_sees, learns_what_it_sees, up_to_the_deed }
+import ./memory { Memory, adds_no_deed, is_known_loose, takes_in_loose_earth }
 import ./mind { Contents, Mind, cache_at, knows_only_diggable_holes }
 import ./senses { Event, View, can_see, can_watch, view_of }
 import ./world { Action, Place, World, moved_to, moves_and_tires, really_did }
@@ -53,6 +53,13 @@ pub type Game {
 
   claim every dog: Dog { knows_only_diggable_holes(@minds[Int(dog)].journal) }
 
+  // Nothing is dated after today, and night follows the last turn, so each day starts undug.
+  claim every record in @history { Int(record.event.time.day) <= Int(@time.day) }
+  claim if @phase is :night { @time.turn == clock.turns_per_day - 1 }
+
+  // Earth is loose just where some dog has dug today.
+  claim every spot: Spot { @world.is_loose(spot) == was_dug(@history, @time.day, spot) }
+
   // Every dog knows the time, and its own body.
   claim every dog: Dog { @minds[Int(dog)].view.time == @time }
   claim every dog: Dog { @minds[Int(dog)].view.body == @world.body(dog) }
@@ -98,6 +105,14 @@ pub spec fn last_move(history: [Record], bone: Bone) -> Record? {
   last_move(history[..history.size - 1], bone)
 }
 
+spec fn was_dug(history: [Record], day: Day, spot: Spot) -> Bool {
+  any record in history {
+    record.event.time.day == day
+      and record.event.spot == spot
+      and record.event.deed is not :picked_up(_)
+  }
+}
+
 spec fn new_record(was: Game, now: Game) -> Record? { now.history.get(was.history.size) }
 
 // A dog forgets nothing, and whatever it newly remembers, it did, watched or found beside it. It
@@ -106,18 +121,22 @@ spec fn learns_only_by_sight(was: Mind, now: Mind, dog: Dog, world: World) -> Bo
   eye = world.spot_of(dog)
   now.journal.size >= was.journal.size
     and now.journal[..was.journal.size] == was.journal
-    and every memory in now.journal[was.journal.size..] {
-      match memory {
-        :deed(event, witnesses) => (event.dog == dog or can_watch(eye, world.spot_of(event.dog)))
-          and every witness in witnesses { can_see(eye, world.spot_of(witness)) }
-        :loose_earth(_, spot) => world.is_loose(spot) and eye.distance(spot) <= 1
-        :passer_by(_, spot, passer) =>
-          can_see(eye, world.spot_of(passer)) and world.spot_of(passer).distance(spot) <= 1
-      }
-    }
+    and every memory in now.journal[was.journal.size..] { came_by_sight(memory, now, dog, world) }
     and every landmark: Landmark {
       now.find_at(landmark) == was.find_at(landmark) or can_see(eye, landmark.spot)
     }
+}
+
+spec fn came_by_sight(memory: Memory, mind: Mind, dog: Dog, world: World) -> Bool {
+  eye = world.spot_of(dog)
+  match memory {
+    :deed(event, witnesses) => (event.dog == dog or can_watch(eye, world.spot_of(event.dog)))
+      and every witness in witnesses { can_see(eye, world.spot_of(witness)) }
+    :loose_earth(_, spot) => world.is_loose(spot) and eye.distance(spot) <= 1
+    :passer_by(_, spot, passer) => can_see(eye, world.spot_of(passer))
+      and world.spot_of(passer).distance(spot) <= 1
+      and is_known_loose(mind.journal, mind.view.time.day, spot)
+  }
 }
 
 pub fn Game.new(seed: Int) -> Game {
@@ -134,15 +153,20 @@ pub fn Game.new(seed: Int) -> Game {
 }
 
 fn waking(world: World, dog: Dog) -> Mind {
+  proved require every spot: Spot { not world.is_loose(spot) }
   claim knows_just_what_it_sees(result, dog, world)
   claim result.journal == [] and result.view.time == clock.start
 
-  Mind(view_of(world, dog, clock.start, none))
+  view = view_of(world, dog, clock.start, none)
+  prove every spot in view.loose_earth { world.is_loose(spot) }
+  prove view.loose_earth.first() is none
+  Mind(view)
 }
 
 // Each of the day's finds goes to a different landmark.
 fn put_out_finds(edit world: World, edit rng: random.Rng) {
   claim only_puts_out(old world, world)
+  claim every spot: Spot { world.is_loose(spot) == (old world).is_loose(spot) }
 
   indoors = Bone.all.filter(bone => world.place_of(bone) is :indoors)
   landmarks = rng.sample(Landmark.all, finds_per_day)
@@ -197,6 +221,11 @@ spec fn is_turn(was: Game, now: Game, dog: Dog, action: Action) -> Bool {
 
   is_what_was_asked
     and moves_and_tires(was.world, now.world, dog, action)
+    and every spot: Spot {
+      now.world.is_loose(spot)
+        == (was.world.is_loose(spot)
+          or (action is :bury | :fake | :dig and spot == now.world.spot_of(dog)))
+    }
     and (now.phase, now.time) == after_turn(dog, was.time)
     and every each: Dog {
       was_shown(was.mind_of(each), now.mind_of(each), each, now.world, now.time, event)
@@ -216,7 +245,16 @@ pub fn Game.start_day(edit self) {
   @phase = :turn_of(:you)
   @world.pass_night()
   put_out_finds(edit @world, edit @rng)
+  prove every each: Dog { has_sane_caches(@minds[Int(each)].journal, each, @world) }
   show(edit @minds, @world, @time, none)
+
+  prove every each: Dog { knows_only_diggable_holes(@minds[Int(each)].journal) } by {
+    holes_stay_diggable((old @minds)[Int(each)], @minds[Int(each)], each, @world, none)
+  }
+
+  prove every each: Dog { has_sane_caches(@minds[Int(each)].journal, each, @world) } by {
+    caches_stay_sane((old @minds)[Int(each)], @minds[Int(each)], each, @world, @world, none)
+  }
 }
 
 fn show(edit minds: [Mind; dog_count], world: World, time: Time, event: Event?) {
@@ -242,15 +280,40 @@ fn show_one(edit mind: Mind, dog: Dog, world: World, time: Time, event: Event?) 
   proved require can_be_shown(mind, world, time, event)
   claim was_shown(old mind, mind, dog, world, time, event)
 
-  mind.observe(view_of(world, dog, time, event))
+  mind = observed(mind, view_of(world, dog, time, event))
   prove mind.view.time == time and mind.view.body == world.body(dog)
   prove learning.tracks_the_others(old mind, mind, dog, world)
   prove learning.tracks_the_finds(old mind, mind, dog, world)
+  spec with_deed = up_to_the_deed(old mind, mind)
+  prove if mind.view.event is some(seen) {
+    deed = Memory.deed(seen, memory.witnesses_in(mind.view, seen))
+    adds_no_deed((old mind).journal + [deed], mind.journal)
+      and mind.journal.get((old mind).journal.size) == deed
+      and with_deed == (old mind).journal + [deed]
+  } else {
+    adds_no_deed((old mind).journal, mind.journal) and with_deed == (old mind).journal
+  }
+
+  prove takes_in_loose_earth(with_deed, mind.journal, mind.view)
+  proof takes_in_only_what_is_in_view(with_deed, mind.journal, mind.view)
+  prove mind.view.event == senses.seen(event, dog, world)
+  prove if mind.view.event is some(seen) {
+    mind.journal.get((old mind).journal.size) is some(first)
+      and first.event() == seen
+      and every other: Dog {
+        first.counts(other)
+          == (other != seen.dog
+            and mind.view.spot_of(other) is some(spot)
+            and yard.has_clear_line(spot, seen.spot))
+      }
+  }
+
   prove learning.remembers_what_it_watched(old mind, mind, dog, world, event)
-  prove learns_only_by_sight(old mind, mind, dog, world)
+  prove learning.notices_loose_earth(old mind, mind, dog, world)
+  proof learning_is_by_sight(old mind, mind, dog, world, event)
 }
 
-// Only claims use this, since they can't call a method that edits.
+// Claims need this, since they can't call a method that edits.
 fn observed(take mind: Mind, view: View) -> Mind {
   proved require Int(mind.view.time.day) <= Int(view.time.day)
 

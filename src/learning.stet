@@ -1,10 +1,11 @@
 // Just what a dog comes to know, said in terms of what's really so. The game proves this of every
 // dog at each turn and each dawn. None of it is run.
 import ./cast { Dog }
-import ./mind { Mind, adds_no_deed }
+import ./memory { Memory, adds_no_deed, takes_in_loose_earth }
+import ./mind { Mind }
 import ./senses { Event, can_see, can_watch }
 import ./world { Deed, World }
-import ./yard { Landmark, has_clear_line }
+import ./yard { Landmark, Spot, has_clear_line }
 
 // On the first morning it knows what's in sight, and no more.
 pub spec fn knows_just_what_it_sees(mind: Mind, dog: Dog, world: World) -> Bool {
@@ -36,6 +37,7 @@ pub spec fn learns_what_it_sees(
 ) -> Bool {
   now.view.body == world.body(dog)
     and remembers_what_it_watched(was, now, dog, world, event)
+    and notices_loose_earth(was, now, dog, world)
     and tracks_the_others(was, now, dog, world)
     and tracks_the_finds(was, now, dog, world)
 }
@@ -70,6 +72,24 @@ pub spec fn remembers_what_it_watched(
 
 spec fn disguised(deed: Deed) -> Deed {
   if deed is :picked_up(_) | :unearthed(_) | :found_nothing { deed } else { :seemed_to_bury }
+}
+
+// It sees just the loose earth that it's on or beside, and takes that in after any deed.
+pub spec fn notices_loose_earth(was: Mind, now: Mind, dog: Dog, world: World) -> Bool {
+  opaque
+  takes_in_loose_earth(up_to_the_deed(was, now), now.journal, now.view) and every spot: Spot {
+    now.view.loose_earth.has(spot)
+      == (world.is_loose(spot) and world.spot_of(dog).distance(spot) <= 1)
+  }
+}
+
+// The journal as it stood after the turn's deed, before any loose earth was taken in.
+pub spec fn up_to_the_deed(was: Mind, now: Mind) -> [Memory] {
+  if now.journal.get(was.journal.size) is some(memory) and memory is :deed(_, _) {
+    was.journal + [memory]
+  } else {
+    was.journal
+  }
 }
 
 // It knows where a dog is while that one is in sight, and keeps the last place until the morning.

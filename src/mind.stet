@@ -1,7 +1,7 @@
 // What one dog remembers and believes. A Mind is built from that dog's Views and nothing else.
 import ./cast { Bone, Dog }
 import ./clock { Day, Time }
-import ./memory { Memory, new_passers_by, newly_noticed, witnesses_in }
+import ./memory { Memory, note_loose_earth, takes_in_loose_earth, witnesses_in }
 import ./senses { Event, Glance, View }
 import ./yard { Landmark, Spot }
 
@@ -33,6 +33,9 @@ pub type Mind {
   claim every _, (day, _) in @last_glances { Int(day) <= Int(@view.time.day) }
 
 pub fn Mind.new(view: View) -> Mind {
+  claim result.view == view
+  claim if view.event is none and view.loose_earth.is_empty() { result.journal.is_empty() }
+
   var mind = Mind { view }
   mind.observe(view)
   mind
@@ -42,9 +45,17 @@ pub fn Mind.observe(edit self, view: View) {
   proved require Int(view.time.day) >= Int(@view.time.day)
   claim @view == view
   claim if view.event is some(event) {
-    adds_no_deed(old @journal + [Memory.deed(event, witnesses_in(view, event))], @journal)
+    takes_in_loose_earth(
+      old @journal + [Memory.deed(event, witnesses_in(view, event))],
+      @journal,
+      view,
+    )
   } else {
-    adds_no_deed(old @journal, @journal)
+    takes_in_loose_earth(old @journal, @journal, view)
+  }
+
+  claim if (old @journal).is_empty() and view.event is none and view.loose_earth.is_empty() {
+    @journal.is_empty()
   }
 
   claim every landmark: Landmark {
@@ -78,8 +89,7 @@ pub fn Mind.observe(edit self, view: View) {
   @view = view
   if view.event is some(event) { @journal.push(:deed(event, witnesses_in(view, event))) }
 
-  @journal.append(newly_noticed(@journal, view))
-  @journal.append(new_passers_by(@journal, view))
+  note_loose_earth(edit @journal, view)
 
   for dog in Dog.all {
     if view.spot_of(dog) is some(spot) { @last_seen[dog] = (view.time.day, spot) }
@@ -88,12 +98,6 @@ pub fn Mind.observe(edit self, view: View) {
   for glance in view.glances {
     @last_glances[glance.landmark] = (view.time.day, glance.find)
   }
-}
-
-pub spec fn adds_no_deed(was: [Memory], now: [Memory]) -> Bool {
-  now.size >= was.size
-    and now[..was.size] == was
-    and every memory in now[was.size..] { memory is not :deed(_, _) }
 }
 
 // Where it last saw that dog today.

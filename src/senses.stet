@@ -64,6 +64,9 @@ pub fn view_of(world: World, viewer: Dog, time: Time, event: Event?) -> View {
       == (world.is_loose(spot) and world.spot_of(viewer).distance(spot) <= 1)
   }
 
+  claim result.loose_earth
+    == world.spot_of(viewer).surroundings().filter(spot => world.is_loose(spot))
+
   // It learns of an event just if it did it, or was near enough to watch.
   claim (result.event is not none)
     == (event is some(happened)
@@ -121,9 +124,17 @@ pub proof fn views_keep_secrets(
     }
   }
 
+  same_earth_looks_the_same(one, other, one.spot_of(viewer).surroundings())
+  prove first.loose_earth == second.loose_earth
+  prove first.time == second.time and first.body == second.body
   prove first.event == second.event
   prove first.others == second.others
   prove first.glances == second.glances
+}
+
+proof fn same_earth_looks_the_same(one: World, other: World, spots: [Spot]) {
+  require every spot in spots { one.is_loose(spot) == other.is_loose(spot) }
+  claim spots.filter(spot => one.is_loose(spot)) == spots.filter(spot => other.is_loose(spot))
 }
 
 // Whether two worlds agree on the viewer's own body, on which earth is loose around it, and on each
@@ -159,8 +170,10 @@ pub fn fake_passes_for_burial(world: World, dog: Dog, viewer: Dog, time: Time) -
   var real = world, sham = world
   burial = real.act(dog, :bury).map(deed => Event { time, dog, spot: real.spot_of(dog), deed })
   fake = sham.act(dog, :fake).map(deed => Event { time, dog, spot: sham.spot_of(dog), deed })
-  prove every landmark: Landmark { real.top_find(landmark) == sham.top_find(landmark) }
   (one, other) = (view_of(real, viewer, time, burial), view_of(sham, viewer, time, fake))
-  prove one.glances == other.glances
+  prove every each: Dog { real.spot_of(each) == sham.spot_of(each) }
+  prove every spot: Spot { real.is_loose(spot) == sham.is_loose(spot) }
+  prove looks_alike(real, sham, viewer)
+  proof views_keep_secrets(real, sham, viewer, time, burial, fake)
   one == other
 }

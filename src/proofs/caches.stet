@@ -24,11 +24,26 @@ proof fn caches_stay_sane(
   }
 
   claim has_sane_caches(now.journal, dog, after)
+
+  with_deed = up_to_the_deed(was, now)
+  prove has_sane_caches(with_deed, dog, after)
+  prove every spot: Spot { cache_at(now.journal, spot) == cache_at(with_deed, spot) } by {
+    only_suspicions_arise(with_deed, now.journal, spot)
+  }
 }
 
 proof fn holes_stay_diggable(was: Mind, now: Mind, dog: Dog, world: World, event: Event?) {
   require knows_only_diggable_holes(was.journal)
   require learning.remembers_what_it_watched(was, now, dog, world, event)
   require if event is some(real) { real.deed is :picked_up(_) or real.spot.is_diggable() }
+  require learns_only_by_sight(was, now, dog, world)
   claim knows_only_diggable_holes(now.journal)
+
+  with_deed = up_to_the_deed(was, now)
+  prove knows_only_diggable_holes(with_deed)
+  prove every spot: Spot {
+    mind.grounds(now.journal, spot) is none or spot.is_diggable()
+  } by {
+    only_suspicions_arise(with_deed, now.journal, spot)
+  }
 }
