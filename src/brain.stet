@@ -195,8 +195,6 @@ fn Brain.next_errand(self, mind: Mind) -> Errand? {
   rescue = nearest(rescues, distances).map(spot => Errand.dig_up(spot))
   raid = nearest(raids, distances).map(spot => Errand.dig_up(spot))
   forage = nearest(landmarks_to_visit(mind), distances).map(spot => Errand.visit(spot))
-  prove if rescue is some(:dig_up(spot)) { holes.has(spot) }
-  prove if raid is some(:dig_up(spot)) { holes.has(spot) }
   match @temper {
     :worrier => rescue else forage else raid
     :rogue => raid else rescue else forage

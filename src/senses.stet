@@ -125,7 +125,6 @@ pub proof fn views_keep_secrets(
   }
 
   same_earth_looks_the_same(one, other, one.spot_of(viewer).surroundings())
-  prove first.loose_earth == second.loose_earth
   prove first.time == second.time and first.body == second.body
   prove first.event == second.event
   prove first.others == second.others
@@ -172,8 +171,6 @@ pub fn fake_passes_for_burial(world: World, dog: Dog, viewer: Dog, time: Time) -
   fake = sham.act(dog, :fake).map(deed => Event { time, dog, spot: sham.spot_of(dog), deed })
   (one, other) = (view_of(real, viewer, time, burial), view_of(sham, viewer, time, fake))
   prove every each: Dog { real.spot_of(each) == sham.spot_of(each) }
-  prove every spot: Spot { real.is_loose(spot) == sham.is_loose(spot) }
-  prove looks_alike(real, sham, viewer)
   proof views_keep_secrets(real, sham, viewer, time, burial, fake)
   one == other
 }

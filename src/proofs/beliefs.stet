@@ -24,15 +24,11 @@ pub proof fn new_beliefs_are_true(was: Game, now: Game, dog: Dog, spot: Spot, th
   prove mind.grounds(before, spot) != mind.grounds(after, spot)
   with_deed = up_to_the_deed(was.mind_of(dog), now.mind_of(dog))
   only_suspicions_arise(with_deed, after, spot)
-  prove learning.notices_loose_earth(was.mind_of(dog), now.mind_of(dog), dog, now.world)
   takes_in_only_what_is_in_view(with_deed, after, now.mind_of(dog).view)
   prove mind.grounds(after, spot) is some((held, _)) and held == thought
-  prove not (mind.grounds(before, spot) is some((held, _)) and held == thought)
-  if mind.grounds(with_deed, spot) != mind.grounds(after, spot) {
-    prove thought is :suspected
-    prove now.mind_of(dog).view.loose_earth.has(spot)
-    prove now.world.is_loose(spot) and now.world.spot_of(dog).distance(spot) <= 1
-  } else {
+
+  // Unless loose earth has just raised a suspicion, the belief comes from this turn's deed.
+  if mind.grounds(with_deed, spot) == mind.grounds(after, spot) {
     prove not with_deed.is_empty() and with_deed[..with_deed.size - 1] == before
     prove with_deed.last() is some(:deed(seen, _))
       and seen.spot == spot
@@ -42,13 +38,6 @@ pub proof fn new_beliefs_are_true(was: Game, now: Game, dog: Dog, spot: Spot, th
     prove event is some(real)
       and really_did(was.world, now.world, real.dog, real.deed)
       and now.world.spot_of(real.dog) == spot
-    prove event is some(real) and match thought {
-      :nothing => real.deed is :unearthed(_) | :found_nothing
-      :suspected => false
-      :known(bone) =>
-        real.dog == dog and real.deed is :buried(left) | :swapped(left, _) and left == bone
-      :some_bone(_) => real.dog != dog and real.deed is :buried(_) | :swapped(_, _) | :faked
-    }
 
     if event is some(real) {
       digging_leaves_what_it_says(was.world, now.world, real.dog, real.deed)

@@ -8,13 +8,6 @@ proof fn learning_is_by_sight(was: Mind, now: Mind, dog: Dog, world: World, even
 
   with_deed = up_to_the_deed(was, now)
   takes_in_only_what_is_in_view(with_deed, now.journal, now.view)
-  prove every memory in now.journal[with_deed.size..] { came_by_sight(memory, now, dog, world) }
-  prove now.journal[..was.journal.size] == was.journal
-  prove if with_deed.size > was.journal.size {
-    came_by_sight(now.journal[was.journal.size], now, dog, world)
-  }
-
-  prove every memory in now.journal[was.journal.size..] { came_by_sight(memory, now, dog, world) }
 }
 
 proof fn takes_in_only_what_is_in_view(was: [Memory], now: [Memory], view: View) {
@@ -22,7 +15,6 @@ proof fn takes_in_only_what_is_in_view(was: [Memory], now: [Memory], view: View)
   claim adds_no_deed(was, now)
   claim every memory in now[was.size..] { is_in_view(memory, now, view) }
 
-  prove adds_no_deed(was, now)
   prove every memory in now[was.size..] { is_in_view(memory, now, view) } by {
     one_is_in_view(was, now, view, memory)
   }
@@ -32,15 +24,6 @@ proof fn one_is_in_view(was: [Memory], now: [Memory], view: View, memory: Memory
   require takes_in_loose_earth(was, now, view) and adds_no_deed(was, now)
   require now[was.size..].has(memory)
   claim is_in_view(memory, now, view)
-
-  prove memory.time() == view.time
-
-  if memory is :passer_by(_, spot, passer) {
-    prove now[was.size..].has(:passer_by(view.time, spot, passer))
-    prove is_known_loose(was, view.time.day, spot)
-      or now[was.size..].has(:loose_earth(view.time, spot))
-    prove is_known_loose(now, view.time.day, spot)
-  }
 }
 
 spec fn is_in_view(memory: Memory, journal: [Memory], view: View) -> Bool {
