@@ -93,7 +93,7 @@ pub spec fn adds_no_deed(was: [Memory], now: [Memory]) -> Bool {
 }
 
 // The loose earth that it sees, and didn't know of.
-pub fn newly_noticed(journal: [Memory], view: View) -> List<Memory> {
+fn newly_noticed(journal: [Memory], view: View) -> List<Memory> {
   claim every memory in result { memory is :loose_earth(time, _) and time == view.time }
   claim every spot: Spot {
     result.has(:loose_earth(view.time, spot))
@@ -106,7 +106,7 @@ pub fn newly_noticed(journal: [Memory], view: View) -> List<Memory> {
 }
 
 // The dogs that it sees on or beside earth that it knows is loose, and hasn't yet accounted for.
-pub fn new_passers_by(journal: [Memory], view: View) -> List<Memory> {
+fn new_passers_by(journal: [Memory], view: View) -> List<Memory> {
   claim every memory in result { memory is :passer_by(time, _, _) and time == view.time }
   claim every spot: Spot {
     every dog: Dog {
