@@ -1,7 +1,15 @@
 # Notes
 
 ## Open questions about the spec
-None.
+- Should the score during the week give away what my dog hasn't seen? The ticket "Show my score as I
+  play" asks for the worth of the bones that I carry or buried last, falling when I lose one. That would
+  tell me of every unseen theft (against rule 7), and whether a dog who seems to bury something in my
+  cache took my bone or only faked (against rule 4). The ticket names neither rule, so both stand, and
+  the score counts my mouth and the caches in my notes. It can differ from the reveal's in two ways:
+  - A bone that's stolen unseen counts until my dog finds out. If it finds out by burying another bone
+    in that hole, or by digging there, that's when the score falls.
+  - A bone stops counting when I watch another dog seem to bury something in its hole, which becomes a
+    `?`. If that was a fake, the bone counts again when I dig it up.
 
 ## Rules that must always hold
 1. Every bone is in exactly one place. None is lost or doubled, and no mouth or hole holds two.
@@ -18,6 +26,9 @@ None.
 10. Loose earth tells a dog only that someone dug there that day: never who, nor whether there's a bone.
 11. No dog notices loose earth that isn't there, or from more than one square away.
 12. No dog counts a passer-by whom it couldn't see, or at a square that it didn't know to be loose.
+13. No bone counts twice in my score, and moving a bone between my mouth and my own cache never changes it.
+14. The score at nightfall is the one on the next morning's first map.
+15. Showing the score costs no turn, interrupts no order and changes no dog's moves.
 
 ## Other rules
 The game's `help` gives the main ones. These add to it:
@@ -68,6 +79,9 @@ The game's `help` gives the main ones. These add to it:
 - Otto may raid before he moves a cache that was seen, and neither dog sets out to move one with
   anyone in sight. So such a cache can stay put for days.
 - A line that can't be obeyed costs no turn.
+- Every map during the week has your score on row 9 of its panel. The other dogs' wait for the reveal.
+- Just before "Night falls", after all that's told of the last turn, a line gives your score and its
+  change since the nightfall before, or from 0 on Monday. The day on which the week ends has no such line.
 - The end of the input ends the week, as `quit` does, and shows the reveal.
 - Each bone has a worth, and the richest dog wins. Equal scores tie.
 - The reveal gives the beliefs about holes and finds that are wrong at the end. Each dog's section
