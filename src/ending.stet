@@ -7,7 +7,7 @@ import ./mind { Belief }
 import ./mistakes { Misjudged }
 import ./screen
 import ./senses { Event }
-import ./words { name, names, with_worth }
+import ./words { name, names, points, with_worth }
 import ./world { Deed, World }
 import ./yard { Spot }
 
@@ -144,12 +144,11 @@ fn wrong_witness(dog: Dog, mistake: Misjudged) -> Text {
 
 fn verdict(world: World) -> Text {
   best = Dog.all.map(dog => world.score(dog)).max() else panic("there are dogs")
-  points = best.with_noun("point", "points")
   match Dog.all.filter(dog => world.score(dog) == best) {
-    [:you] => "You win, with {points}. Good dog!"
-    [winner] => "{winner.title} wins, with {points}."
-    [first, second] => "{first.title} and {second.title} tie, with {points} each."
-    else => "All three of you tie, with {points} each."
+    [:you] => "You win, with {points(best)}. Good dog!"
+    [winner] => "{winner.title} wins, with {points(best)}."
+    [first, second] => "{first.title} and {second.title} tie, with {points(best)} each."
+    else => "All three of you tie, with {points(best)} each."
   }
 }
 

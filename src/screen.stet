@@ -3,8 +3,9 @@ import ./cast { Dog }
 import ./clock { turns_per_day }
 import ./memory { Memory }
 import ./mind { Belief, Mind }
+import ./score { believed_score }
 import ./senses { Event, can_see }
-import ./words { name, names, with_worth }
+import ./words { name, names, points, with_worth }
 import ./yard { Landmark, Spot }
 
 // Draws the yard, with a line of the panel beside each row. Each square is three characters wide,
@@ -72,7 +73,7 @@ fn panel(mind: Mind) -> List<Text> {
     landmark => "{landmark.name.pad_end(5)} {landmark.spot}  {find_report(mind, landmark)}"
   )
   dogs = [Dog.mabel, Dog.otto].map(dog => "{dog.title.pad_end(5)} {whereabouts(mind, dog)}")
-  landmarks + [""] + dogs
+  landmarks + [""] + dogs + ["", "Your score: {points(believed_score(mind))}"]
 }
 
 fn find_report(mind: Mind, landmark: Landmark) -> Text {

@@ -35,7 +35,7 @@ test "the map shows what you see and believe, and not the dog in the grass" {
     6 |         ### .  .  .  +  .  .  .       [=][=]| Mabel not seen today
     7 |   '''   ### .  .  .  . ''' .  .  .  . [=][=]| Otto  H3  IN SIGHT
     8 |          .  . [=][=] .  . #########    .    |
-    9 |    x  . '''   [=][=] .  .          '''      |
+    9 |    x  . '''   [=][=] .  .          '''      | Your score: 6 points
       +---------------------------------------------+
     Monday: 30 turns, 4 digs left. You're at H5, empty-mouthed.
     """

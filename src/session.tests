@@ -259,6 +259,46 @@ test "the help explains loose earth and its mark" {
   expect help.contains("leaves loose earth until nightfall") and help.contains("  o  loose earth")
 }
 
+// What the panel has on row 9 of each map in a reply.
+fn scores_in(reply: [Text]) -> List<Text> {
+  reply.filter(line => line.starts_with("9 |")).map(line => "{line[49..].trim()}")
+}
+
+// Types each line in turn, and checks the score on the map that follows it.
+fn Session.expect_score(edit self, lines: [Str], score: Str) {
+  for line in lines { expect scores_in(@respond(line)) == ["Your score: {score}"] }
+}
+
+test "your score rises when you fetch a bone, and stays as you bury it and dig it up" {
+  var session = Session(5)
+  expect session.look()[9].ends_with("|")
+  expect session.look()[10]
+    == "9 |         '''   [=][=](@) .  .  .  . ''' .  . | Your score: 0 points"
+  session.expect_score(["n", "n"], "0 points")
+  session.expect_score(["n", "n", "n", "bury", "dig"], "3 points")
+}
+
+test "your score falls on the map that follows a theft" {
+  var session = alone_at_h4()
+  session.expect_score(["bury"], "3 points")
+  for _ in 0..8 { session.expect_score(["wait"], "3 points") }
+  reply = session.respond("wait")
+  expect reply.has("Mabel digs up the T-bone (3) at H4. Otto may have seen.")
+  expect scores_in(reply) == ["Your score: 0 points"]
+}
+
+test "a swap adds the bone that you turn up to the one that you leave" {
+  var session = near_ottos_diggings()
+  _ = session.reply_to(["n", "n"])
+  session.expect_score(["ne"], "2 points")
+  reply = session.respond("bury")
+  expect reply.has(
+    "You bury the spare rib at I2, and turn up the lamb chop (2). Mabel and Otto may have seen."
+  )
+  expect scores_in(reply) == ["Your score: 4 points"]
+  session.expect_score(["look"], "4 points")
+}
+
 fn reveal_after(week: Int, rests: Int) -> List<Text> {
   var session = Session(week)
   for _ in 0..rests { _ = session.respond("rest") }

@@ -12,4 +12,6 @@ pub fn names(dogs: [Dog]) -> Text {
 
 pub fn with_worth(bone: Bone) -> Text { "{bone.title} ({bone.worth})" }
 
+pub fn points(score: Int) -> Text { score.with_noun("point", "points") }
+
 expect names([]) == "nobody" and names([:you, :otto]) == "you and Otto"

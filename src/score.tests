@@ -1,0 +1,100 @@
+import ./cast { Dog }
+import ./game { Game }
+import ./helpers { at, each_squabbling_turn, go, sees, sleep, take_turn }
+import ./senses { Event }
+import ./world { Action }
+import ./yard { Spot }
+
+fn Game.your_score(self) -> Int { believed_score(@mind_of(:you)) }
+
+// On Monday you bury the pig's trotter, which is worth 2, at G5. On Tuesday you watch it from G7.
+fn guarding_a_cache() -> Game {
+  var game = Game(3)
+  go(edit game, :you, "H1")
+  go(edit game, :you, "G5")
+  take_turn(edit game, :you, :bury)
+  sleep(edit game)
+  go(edit game, :you, "G7")
+  game
+}
+
+// Otto takes the trotter to F4 while you're behind the shed. Then you go back to its hole.
+fn after_an_unseen_theft() -> Game {
+  var game = guarding_a_cache()
+  go(edit game, :you, "E9")
+  go(edit game, :otto, "G5")
+  take_turn(edit game, :otto, :dig)
+  go(edit game, :otto, "F4")
+  go(edit game, :you, "G5")
+  game
+}
+
+test "a theft that you watch lowers your score at once" {
+  var game = guarding_a_cache()
+  go(edit game, :otto, "G5")
+  expect game.your_score() == 2
+  take_turn(edit game, :otto, :dig)
+  expect game.your_score() == 0
+}
+
+test "a theft that you miss doesn't show until you find the hole empty" {
+  var game = after_an_unseen_theft()
+  expect game.world.score(:you) == 0 and game.your_score() == 2
+  take_turn(edit game, :you, :dig)
+  expect game.your_score() == 0
+}
+
+test "a bone that you steal back counts once, though you never knew that it was gone" {
+  var game = after_an_unseen_theft()
+  take_turn(edit game, :otto, :bury)
+  go(edit game, :you, "F4")
+  for action in [Action.dig, Action.bury] {
+    take_turn(edit game, :you, action)
+    expect game.world.score(:you) == 2 and game.your_score() == 2
+  }
+}
+
+test "your score doesn't tell a fake over your cache from a swap" {
+  (action, true_score) = each((Action.fake, 2), (Action.bury, 0))
+  var game = guarding_a_cache()
+  go(edit game, :otto, "O4")
+  go(edit game, :otto, "G5")
+  take_turn(edit game, :otto, action)
+  expect game.mind_of(:you).beliefs().get(at("G5"))?.contents == :some_bone(:otto)
+  expect game.world.score(:you) == true_score and game.your_score() == 0
+}
+
+// A model of the caches that you'd count by hand. It goes by the game, and not your mind.
+type Tally { caches: Map<Spot, Bone> = Map() }
+
+fn Tally.note(edit self, game: Game, event: Event) {
+  Event { dog, spot, deed, .. } = event
+  is_in_view = sees(game, :you, dog) and game.world.spot_of(:you).distance(spot) <= 5
+  if not is_in_view or deed is :picked_up(_) or (dog is :you and deed is :faked) { return }
+  _ = @caches.swap_remove(spot)
+  if deed is :unearthed(found) | :swapped(_, found) and (dog is :you or deed is :unearthed(_)) {
+    @caches.retain((_, bone) => bone != found)
+  }
+
+  if dog is :you and deed is :buried(bone) | :swapped(bone, _) { @caches[spot] = bone }
+}
+
+test "your score is your mouth and your caches added up, after every move of 40 weeks" {
+  var too_high = 0, too_low = 0, just_right = 0
+  for seed in 0..40 {
+    var tally = Tally {}
+    each_squabbling_turn(seed, (before, _, game) => {
+      for record in game.history[before.history.size..] { tally.note(game, record.event) }
+      in_mouth = game.world.body(:you).carrying?.worth else 0
+      score = game.your_score()
+      expect score == in_mouth + tally.caches.values().sum(bone => bone.worth)
+
+      if score > game.world.score(:you) { too_high += 1 }
+      if score < game.world.score(:you) { too_low += 1 }
+      if score == game.world.score(:you) and not tally.caches.is_empty() { just_right += 1 }
+    })
+  }
+
+  // Each has to come up often, or this would show little.
+  expect too_high >= 100 and too_low >= 100 and just_right >= 100
+}
