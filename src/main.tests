@@ -18,3 +18,11 @@ test "the reveal is printed once, however the week ends" with scenarios {
     expect ran.exit_code == 0 and ran.stdout.count("THE WEEK IS OVER") == 1
   })
 }
+
+test "a day that ends by quit, or with the input, has no result" with scenarios {
+  input = each("n\nn\nn\nquit\n", "n\nn\nn\n")
+  scenarios.run(main, autostart: false, () => {
+    ran = run_command("--seed 5", input: input)
+    expect ran.stdout.contains("| Your score: 3 points\n") and not ran.stdout.contains("You end")
+  })
+}

@@ -1,6 +1,6 @@
 // What you're shown during the week. It's all drawn from your own Mind, so it can't leak a secret.
 import ./cast { Dog }
-import ./clock { turns_per_day }
+import ./clock { Day, turns_per_day }
 import ./memory { Memory }
 import ./mind { Belief, Mind }
 import ./score { believed_score }
@@ -100,6 +100,12 @@ fn is_hidden(mind: Mind) -> Bool {
   here = mind.view.body.spot
   here.ground() is :long_grass
     and not Dog.all.any(dog => mind.view.spot_of(dog) is some(spot) and can_see(spot, here))
+}
+
+pub fn day_result(day: Day, score: Int, last_nights_score: Int) -> Text {
+  gain = score - last_nights_score
+  change = if gain > 0 { "up {gain}" } else if gain < 0 { "down {-gain}" } else { "no change" }
+  "You end {day.title} with {points(score)}, {change}."
 }
 
 pub fn tell(memory: Memory) -> Text {

@@ -3,6 +3,7 @@ import ./command { Order }
 import ./manual
 import ./mind { Mind }
 import ./news
+import ./score { believed_score }
 import ./screen
 import ./seat { Seat }
 import ./world { Action, Body, Refusal }
@@ -11,6 +12,7 @@ pub type Session {
   seat: Seat,
   unfinished: Order? = none,  // An order that was interrupted, which an empty line takes up again.
   has_quit: Bool = false,
+  last_nights_score: Int = 0,
 }
 
 pub fn Session.new(seed: Int) -> Session { Session { seat: Seat(seed) } }
@@ -57,6 +59,9 @@ fn Session.obey(edit self, order: Order) -> List<Text> {
     lines.append(noticed.lines())
     if @seat.phase() is :over { return lines }
     if @seat.phase() is :night {
+      score = believed_score(@mind())
+      lines.push(screen.day_result(@mind().view.time.day, score, @last_nights_score))
+      @last_nights_score = score
       @seat.start_day()
       lines.push("Night falls, and everyone goes to bed. By dawn there are three new finds.")
       break

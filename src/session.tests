@@ -1,3 +1,4 @@
+import random
 import ./cast { Dog }
 import ./clock
 import ./helpers { at, rows_under }
@@ -285,6 +286,7 @@ test "your score falls on the map that follows a theft" {
   reply = session.respond("wait")
   expect reply.has("Mabel digs up the T-bone (3) at H4. Otto may have seen.")
   expect scores_in(reply) == ["Your score: 0 points"]
+  expect session.respond("rest").has("You end Monday with 0 points, no change.")
 }
 
 test "a swap adds the bone that you turn up to the one that you leave" {
@@ -297,6 +299,87 @@ test "a swap adds the bone that you turn up to the one that you leave" {
   )
   expect scores_in(reply) == ["Your score: 4 points"]
   session.expect_score(["look"], "4 points")
+}
+
+const nightfall = "Night falls, and everyone goes to bed. By dawn there are three new finds."
+
+fn day_results(printed: [Text]) -> List<Text> {
+  printed.filter(line => line.starts_with("You end"))
+}
+
+test "one point is singular, and a day's change is since the nightfall before" {
+  var session = Session(1)
+  session.expect_score(["n", "n"], "0 points")
+  session.expect_score(["n", "n", "fake"], "1 point")
+  for result in ["You end Monday with 1 point, up 1.", "You end Tuesday with 1 point, no change."] {
+    reply = session.respond("rest")
+    expect day_results(reply) == [result] and scores_in(reply) == ["Your score: 1 point"]
+  }
+}
+
+test "the day's result comes after its last news, and just before night falls" {
+  var session = Session(21)
+  _ = session.reply_to(["n", "n", "n", "s", "s", "bury"])
+  monday = session.respond("rest")
+  expect monday[..4] == [
+    "Otto is nosing around your cache at H8.",
+    "You end Monday with 3 points, up 3.",
+    nightfall,
+    "",
+  ]
+  expect scores_in(monday) == ["Your score: 3 points"]
+
+  tuesday = session.respond("rest")
+  expect tuesday.has("Otto digs up the T-bone (3) at H8.")
+  expect tuesday.join("\n").contains("You end Tuesday with 0 points, down 3.\n{nightfall}")
+  expect scores_in(tuesday) == ["Your score: 0 points"]
+}
+
+test "each day but Sunday has a result, and the reveal has no running score" {
+  var session = Session(3), printed = List<Text>()
+  for _ in 0..7 { printed.append(session.respond("rest")) }
+  ending = session.finish()
+  expect day_results(printed + ending)
+    == clock.Day.all[..6].map(day => "You end {day.title} with 0 points, no change.")
+  expect not ending.any(line => line.contains("Your score"))
+  expect ending.last() == "Otto wins, with 26 points."
+}
+
+// Fetches bones, buries them in the open and digs at random, so that your score goes both ways.
+fn careless_line(mind: Mind, edit rng: random.Rng) -> Text {
+  if rng.below(8) == 0 { return ["look", "notes", "watch", "wait", ""][rng.below(5)] }
+  hole = ["g4", "k4", "f6"][rng.below(3)]
+  if mind.view.body.digs_left == 0 { return "rest" }
+  if mind.view.body.carrying is not none { return "bury {hole}" }
+  if rng.below(4) == 0 { "dig {hole}" } else { "go {Landmark.all[rng.below(4)]}" }
+}
+
+test "each nightfall gives the next morning's score, and its change since the morning before" {
+  var ups = 0, downs = 0
+  for week in 0..20 {
+    var session = Session(week), rng = random.new(week), at_dawn = 0, nights = 0
+    while not session.is_over() {
+      reply = session.respond(careless_line(session.mind(), edit rng))
+      night = reply.find(nightfall) else {
+        expect day_results(reply).is_empty()
+        continue
+      }
+
+      shown = scores_in(reply)[0].trim_prefix("Your score: ")
+      score = shown.cut(' ').0.to_int() else panic("a score is a number")
+      var change = "no change"
+      if score > at_dawn { (change, ups) = ("up {score - at_dawn}", ups + 1) }
+      if score < at_dawn { (change, downs) = ("down {at_dawn - score}", downs + 1) }
+      expect reply[night - 1] == "You end {clock.Day.all[nights].title} with {shown}, {change}."
+      expect day_results(reply).size == 1
+      (at_dawn, nights) = (score, nights + 1)
+    }
+
+    expect nights == 6
+  }
+
+  // Each has to come up often, or this would show little.
+  expect ups >= 10 and downs >= 10
 }
 
 fn reveal_after(week: Int, rests: Int) -> List<Text> {
