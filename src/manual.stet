@@ -39,4 +39,7 @@ pub const help = """
     Your cache is marked X if you notice loose earth over it, or see a dog
     nosing around it on a day when you know that the earth there is loose.
     A bone counts for the dog who carries it, or who buried it last.
+    Your score is beside the map, on row 9, and is told at nightfall. It counts
+    the bone in your mouth and your caches (x and X), as far as your dog knows.
+    A theft that you missed shows only when you find out, or in the reveal.
   """

@@ -382,6 +382,11 @@ test "each nightfall gives the next morning's score, and its change since the mo
   expect ups >= 10 and downs >= 10
 }
 
+test "the help says where to find your score" {
+  var session = Session(3)
+  expect session.respond("help").join("\n").contains("Your score is beside the map, on row 9")
+}
+
 fn reveal_after(week: Int, rests: Int) -> List<Text> {
   var session = Session(week)
   for _ in 0..rests { _ = session.respond("rest") }
