@@ -42,3 +42,54 @@ NOTES.md still says "never".
    carrying it. This follows README.md (a dog keeps what it last saw at a landmark), but it can send
    you on a wasted walk, and a cache is forgotten when its bone turns up elsewhere. Should a find be
    forgotten too? It's rare: your own bone was also shown at a landmark in about 1 week in 1,000.
+
+## 2027-01-08, at d668530 (the computer dogs, the reveal and long orders)
+No bug found. There are four more cases for the owner to decide. The three above are still open.
+
+**Tried**
+
+The review above went by what the player is told, so this one looked at what goes on out of sight.
+- 10,000 weeks, with players who spy from the grass, follow, fake over the others' caches, swap their
+  bones, dig under their noses and quit in mid-day. An uncommitted copy logged every dog's moves, and
+  the committed program printed the same text for each week.
+- A separate model rebuilt all three dogs' beliefs from those moves. It agreed word for word with
+  every dog's bones and mistakes in every reveal, and with each step that Mabel and Otto took to fetch,
+  raid, rescue, follow a suspicion or prowl. Neither ever paced between two squares for ten turns.
+- Their patience, which is the one place where the model differed. They count a turn as "watched" when
+  they can see a dog, even from long grass, so under 1 burial in 100 came a little early (week 2090,
+  `rest`: Otto at H3, on turn 19). The tests read NOTES.md that way too, so I don't call it a bug.
+- Long orders, interrupted and carried on, with `look`, `notes`, `help` or a refused line in between.
+  Each took a shortest walk and dug just once, but for cases 1 and 4 below.
+- A real terminal: Ctrl-D at the start and in the middle of a line, Ctrl-C, stopping and continuing,
+  arrow keys, bad UTF-8 and pasted lines. Non-blocking input, a full output device, and bad options.
+
+**For the owner to decide**
+
+Each case starts a new game, and commas part the lines to type.
+
+1. **A raid can be called off by its own route, with no word of it.**
+   Week 4: `rest`, `dig h4`. The walk crosses the bench, prints `You pick up the drumstick (1) at H6.`
+   and stops. Nothing says that the order is dropped, and an empty line then spends a turn waiting.
+   You can't `dig` until you've spent a dig on the drumstick. After the `rest`, typing `n`, `n`, `nw`,
+   `ne`, `n`, `dig` is just as short, and gets Otto's bone. A test shows that the dropping is deliberate,
+   but `help` says only "walk there", and NOTES.md has no line on it. It happened in 1,366 of the
+   10,000 weeks. Should the walk go round a find, or the game say that it has given up?
+2. **A cache is marked `x` though you know that another dog knows the hole, or see it beside the hole.**
+   Week 1626: `n` three times, `watch` three times, `bury d2`, `rest`, `rest`, `quit`. You swap your
+   bone for one that you watched Mabel bury. D2 is `x`, and she comes back and takes yours. In 71 such
+   swaps that were marked `x`, the hole's first owner took the bone by the next day's end in 64.
+   Week 81: `n` three times, `watch` twice, `bury d3`, `wait`, `e`. You saw Mabel digging at D3 that day,
+   and now she stands beside your fresh cache there, in plain sight. It stays `x`, and no nosing is told.
+   Both follow NOTES.md and the earlier tickets, where no dog is a witness to its own digging. But `help`
+   promises `X` if you "see a dog nosing around it on a day when you know that the earth there is loose",
+   with no exception. Should the earlier digger count, or `help` say that it doesn't?
+3. **A computer dog's fake can often be told from its burial, by their order.**
+   Week 4: `rest`. Otto seems to bury at I6 and then at J6, and the bone is at J6. A dog never fakes twice
+   with one bone: all 33,558 watched burials that followed a fake were real. When it had you in sight,
+   its first digging with a bone was a fake 78 times in 100. Each digging looks the same, so rule 4
+   holds, but a player who learns to raid the second hole is seldom fooled. Should they vary it?
+4. **Two orders that have nowhere to go still cost a turn.**
+   Week 353: `go h9`, where you already stand, leaves 29 turns. Week 8532: `go n8`, `follow otto`, an
+   empty line, `follow otto`. You've already been told `You've lost sight of Otto.`, and the last line
+   spends a turn standing still to say so again. NOTES.md has "A line that can't be obeyed costs no
+   turn", though these may fairly count as obeyed. Should they be free?
