@@ -50,6 +50,43 @@ test "an order to dig is dropped if you pick up a bone on the way" {
   expect session.unfinished is none
 }
 
+const pricked_ears = "You prick up your ears. (An empty line carries on.)"
+
+// Gives an order, and carries on after each interruption. Returns all that was printed.
+fn Session.see_through(edit self, line: Str) -> List<Text> {
+  var printed = List<Text>(), reply = @respond(line)
+  while reply.has(pricked_ears) {
+    printed.append(reply)
+    reply = @respond("")
+  }
+
+  printed + reply
+}
+
+fn has_fetch(printed: [Text]) -> Bool { printed.any(line => line.starts_with("You pick up")) }
+
+test "a raid goes round the find that's in its way" {
+  var session = Session(4)
+  _ = session.respond("rest")
+  printed = session.see_through("dig h4")
+  expect not has_fetch(printed)
+  expect printed.has("You dig up the rubber bone (1) at H4. Otto may have seen.")
+  expect printed.last() == "Tuesday: 24 turns, 5 digs left. You're at H4, with the rubber bone (1)."
+}
+
+test "a raid goes round a find even if that takes longer, and other orders don't" {
+  (line, told, turns_left) = each(
+    ("dig i5", "You dig at I5, and find nothing. You see nobody.", 24),
+    ("go i5", "You pick up the rubber bone (1) at H6.", 27),
+    ("fake i5", "You pick up the rubber bone (1) at H6.", 27),
+  )
+  var session = Session(4)
+  _ = session.reply_to(["n", "nw"])
+  printed = if line == "dig i5" { session.see_through(line) } else { session.respond(line) }
+  expect printed.has(told)
+  expect printed[printed.size - 1].starts_with("Monday: {turns_left} turns")
+}
+
 test "an order to dig somewhere walks there, and digs once" {
   (verb, deed) = each(("fake", Deed.faked), ("dig", Deed.found_nothing))
   var session = Session(3)
