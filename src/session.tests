@@ -1,9 +1,10 @@
 import random
-import ./cast { Dog }
+import ./cast { Bone, Dog }
 import ./clock
 import ./helpers { at, rows_under }
-import ./world { Deed }
-import ./yard { Direction, Landmark, Spot }
+import ./senses { Glance, view_of }
+import ./world { Deed, World }
+import ./yard { Direction, Landmark, Spot, all_spots }
 
 // Types each line in turn, and returns what the last one printed before the map.
 fn Session.reply_to(edit self, lines: [Str]) -> List<Text> {
@@ -85,6 +86,80 @@ test "a raid goes round a find even if that takes longer, and other orders don't
   printed = if line == "dig i5" { session.see_through(line) } else { session.respond(line) }
   expect printed.has(told)
   expect printed[printed.size - 1].starts_with("Monday: {turns_left} turns")
+}
+
+fn any_earth(edit rng: random.Rng) -> Spot {
+  rng.choice(all_spots().filter(spot => spot.is_diggable())) else panic("the yard has earth")
+}
+
+test "an order to dig picks nothing up, and only the night keeps it from digging" {
+  var digs = 0
+  for week in 0..20 {
+    var session = Session(week), rng = random.new(week)
+    while not session.is_over() {
+      (body, goal) = (session.mind().view.body, any_earth(edit rng))
+      if body.digs_left == 0 {
+        _ = session.respond("rest")
+      } else if body.carrying is not none {
+        _ = session.see_through("bury {goal}")
+      } else {
+        printed = session.see_through("dig {goal}")
+        has_dug = printed.any(line => line.starts_with("You dig") and line.contains(" at {goal}"))
+        expect not has_fetch(printed)
+        expect has_dug or printed.has(nightfall) or session.is_over()
+        if has_dug { digs += 1 }
+      }
+    }
+  }
+
+  expect digs >= 200
+}
+
+// A slow model of how far each square is from the goal, for a dog who keeps off some squares.
+fn steps_to(goal: Spot, barred: [Spot]) -> Map<Spot, Int> {
+  open = all_spots().filter(spot => not spot.is_solid() and not barred.has(spot))
+  var steps = Map<Spot, Int>(), ring: List<Spot> = [goal], radius = 0
+  while not ring.is_empty() {
+    for spot in ring { steps[spot] = radius }
+    ring = open.filter(spot => not steps.has(spot) and ring.any(near => near.distance(spot) == 1))
+    radius += 1
+  }
+
+  expect steps.size == open.size
+  steps
+}
+
+// You're on that square, and believe that just those landmarks have a find.
+fn believing_in_finds(here: Spot, stocked: [Landmark]) -> Mind {
+  var view = view_of(World.new(), :you, clock.start, none)
+  view.body.spot = here
+  view.glances = stocked.map(landmark => Glance { landmark, find: Bone.all[Int(landmark)] })
+  Mind(view)
+}
+
+test "an order to dig takes a shortest walk round the finds, and other orders walk straight" {
+  stocked = Landmark.all.filter(_ => each(false, true))
+  barred = stocked.map(landmark => landmark.spot)
+  var rng = random.new(stocked.sum(landmark => 1 << Int(landmark)))
+  for _ in 0..4 {
+    goal = any_earth(edit rng)
+    steps = steps_to(goal, barred)
+    for here, steps_left in steps {
+      mind = believing_in_finds(here, stocked)
+      action = next_action(:go(goal, :dig), mind)
+      straight = here.direction_to(goal) else {
+        expect action is :dig
+        continue
+      }
+
+      expect action is :step(direction)
+        and here.step(direction) is some(next)
+        and steps.get(next) == steps_left - 1
+      for order in [Order.go(goal, none), :go(goal, :bury), :go(goal, :fake)] {
+        expect next_action(order, mind) == :step(straight)
+      }
+    }
+  }
 }
 
 test "an order to dig somewhere walks there, and digs once" {
