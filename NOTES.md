@@ -29,6 +29,7 @@
 13. No bone counts twice in my score, and moving a bone between my mouth and my own cache never changes it.
 14. The score at nightfall is the one on the next morning's first map.
 15. Showing the score costs no turn, interrupts no order and changes no dog's moves.
+16. A `dig` order never picks up a find.
 
 ## Other rules
 The game's `help` gives the main ones. These add to it:
@@ -78,6 +79,8 @@ The game's `help` gives the main ones. These add to it:
   with that bone for more than five turns (Mabel) or two (Otto).
 - Otto may raid before he moves a cache that was seen, and neither dog sets out to move one with
   anyone in sight. So such a cache can stay put for days.
+- The walk of a `dig` order goes round every landmark where you believe there's a find, by a shortest
+  walk that does so. Other orders take a shortest walk, even over a find.
 - A line that can't be obeyed costs no turn.
 - Every map during the week has your score on row 9 of its panel. The other dogs' wait for the reveal.
 - Just before "Night falls", after all that's told of the last turn, a line gives your score and its

@@ -272,8 +272,8 @@ fn Brain.times_fooled_today(self, mind: Mind, trickster: Dog) -> Int {
 
 // It goes for a find that it has seen, or else spends the morning looking for one.
 fn landmarks_to_visit(mind: Mind) -> List<Spot> {
-  stocked = Landmark.all.filter(landmark => mind.find_at(landmark) is not none)
-  if not stocked.is_empty() { return stocked.map(landmark => landmark.spot) }
+  stocked = mind.spots_with_finds()
+  if not stocked.is_empty() { return stocked }
   if mind.view.time.turn >= turns_per_day / 2 { return [] }
   Landmark.all.filter(landmark => not mind.has_checked_today(landmark)).map(each => each.spot)
 }

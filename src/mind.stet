@@ -120,6 +120,10 @@ pub fn Mind.find_at(self, landmark: Landmark) -> Bone? {
   find
 }
 
+pub fn Mind.spots_with_finds(self) -> List<Spot> {
+  Landmark.all.filter(landmark => @find_at(landmark) is not none).map(landmark => landmark.spot)
+}
+
 // Whether it remembers nothing at that square, not even a fake or loose earth.
 pub fn Mind.is_fresh_ground(self, spot: Spot) -> Bool {
   @journal.all(memory => memory.spot() != spot)

@@ -79,7 +79,6 @@ pub fn News.lines(self) -> List<Text> {
   @your_deeds + @loose_earth + @arrivals + @their_deeds + @nosing + @finds
 }
 
-// An order to dig has to stop at every event, since picking a bone up makes it impossible.
 pub fn News.interrupts(self, order: Order) -> Bool {
   has_event = not (@your_deeds + @loose_earth + @their_deeds + @nosing).is_empty()
   match order {

@@ -7,6 +7,7 @@ import ./score { believed_score }
 import ./screen
 import ./seat { Seat }
 import ./world { Action, Body, Refusal }
+import ./yard { Landmark, Spot }
 
 pub type Session {
   seat: Seat,
@@ -73,11 +74,8 @@ fn Session.obey(edit self, order: Order) -> List<Text> {
     }
 
     if noticed.interrupts(order) {
-      if objection(order, @mind()) is none {
-        @unfinished = order
-        lines.push("You prick up your ears. (An empty line carries on.)")
-      }
-
+      @unfinished = order
+      lines.push("You prick up your ears. (An empty line carries on.)")
       break
     }
   }
@@ -106,6 +104,13 @@ table explain(refusal: Refusal) -> Str {
 }
 
 fn next_action(order: Order, mind: Mind) -> Action {
+  // An order to dig never steps onto a landmark where you believe that there's a find.
+  claim if order is :go(_, some(:dig)) and result is :step(direction) {
+    every landmark: Landmark {
+      mind.find_at(landmark) is none or mind.view.body.spot.step(direction) != landmark.spot
+    }
+  }
+
   here = mind.view.body.spot
   (goal, on_arrival) = match order {
     :once(action) => return action
@@ -114,7 +119,9 @@ fn next_action(order: Order, mind: Mind) -> Action {
     :follow(dog) => (mind.last_spot_of(dog) else panic("it was seen today"), Action.wait)
   }
 
-  if here.direction_to(goal) is some(direction) { :step(direction) } else { on_arrival }
+  // A find would fill your mouth, and then you couldn't dig. You see one before you can step on it.
+  avoiding: List<Spot> = if on_arrival is :dig { mind.spots_with_finds() } else { [] }
+  if here.direction_to(goal, avoiding) is some(direction) { :step(direction) } else { on_arrival }
 }
 
 fn is_done(order: Order, last_action: Action, mind: Mind) -> Bool {

@@ -44,10 +44,11 @@ test "a walk to a landmark stops when you see that it's bare" {
   expect session.mind().view.body.spot != at("A5")
 }
 
-test "an order to dig is dropped if you pick up a bone on the way" {
+test "an order to dig goes round a find that lies against the fence" {
   var session = Session(3)
-  reply = session.reply_to(["go h2", "", "", "go g1", "dig i1"])
-  expect reply.has("You pick up the pig's trotter (2) at H1.")
+  _ = session.reply_to(["go h2", "", "", "go g1"])
+  printed = session.see_through("dig i1")
+  expect not has_fetch(printed) and printed.any(line => line.starts_with("You dig at I1"))
   expect session.unfinished is none
 }
 

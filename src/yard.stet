@@ -122,13 +122,14 @@ pub fn has_clear_line(from: Spot, to: Spot) -> Bool {
   true
 }
 
-// Returns how many steps it takes to walk between the origin and each square that can be reached.
-pub fn walking_distances(origin: Spot) -> Map<Spot, Int> {
+// Returns how many steps it takes to walk between the origin and each square that can be reached
+// without stepping on one that's avoided.
+pub fn walking_distances(origin: Spot, avoiding: [Spot] = []) -> Map<Spot, Int> {
   var distances = Map.of_pairs([(origin, 0)]), frontier = Deque<Spot>()
   frontier.push_back(origin)
   while frontier.pop_front() is some(spot) {
     for direction in Direction.all {
-      if spot.step(direction) is some(next) and not distances.has(next) {
+      if spot.step(direction) is some(next) and not distances.has(next) and not avoiding.has(next) {
         distances[next] = distances[spot] + 1
         frontier.push_back(next)
       }
@@ -139,12 +140,15 @@ pub fn walking_distances(origin: Spot) -> Map<Spot, Int> {
 }
 
 // Returns the first step of a shortest walk, or none if the walk is over or the goal is solid.
-pub fn Spot.direction_to(self, goal: Spot) -> Direction? {
-  claim if result is some(direction) { @step(direction) is not none }
+pub fn Spot.direction_to(self, goal: Spot, avoiding: [Spot] = []) -> Direction? {
+  require not avoiding.has(self) and not avoiding.has(goal)
+  claim if result is some(direction) { @step(direction) is some(next) and not avoiding.has(next) }
 
   if self == goal or goal.is_solid() { return none }
-  distances = walking_distances(goal)
+  distances = walking_distances(goal, avoiding)
   Direction.all.first_where(
-    direction => @step(direction) is some(next) and distances[next] < distances[self]
+    direction => @step(direction) is some(next)
+      and not avoiding.has(next)
+      and distances[next] < distances[self]
   )
 }
