@@ -270,6 +270,32 @@ test "a dog whom you saw find the hole empty is no witness to your later cache" 
   expect session.reply_to(["bury", "notes"]).has("  H5  Monday evening: your mutton shank (3).")
 }
 
+// The middle character of a square, on the map that you'd be shown now.
+fn Session.mark_at(self, name: Str) -> u8 { @look()[at(name).row + 2][3 * at(name).column + 4] }
+
+test "the dog whose bone you swap for yours is a witness to that cache" {
+  var session = Session(1626)
+  expect session.reply_to(["n", "n", "n", "watch", "watch", "watch", "bury d2"])
+    .has("You bury the duck wing at D2, and turn up the marrowbone (5). You see nobody.")
+  expect session.respond("notes") == [
+    "You believe:",
+    "  D2  Monday afternoon: your duck wing (1). Mabel may have seen.",
+    "  G1  Monday morning: Mabel seemed to bury something.",
+  ]
+
+  _ = session.respond("rest")
+  expect session.mark_at("D2") == 'X'
+}
+
+test "a dog who seemed to bury yesterday is a witness there, unless you saw him dig it out" {
+  (line, note) = each(
+    ("bury i6", "  I6  Tuesday morning: your drumstick (1). Otto may have seen."),
+    ("bury j6", "  J6  Tuesday morning: your drumstick (1)."),
+  )
+  var session = Session(4)
+  expect session.reply_to(["rest", "n", "n", "n", line, "notes"]).has(note)
+}
+
 test "your burial is told before a dog who then comes into sight" {
   var session = at_h5(week: 1)
   _ = session.respond("bury")
