@@ -193,14 +193,14 @@ fn expects_a_bone(journal: [Memory], spot: Spot, dog: Dog) -> Bool {
   false
 }
 
-// That dog was noted at a burial or a fake there, or passing by, and isn't known to have seen the
-// hole dug out since.
+// That dog seemed to bury there, or was noted at a burial or a fake there, or passing by. It isn't
+// known to have seen the hole dug out since.
 spec fn may_expect_a_bone(journal: [Memory], spot: Spot, dog: Dog) -> Bool {
   any at, memory in journal {
     memory.spot() == spot
       and (memory is :passer_by(_, _, _)
         or memory.event()?.deed is some(:buried(_) | :swapped(_, _) | :faked | :seemed_to_bury))
-      and memory.counts(dog)
+      and (memory.counts(dog) or seemed_to_bury(memory, dog))
       and every later in journal[at + 1..] {
         not (later is :deed(event, witnesses)
           and event.spot == spot
@@ -208,6 +208,10 @@ spec fn may_expect_a_bone(journal: [Memory], spot: Spot, dog: Dog) -> Bool {
           and (event.dog == dog or witnesses.has(dog)))
       }
   }
+}
+
+spec fn seemed_to_bury(memory: Memory, dog: Dog) -> Bool {
+  memory is :deed(event, _) and event.dog == dog and event.deed is :seemed_to_bury
 }
 
 spec fn is_borne_out(belief: Belief?, journal: [Memory], spot: Spot) -> Bool {

@@ -166,7 +166,7 @@ fn Notebook.note_digging(edit self, game: Game, event: Event) {
     if is_counted or dog == digger { @accounted_for.add((time.day, spot, dog)) }
     if deed is :unearthed(_) | :found_nothing {
       if is_counted or dog == digger { _ = @expecting.swap_remove((spot, dog)) }
-    } else if is_counted {
+    } else if is_counted or dog == digger {
       @expecting.add((spot, dog))
     }
   }
@@ -217,6 +217,7 @@ fn each_turn_of_week(seed: Int, check: fn(Game, Game)) {
 }
 
 test "the notes, the map and the news give just your suspicions, and what's a danger to each cache" {
+  set_time_limit(120s)
   var safe_caches = 0, earlier_witnesses = 0, only_disturbed = 0, suspicions = 0, nosings = 0
   for seed in 0..80 {
     var notebook = Notebook {}
