@@ -20,7 +20,8 @@
 6. The reveal tells the truth: it lists every cache, and calls a belief mistaken just when it is.
 7. Until the reveal, what I'm shown depends only on what my dog has seen.
 8. A cache of mine is marked `x` only if every dog that I counted there, as a passer-by or as watching
-   a burial or a fake, has since, to my knowledge, seen that hole dug out.
+   a burial or a fake, or that I watched seem to bury there, has since, to my knowledge, seen that hole
+   dug out.
 9. The reveal gives every misjudged witness once, and no others, and no two of its rows contradict
    each other.
 10. Loose earth tells a dog only that someone dug there that day: never who, nor whether there's a bone.
@@ -48,11 +49,11 @@ The game's `help` gives the main ones. These add to it:
 - At night the dogs go back to their kennels, and keep what they're carrying.
 - A dog counts as a witness anyone whom it can see, and who has a clear line to the digging, however
   far off. So it may count one who made nothing out, and may miss one in the long grass.
-- A dog that you counted at anyone's burial or fake is a witness to any cache that you later make on
-  that square, even by a swap or on another day. That ends only when you see it `dig` there, or count
-  it at anyone's `dig` there, whether or not a bone comes up. No dog is a witness to its own digging.
+- A dog that you watched seem to bury, or counted at anyone's burial or fake, is a witness to any cache
+  that you later make on that square, even by a swap or on another day. That ends only when you see it
+  `dig` there, or count it at anyone's `dig` there, whether or not a bone comes up.
 - Those earlier witnesses show only in the mark and the notes of your own caches. The line that tells
-  of a digging, and the reveal's "seen by", speak of that digging alone.
+  of a digging, and the reveal's "seen by", speak of that digging alone, and never count its digger.
 - The notes name a new cache's witnesses as Mabel and then Otto. One that's added later goes last.
 - Every digging leaves loose earth until nightfall. A dog on or beside the square notices it, unless it
   already knows that it's loose: it did or watched a digging there, or noticed it, that day.

@@ -38,6 +38,8 @@ pub const help = """
     alike, and a dog notices it only from that square or the eight around it.
     Your cache is marked X if you notice loose earth over it, or see a dog
     nosing around it on a day when you know that the earth there is loose.
+    It's X too if you watched a dog seem to bury something on that square
+    before, unless you know that it has seen the hole dug out since.
     A bone counts for the dog who carries it, or who buried it last.
     Your score is beside the map, on row 9, and is told at nightfall. It counts
     the bone in your mouth and your caches (x and X), as far as your dog knows.

@@ -133,9 +133,13 @@ pub fn Mind.is_fresh_ground(self, spot: Spot) -> Bool {
 pub fn Mind.beliefs(self) -> Map<Spot, Belief> { beliefs_from(@journal) }
 
 pub fn beliefs_from(journal: [Memory]) -> Map<Spot, Belief> {
-  // It counts a witness to a hole only if it noted that one there at the time.
+  // It counts a witness to a hole only if it noted that one there at the time, or if the hole is
+  // its cache and it watched that one seem to bury there.
   claim every spot, belief in result {
-    every dog in belief.witnesses { was_noted(journal, spot, dog) }
+    every dog in belief.witnesses {
+      was_noted(journal, spot, dog)
+        or (belief.contents is :known(_) and has_seemed_to_bury(journal, spot, dog))
+    }
   }
 
   // A cache's witnesses are just the dogs who, for all that it knows, expect a bone there.
@@ -173,8 +177,8 @@ pub fn beliefs_from(journal: [Memory]) -> Map<Spot, Belief> {
   beliefs
 }
 
-// This goes by the last burial, fake or dig there that the dog watched, its own last dig, or its
-// last passing by.
+// This goes by the last burial, fake or dig there that the dog did or watched, or its last passing
+// by.
 fn expects_a_bone(journal: [Memory], spot: Spot, dog: Dog) -> Bool {
   claim result == may_expect_a_bone(journal, spot, dog)
 
@@ -184,7 +188,8 @@ fn expects_a_bone(journal: [Memory], spot: Spot, dog: Dog) -> Bool {
     :deed(event, witnesses) = memory else continue
     was_watching = witnesses.has(dog)
     match event.deed {
-      :buried(_) | :swapped(_, _) | :faked | :seemed_to_bury => if was_watching { return true }
+      :buried(_) | :swapped(_, _) | :faked => if was_watching { return true }
+      :seemed_to_bury => if was_watching or event.dog == dog { return true }
       :unearthed(_) | :found_nothing => if was_watching or event.dog == dog { return false }
       :picked_up(_) => {}
     }
@@ -317,6 +322,10 @@ proof fn caches_count_who_may_expect(journal: [Memory], spot: Spot) {
 
 spec fn was_noted(journal: [Memory], spot: Spot, witness: Dog) -> Bool {
   any memory in journal { memory.spot() == spot and memory.counts(witness) }
+}
+
+spec fn has_seemed_to_bury(journal: [Memory], spot: Spot, dog: Dog) -> Bool {
+  any memory in journal { memory.spot() == spot and seemed_to_bury(memory, dog) }
 }
 
 pub proof fn beliefs_follow_from_the_journal(one: Mind, other: Mind) {

@@ -83,7 +83,7 @@ test "faking over her own cache keeps the bone, and adds the witnesses" {
     == Belief { contents: :known(:ham), since: clock.start, witnesses: [:otto] }
 }
 
-test "whoever watched a burial or a fake is a witness to her later cache there, even in a swap" {
+test "whoever did or watched a burial or a fake is a witness to her later cache, even in a swap" {
   (dog, deed) = each(
     (Dog.mabel, Deed.faked),
     (Dog.mabel, Deed.buried(:rib)),
@@ -94,9 +94,7 @@ test "whoever watched a burial or a fake is a witness to her later cache there, 
   scene.happen(dog, deed)
   for other in [Dog.you, Dog.otto] { _ = walk(edit scene.world, other, "O9") }
   scene.happen(:mabel, if deed is :faked { :buried(:ham) } else { :swapped(:ham, :rib) })
-
-  // You're no witness to your own digging.
-  expect scene.belief("H4")?.witnesses == if dog is :you { [:otto] } else { [:you, :otto] }
+  expect scene.belief("H4")?.witnesses == [:you, :otto]
 }
 
 test "a dog who seems to bury where he watched her fake is still a witness to her later cache" {

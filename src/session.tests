@@ -296,6 +296,11 @@ test "a dog who seemed to bury yesterday is a witness there, unless you saw him 
   expect session.reply_to(["rest", "n", "n", "n", line, "notes"]).has(note)
 }
 
+test "the help says that a hole's earlier digger makes a cache X" {
+  var session = Session(3)
+  expect session.respond("help").join("\n").contains("X too if you watched a dog seem to bury")
+}
+
 test "your burial is told before a dog who then comes into sight" {
   var session = at_h5(week: 1)
   _ = session.respond("bury")
