@@ -445,6 +445,45 @@ test "a swap adds the bone that you turn up to the one that you leave" {
   session.expect_score(["look"], "4 points")
 }
 
+// On Monday you bury the antler at H4, and it's stolen while you're at A9.
+fn robbed_unawares() -> Session {
+  var session = Session(0)
+  session.expect_no_loss(["n", "n", "n", "bury h4", "", "", "a9", "", "", "rest"])
+  session
+}
+
+fn Session.expect_no_loss(edit self, lines: [Str]) {
+  for line in lines {
+    expect not @respond(line).any(told => told.contains(" gone from "))
+  }
+}
+
+test "burying in your robbed cache tells you that its bone is gone" {
+  var session = robbed_unawares()
+  session.expect_no_loss(["n", "n", "n"])
+  reply = session.respond("bury h4")
+  expect reply.join("\n").contains("""
+    You bury the fish bone at H4. You see nobody.
+    Your antler (3) is gone from H4.
+    """)
+  expect scores_in(reply) == ["Your score: 1 point"]
+}
+
+test "digging in your robbed cache tells you that its bone is gone, once" {
+  var session = robbed_unawares()
+  session.expect_no_loss(["n", "n", "nw", "ne", "n"])
+  expect session.respond("dig")[..2]
+    == ["You dig at H4, and find nothing. You see nobody.", "Your antler (3) is gone from H4."]
+  expect not session.respond("dig").any(line => line.contains("antler"))
+}
+
+test "a bone that you see come out of its own hole needs no second line" {
+  var session = alone_at_h4()
+  _ = session.respond("bury")
+  session.wait_for(turns: 8)
+  expect session.reply_to(["wait"]) == ["Mabel digs up the T-bone (3) at H4. Otto may have seen."]
+}
+
 const nightfall = "Night falls, and everyone goes to bed. By dawn there are three new finds."
 
 fn day_results(printed: [Text]) -> List<Text> {
