@@ -1,6 +1,8 @@
 import ./cast { Dog }
 import ./game { Game }
 import ./helpers { at, each_squabbling_turn, go, sees, sleep, take_turn }
+import ./news
+import ./screen
 import ./senses { Event }
 import ./world { Action }
 import ./yard { Spot }
@@ -67,10 +69,16 @@ test "your score doesn't tell a fake over your cache from a swap" {
 // A model of the caches that you'd count by hand. It goes by the game, and not your mind.
 type Tally { caches: Map<Spot, Bone> = Map() }
 
+fn is_in_view(game: Game, event: Event) -> Bool {
+  sees(game, :you, event.dog) and game.world.spot_of(:you).distance(event.spot) <= 5
+}
+
 fn Tally.note(edit self, game: Game, event: Event) {
   Event { dog, spot, deed, .. } = event
-  is_in_view = sees(game, :you, dog) and game.world.spot_of(:you).distance(spot) <= 5
-  if not is_in_view or deed is :picked_up(_) or (dog is :you and deed is :faked) { return }
+  if not is_in_view(game, event) or deed is :picked_up(_) or (dog is :you and deed is :faked) {
+    return
+  }
+
   _ = @caches.swap_remove(spot)
   if deed is :unearthed(found) | :swapped(_, found) and (dog is :you or deed is :unearthed(_)) {
     @caches.retain((_, bone) => bone != found)
@@ -97,4 +105,47 @@ test "your score is your mouth and your caches added up, after every move of 40 
 
   // Each has to come up often, or this would show little.
   expect too_high >= 100 and too_low >= 100 and just_right >= 100
+}
+
+// What you should read of your caches after a deed that's in your view.
+fn Tally.warnings(self, event: Event) -> List<Text> {
+  Event { dog, spot, deed, .. } = event
+  sees_inside =
+    deed is :unearthed(_) | :found_nothing or (dog is :you and deed is :buried(_) | :swapped(_, _))
+  var lines = List<Text>()
+  for hole in @caches.keys().sorted_by(each => (each.column, each.row)) {
+    bone = @caches[hole]
+    comes_up = deed is :unearthed(found) | :swapped(_, found) and found == bone
+    if sees_inside and comes_up != (hole == spot) {
+      lines.push("Your {bone.title} ({bone.worth}) is gone from {hole}.")
+    }
+  }
+
+  lines
+}
+
+test "each loss of a cache is told once, straight after the digging that shows it" {
+  var all_warnings = List<Text>()
+  for seed in 0..100 {
+    var tally = Tally {}, start = Game(seed), passages = List<List<Text>>()
+    each_squabbling_turn(seed, (before, dog, game) => {
+      if dog is :you { (start, passages) = (before, []) }
+      (was, now) = (start.mind_of(:you), game.mind_of(:you))
+      if game.history.get(before.history.size) is some(record) and is_in_view(game, record.event) {
+        deed_line = screen.tell(now.journal[before.mind_of(:you).journal.size])
+        passages.push([deed_line] + tally.warnings(record.event))
+        tally.note(game, record.event)
+      }
+
+      if dog is not :otto { return }
+      told = news.between(was, now, :watch).lines()
+      for passage in passages { expect told.join("\n").contains(passage.join("\n")) }
+      warnings = passages.flat_map(passage => copy passage[1..])
+      expect told.filter(line => line.starts_with("Your ")) == warnings
+      all_warnings.append(warnings)
+    })
+  }
+
+  // It has to come up often, or this would show little.
+  expect all_warnings.count(line => line.contains("is gone")) >= 50
 }
