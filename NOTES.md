@@ -84,6 +84,9 @@ The game's `help` gives the main ones. These add to it:
   walk that does so. Other orders take a shortest walk, even over a find.
 - A line that can't be obeyed costs no turn.
 - Every map during the week has your score on row 9 of its panel. The other dogs' wait for the reveal.
+- If a digging that you do or watch shows that an `x` or `X` had lost its bone (the hole is empty, or
+  holds another, or the bone comes up elsewhere), the next line is `Your antler (3) is gone from H4.`
+  Two go in the notes' order. A bone that you see come out of its own hole gets no such line.
 - Just before "Night falls", after all that's told of the last turn, a line gives your score and its
   change since the nightfall before, or from 0 on Monday. The day on which the week ends has no such line.
 - The end of the input ends the week, as `quit` does, and shows the reveal.

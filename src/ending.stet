@@ -91,14 +91,14 @@ fn mistakes_of(game: Game, dog: Dog) -> List<Text> {
 fn wrong_hole(game: Game, dog: Dog, spot: Spot, belief: Belief) -> Text {
   match belief.contents {
     :known(bone) => {
-      theft = last_at(game, spot, event => taken_out(event.deed) == bone).event
+      theft = last_at(game, spot, event => event.deed.taken_out() == bone).event
       corrected("My {bone.title} is here", theft, "dug it up")
     }
     :some_bone(digger) => {
       // A fake may have had a real bone below it, so any later theft is the better story.
       cause = last_at(game, spot, event => {
         is_the_one_seen = event.time == belief.since and event.dog == digger
-        is_the_one_seen or taken_out(event.deed) is not none
+        is_the_one_seen or event.deed.taken_out() is not none
       }).event
 
       corrected("There's a bone here", cause, letdown(cause.deed))
@@ -182,10 +182,6 @@ fn last_at(game: Game, spot: Spot, is_wanted: fn(Event) -> Bool) -> Record {
 
 fn put_in(deed: Deed) -> Bone? {
   if deed is :buried(bone) | :swapped(bone, _) { bone } else { none }
-}
-
-fn taken_out(deed: Deed) -> Bone? {
-  if deed is :unearthed(bone) | :swapped(_, bone) { bone } else { none }
 }
 
 fn section(heading: Text, rows: List<Text>) -> List<Text> {

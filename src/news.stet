@@ -3,6 +3,7 @@ import ./cast { Dog }
 import ./command { Order }
 import ./memory { Memory }
 import ./mind { Mind, beliefs_from }
+import ./score { caches_lost }
 import ./screen
 import ./words { with_worth }
 import ./yard { Landmark }
@@ -20,17 +21,31 @@ pub type News {
 pub fn between(before: Mind, now: Mind, order: Order) -> News {
   // Dogs flit in and out of sight, so that's only told if it will be the end of the order.
   is_wary = order is :once(_) | :go(_, some(_)) | :watch
-  memories = now.journal[before.journal.size..]
-  deeds = memories.filter(memory => memory is :deed(_, _))
-  noticed = memories.filter(memory => memory is :loose_earth(_, _))
+  noticed = now.journal[before.journal.size..].filter(memory => memory is :loose_earth(_, _))
   News {
-    your_deeds: deeds.filter(memory => memory.event()?.dog == :you).map(screen.tell),
+    your_deeds: deeds(before, now, dog => dog is :you),
     loose_earth: noticed.sorted_by(memory => "{memory.spot()}").map(screen.tell),
-    their_deeds: deeds.filter(memory => memory.event()?.dog != :you).map(screen.tell),
+    their_deeds: deeds(before, now, dog => dog is not :you),
     nosing: new_witnesses(before, now).map(screen.tell),
     finds: Landmark.all.filter_map(landmark => landmark_news(before, now, order, landmark)),
     arrivals: if is_wary { Dog.all.filter_map(dog => arrival(before, now, dog)) } else { [] },
   }
+}
+
+// Tells of those dogs' deeds, and straight after each, of the caches that it took from your notes.
+fn deeds(before: Mind, now: Mind, is_wanted: fn(Dog) -> Bool) -> List<Text> {
+  var lines = List<Text>()
+  for at in before.journal.size..now.journal.size {
+    event = now.journal[at].event() else continue
+    if not is_wanted(event.dog) { continue }
+    lines.push(screen.tell(now.journal[at]))
+    if event.deed is :seemed_to_bury { continue }
+    for (spot, bone) in caches_lost(now.journal, at).sorted_by(((hole, _)) => "{hole}") {
+      lines.push("Your {with_worth(bone)} is gone from {spot}.")
+    }
+  }
+
+  lines
 }
 
 // The passers-by who gave a cache of yours a new witness, even if it has since been dug up.

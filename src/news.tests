@@ -26,7 +26,9 @@ test "a turn's lines tell of your deed, loose earth, who came, what they did, no
       if dog is :you { start = before }
       if dog is not :otto { return }
       (was, now) = (start.mind_of(:you), game.mind_of(:you))
-      told = between(was, now, order).lines()
+
+      // A lost cache is told along with its digging, which score.tests checks.
+      told = between(was, now, order).lines().filter(line => not line.contains(" gone from "))
       kinds = told.map(kind_of)
       expect kinds.map(kind => Int(kind)).is_sorted()
 
@@ -128,4 +130,26 @@ test "nosing is told even if the cache is dug up in the same turn" {
     "Mabel digs up the oxtail (3) at C7.",
     "Mabel is nosing around your cache at C7.",
   ]
+}
+
+test "two caches that one digging shows to be robbed are told in the notes' order" {
+  (first_hole, second_hole) = each(("C7", "B8"), ("B8", "C7"))
+  var world = World.new()
+  var mind = Mind(view_of(world, :you, clock.start, none))
+  for (bone, hole) in [(Bone.ham, "C7"), (Bone.rib, "B8")] {
+    bring(edit world, :you, bone, hole)
+    act(edit world, edit mind, :you, :bury)
+  }
+
+  // Behind your back, Otto swaps one of your bones for the other.
+  for (hole, action) in [(first_hole, Action.dig), (second_hole, Action.bury), ("O1", :wait)] {
+    _ = walk(edit world, :otto, hole)
+    _ = world.act(:otto, action)
+  }
+
+  _ = walk(edit world, :you, second_hole)
+  before = copy mind
+  act(edit world, edit mind, :you, :dig)
+  expect between(before, mind, :rest).lines()[1..]
+    == ["Your spare rib (2) is gone from B8.", "Your ham bone (4) is gone from C7."]
 }

@@ -2,8 +2,8 @@
 // tell of a theft that the dog never saw, and tell a fake over its cache from a swap.
 import ./cast { Bone }
 import ./memory { Memory }
-import ./mind { Mind, cache_at }
-import ./yard { Spot }
+import ./mind { Mind, beliefs_from, cache_at }
+import ./yard { Spot, all_spots }
 
 // The worth of the bone in its mouth, and of those that it believes are in its caches.
 pub fn believed_score(mind: Mind) -> Int {
@@ -24,6 +24,33 @@ pub fn believed_score(mind: Mind) -> Int {
     is_in_a_cache = beliefs.any((_, belief) => belief.contents == :known(bone))
     if is_in_a_cache or mind.view.body.carrying == bone { bone.worth } else { 0 }
   })
+}
+
+// The caches that a dog stopped believing in at one of its memories, apart from one whose bone it
+// saw come out of that very hole.
+pub fn caches_lost(journal: [Memory], at: Size) -> List<(Spot, Bone)> {
+  require at < journal.size
+  claim every spot: Spot {
+    every bone: Bone { result.has((spot, bone)) == is_lost(journal, at, spot, bone) }
+  }
+
+  (before, after) = (beliefs_from(journal[..at]), beliefs_from(journal[..at + 1]))
+  all_spots().filter_map(spot => {
+    some(:known(bone)) = before.get(spot)?.contents else return none
+    is_kept = after.get(spot)?.contents == :known(bone)
+    if is_kept or shows_taken_out(journal[at], spot, bone) { none } else { (spot, bone) }
+  })
+}
+
+pub spec fn is_lost(journal: [Memory], at: Size, spot: Spot, bone: Bone) -> Bool {
+  at < journal.size
+    and cache_at(journal[..at], spot) == bone
+    and cache_at(journal[..at + 1], spot) != bone
+    and not shows_taken_out(journal[at], spot, bone)
+}
+
+fn shows_taken_out(memory: Memory, spot: Spot, bone: Bone) -> Bool {
+  memory is :deed(event, _) and event.spot == spot and event.deed.taken_out() == bone
 }
 
 // Each bone is counted once, or not at all.

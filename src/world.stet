@@ -22,6 +22,11 @@ pub type Deed =
   | found_nothing
   | seemed_to_bury  // This is how a burial, a swap or a fake looks to another dog.
 
+// The bone that came up out of the hole.
+pub fn Deed.taken_out(self) -> Bone? {
+  if self is :unearthed(bone) | :swapped(_, bone) { bone } else { none }
+}
+
 // What a dog knows of its own state.
 pub data Body { spot: Spot, carrying: Bone?, digs_left: Digs }
 
