@@ -484,6 +484,29 @@ test "a bone that you see come out of its own hole needs no second line" {
   expect session.reply_to(["wait"]) == ["Mabel digs up the T-bone (3) at H4. Otto may have seen."]
 }
 
+test "a fake over your cache says that its bone may be gone, and the notes remember it" {
+  var session = Session(264)
+  tuesday = session.reply_to(["n", "n", "n", "bury i6", "rest", "rest"])
+  expect tuesday.join("\n").contains("""
+    Otto seems to bury something at I6.
+    Your venison shin (4) may be gone from I6.
+    Otto seems to bury something at J6.
+    """)
+  expect tuesday.has("You end Tuesday with 0 points, down 4.") and session.mark_at("I6") == '?'
+
+  j6 = "  J6  Tuesday evening: Otto seemed to bury something."
+  expect session.respond("notes") == [
+    "You believe:",
+    "  I6  Tuesday evening: Otto seemed to bury something. Your venison shin (4) was here.",
+    j6,
+  ]
+
+  printed = session.respond("dig i6")
+  expect printed.any(line => line.starts_with("You dig up the venison shin (4) at I6."))
+  expect scores_in(printed) == ["Your score: 4 points"]
+  expect session.respond("notes") == ["You believe:", j6]
+}
+
 const nightfall = "Night falls, and everyone goes to bed. By dawn there are three new finds."
 
 fn day_results(printed: [Text]) -> List<Text> {
