@@ -118,6 +118,8 @@ fn Tally.warnings(self, event: Event) -> List<Text> {
     comes_up = deed is :unearthed(found) | :swapped(_, found) and found == bone
     if sees_inside and comes_up != (hole == spot) {
       lines.push("Your {bone.title} ({bone.worth}) is gone from {hole}.")
+    } else if not sees_inside and dog is not :you and hole == spot {
+      lines.push("Your {bone.title} ({bone.worth}) may be gone from {hole}.")
     }
   }
 
@@ -146,6 +148,36 @@ test "each loss of a cache is told once, straight after the digging that shows i
     })
   }
 
-  // It has to come up often, or this would show little.
-  expect all_warnings.count(line => line.contains("is gone")) >= 50
+  // Each has to come up often, or this would show little.
+  for kind in ["is gone", "may be gone"] {
+    expect all_warnings.count(line => line.contains(kind)) >= 50
+  }
+}
+
+// The bones that count in your score, as a player would read them off the screen.
+fn bones_on_screen(mind: Mind) -> List<Bone> {
+  notes = screen.notes(mind).join("\n")
+  Bone.all.filter(
+    bone => mind.view.body.carrying == bone or notes.contains(": your {bone.title} (")
+  )
+}
+
+test "whenever a bone stops counting in your score, that turn's lines name it" {
+  var losses = 0
+  for seed in 0..40 {
+    var start = Game(seed)
+    each_squabbling_turn(seed, (before, dog, game) => {
+      if dog is :you { start = before }
+      if dog is not :otto { return }
+      (was, now) = (start.mind_of(:you), game.mind_of(:you))
+      kept = bones_on_screen(now)
+      expect believed_score(now) == kept.sum(bone => bone.worth)
+      for bone in bones_on_screen(was).filter(each => not kept.has(each)) {
+        expect news.between(was, now, :rest).lines().any(line => line.contains("{bone.title} ("))
+        losses += 1
+      }
+    })
+  }
+
+  expect losses >= 100
 }

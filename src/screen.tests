@@ -137,6 +137,7 @@ type Notebook {
   caches: Map<Spot, Bone> = Map(),
   disturbed: Set<Spot> = Set(),
   suspicions: Map<Spot, clock.Time> = Map(),
+  covered: Map<Spot, Bone> = Map(),  // Your bones that another dog seemed to bury something over.
   expecting: Set<(Spot, Dog)> = Set(),  // Who you think expects a bone at each square.
   dug: Set<(clock.Day, Spot)> = Set(),
   known_loose: Set<(clock.Day, Spot)> = Set(),
@@ -149,6 +150,12 @@ fn Notebook.note_digging(edit self, game: Game, event: Event) {
   is_in_view = sees(game, :you, digger) and game.world.spot_of(:you).distance(spot) <= 5
   if not is_in_view { return }
   @known_loose.add((time.day, spot))
+  if digger is not :you and deed is :buried(_) | :swapped(_, _) | :faked {
+    if @caches.get(spot) is some(bone) { @covered[spot] = bone }
+  } else if deed is not :faked {
+    _ = @covered.swap_remove(spot)
+  }
+
   if digger is not :you or deed is not :faked {
     _ = @caches.swap_remove(spot)
     _ = @disturbed.swap_remove(spot)
@@ -157,6 +164,7 @@ fn Notebook.note_digging(edit self, game: Game, event: Event) {
 
   if deed is :unearthed(found) | :swapped(_, found) and (digger is :you or deed is :unearthed(_)) {
     @caches.retain((_, bone) => bone != found)
+    @covered.retain((_, bone) => bone != found)
   }
 
   if digger is :you and deed is :buried(bone) | :swapped(bone, _) { @caches[spot] = bone }
@@ -170,6 +178,11 @@ fn Notebook.note_digging(edit self, game: Game, event: Event) {
       @expecting.add((spot, dog))
     }
   }
+}
+
+fn Notebook.reminder(self, spot: Spot) -> Text {
+  bone = @covered.get(spot) else return ""
+  " Your {bone.title} ({bone.worth}) was here."
 }
 
 // Notes one dog's move, and returns the nosing that it gives you to read of.
@@ -231,7 +244,9 @@ test "the notes, the map and the news give just your suspicions, and what's a da
       rows = notes(mind)
       expect rows.filter(row => row.contains("loose earth"))
         == notebook.suspicions
-          .map((spot, time) => "  {spot}  {time}: you noticed loose earth.")
+          .map(
+            (spot, time) => "  {spot}  {time}: you noticed loose earth.{notebook.reminder(spot)}"
+          )
           .sorted()
       for spot, _ in notebook.suspicions { expect_mark(mind, spot, 'o') }
       suspicions += notebook.suspicions.size
@@ -260,6 +275,35 @@ test "the notes, the map and the news give just your suspicions, and what's a da
   // Each has to come up often, or this would show little.
   expect safe_caches >= 100 and earlier_witnesses >= 100
   expect suspicions >= 100 and only_disturbed >= 10 and nosings >= 10
+}
+
+test "a hole's note says that your bone was there, for just as long as you can't tell if it is" {
+  var noted = List<Text>()
+  for seed in 0..40 {
+    var notebook = Notebook {}
+    each_squabbling_turn(seed, (before, _, game) => {
+      _ = notebook.follow(before, game)
+      mind = game.mind_of(:you)
+      rows = notes(mind).filter(row => row.contains("was here"))
+      expect Set.of(rows.map(row => at(row[2..4]))) == Set.of(notebook.covered.keys())
+      for row in rows {
+        spot = at(row[2..4])
+        (first, rest) = row.cut_text(notebook.reminder(spot))
+        is_suspicion = notebook.suspicions.has(spot)
+        expect first.ends_with(if is_suspicion { "loose earth." } else { "to bury something." })
+        expect rest is some(audience)
+          and (audience.is_empty() or audience.ends_with(" may have seen."))
+        if noted.has(row) { continue }
+        expect_mark(mind, spot, if is_suspicion { 'o' } else { '?' })
+        noted.push(row)
+      }
+    })
+  }
+
+  // Each has to come up often, or this would show little.
+  for kind in ["loose earth", "seemed to bury", "may have seen"] {
+    expect noted.count(row => row.contains(kind)) >= 10
+  }
 }
 
 fn is_under_a_dog(mind: Mind, spot: Spot) -> Bool {
