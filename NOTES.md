@@ -31,6 +31,8 @@
 14. The score at nightfall is the one on the next morning's first map.
 15. Showing the score costs no turn, interrupts no order and changes no dog's moves.
 16. A `dig` order never picks up a find.
+17. Whenever a bone stops counting in my score, that turn's lines name it, and tell nothing that my dog
+    hasn't seen.
 
 ## Other rules
 The game's `help` gives the main ones. These add to it:
@@ -87,6 +89,10 @@ The game's `help` gives the main ones. These add to it:
 - If a digging that you do or watch shows that an `x` or `X` had lost its bone (the hole is empty, or
   holds another, or the bone comes up elsewhere), the next line is `Your antler (3) is gone from H4.`
   Two go in the notes' order. A bone that you see come out of its own hole gets no such line.
+- If you watch another dog seem to bury over an `x` or `X`, the next line is `Your antler (3) may be gone
+  from H4.` The hole becomes a `?`, so its bone stops counting, and no later digging gets such a line.
+- That hole's note then has `Your antler (3) was here.`, before any witnesses. It keeps that, as a `?` or
+  an `o`, until you bury there, do or watch a `dig` there, or see that bone come up elsewhere.
 - Just before "Night falls", after all that's told of the last turn, a line gives your score and its
   change since the nightfall before, or from 0 on Monday. The day on which the week ends has no such line.
 - The end of the input ends the week, as `quit` does, and shows the reveal.

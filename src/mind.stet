@@ -17,9 +17,15 @@ pub data Belief {
   since: Time,
   witnesses: List<Dog>,
   is_disturbed: Bool = false,  // It has noticed loose earth over this cache of its own.
+  covered: Bone? = none,       // It had this bone here, until another dog seemed to bury over it.
 }
 
 pub fn Belief.may_have_been_seen(self) -> Bool { @is_disturbed or not @witnesses.is_empty() }
+
+// The bone of its own that it has in this hole, or may still have.
+fn Belief.own_bone(self) -> Bone? {
+  if @contents is :known(bone) { bone } else { @covered }
+}
 
 pub type Mind {
   pub readonly view: View,  // The latest one.
@@ -220,10 +226,13 @@ spec fn seemed_to_bury(memory: Memory, dog: Dog) -> Bool {
 }
 
 spec fn is_borne_out(belief: Belief?, journal: [Memory], spot: Spot) -> Bool {
-  (contents, since) = grounds(journal, spot) else return belief is none
+  covered = covered_at(journal, spot)
+  (contents, since) = grounds(journal, spot) else return belief is none and covered is none
   belief is some(held)
     and held.contents == contents
     and held.since == since
+    and held.covered == covered
+    and (covered is none or contents is :some_bone(_) | :suspected)
     and held.is_disturbed == (contents is :known(_) and has_noticed_since(journal, spot))
     and every dog: Dog {
       held.witnesses.has(dog) == (contents is not :suspected and is_counted(journal, spot, dog))
@@ -258,6 +267,20 @@ pub spec fn grounds(journal: [Memory], spot: Spot) -> (Contents, Time)? {
 // The bone that a dog thinks it has in a hole.
 pub spec fn cache_at(journal: [Memory], spot: Spot) -> Bone? {
   if grounds(journal, spot) is some((:known(bone), _)) { bone } else { none }
+}
+
+// The bone that a dog had in a hole when another seemed to bury there. It's kept in mind until the
+// dog sees into that hole, or sees the bone come up elsewhere.
+spec fn covered_at(journal: [Memory], spot: Spot) -> Bone? {
+  last = journal.last() else return none
+  earlier = journal[..journal.size - 1]
+  covered = covered_at(earlier, spot)
+  :deed(event, _) = last else return covered
+  if starts_afresh(event, spot) {
+    return if event.deed is :seemed_to_bury { cache_at(earlier, spot) else covered } else { none }
+  }
+
+  if event.deed.taken_out() == covered { none } else { covered }
 }
 
 // Whether it has noticed loose earth there since the digging that its belief rests on.
@@ -340,8 +363,11 @@ fn revise(edit beliefs: Map<Spot, Belief>, event: Event, witnesses: [Dog]) {
   }
 
   // A bone that turns up here can't still be in the hole where the dog left it.
-  if event.deed is :unearthed(found) | :swapped(_, found) {
+  if event.deed.taken_out() is some(found) {
     beliefs.retain((_, belief) => belief.contents != :known(found))
+    for _, edit belief in beliefs {
+      if belief.covered == found { belief.covered = none }
+    }
   }
 
   contents: Contents = match event.deed {
@@ -360,7 +386,8 @@ fn revise(edit beliefs: Map<Spot, Belief>, event: Event, witnesses: [Dog]) {
     }
   }
 
-  beliefs[event.spot] = Belief { contents, since: event.time, witnesses }
+  covered = if event.deed is :seemed_to_bury { beliefs.get(event.spot)?.own_bone() } else { none }
+  beliefs[event.spot] = Belief { contents, since: event.time, witnesses, covered }
 }
 
 // Loose earth takes the place of whatever the dog thought, unless it has a cache there.
@@ -368,7 +395,8 @@ fn suspect(edit beliefs: Map<Spot, Belief>, time: Time, spot: Spot) {
   if edit beliefs.get(spot) is some(belief) and belief.contents is :known(_) {
     belief.is_disturbed = true
   } else {
-    beliefs[spot] = Belief { contents: :suspected, since: time, witnesses: [] }
+    covered = beliefs.get(spot)?.covered
+    beliefs[spot] = Belief { contents: :suspected, since: time, witnesses: [], covered }
   }
 }
 
@@ -397,8 +425,12 @@ pub spec fn is_revised(
   Event { time, deed, .. } = event
   if spot != event.spot or deed is :picked_up(_) {
     // Other holes are left alone, except for one whose bone has just turned up.
-    has_turned_up = deed is :unearthed(bone) | :swapped(_, bone) and was?.contents == :known(bone)
-    return now == if has_turned_up { none } else { was }
+    if deed is :unearthed(bone) | :swapped(_, bone) and was is some(held) {
+      if held.contents == :known(bone) { return now is none }
+      if held.covered == bone { return now == Belief { ..held, covered: none } }
+    }
+
+    return now == was
   }
 
   if deed is :faked {
@@ -411,5 +443,6 @@ pub spec fn is_revised(
       }
   }
 
-  now == Belief { contents: left_by(event), since: time, witnesses }
+  covered = if deed is :seemed_to_bury { was?.own_bone() } else { none }
+  now == Belief { contents: left_by(event), since: time, witnesses, covered }
 }

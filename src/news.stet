@@ -39,9 +39,11 @@ fn deeds(before: Mind, now: Mind, is_wanted: fn(Dog) -> Bool) -> List<Text> {
     event = now.journal[at].event() else continue
     if not is_wanted(event.dog) { continue }
     lines.push(screen.tell(now.journal[at]))
-    if event.deed is :seemed_to_bury { continue }
+
+    // You can't tell a fake, which leaves your bone be, from a swap.
+    verb = if event.deed is :seemed_to_bury { "may be" } else { "is" }
     for (spot, bone) in caches_lost(now.journal, at).sorted_by(((hole, _)) => "{hole}") {
-      lines.push("Your {with_worth(bone)} is gone from {spot}.")
+      lines.push("Your {with_worth(bone)} {verb} gone from {spot}.")
     }
   }
 

@@ -153,13 +153,14 @@ pub fn notes(mind: Mind) -> List<Text> {
     }
 
     warning = if belief.is_disturbed { " Someone has dug here since." } else { "" }
+    reminder = belief.covered.map(bone => " Your {with_worth(bone)} was here.") else ""
     audience = if belief.witnesses.is_empty() {
       ""
     } else {
       " {names(belief.witnesses)} may have seen."
     }
 
-    lines.push("  {spot}  {belief.since}: {what}.{warning}{audience}")
+    lines.push("  {spot}  {belief.since}: {what}.{warning}{reminder}{audience}")
   }
 
   if lines.is_empty() {
