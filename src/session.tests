@@ -593,6 +593,22 @@ test "the help says where to find your score" {
   expect session.respond("help").join("\n").contains("Your score is beside the map, on row 9")
 }
 
+test "a bone that you dig up is no longer shown at its landmark, or held against you" {
+  var session = Session(4359)
+  _ = session.reply_to(["gate", "watch", "", "", "", ""])
+  expect session.look()[2].ends_with("| door  H1  biscuit bone (1)")
+
+  _ = session.respond("dig k5")
+  expect session.mind().view.body.carrying == :biscuit
+  expect session.look()[2].ends_with("| door  H1  not checked") and session.mark_at("H1") == '+'
+
+  _ = session.respond("quit")
+  printed = session.finish()
+  mistakes = rows_under(printed, "What you got wrong")
+  expect mistakes.map(row => at(row[2..4])) == [at("H7"), at("K4")]
+  expect mistakes.all(row => row.contains("faked it"))
+}
+
 fn reveal_after(week: Int, rests: Int) -> List<Text> {
   var session = Session(week)
   for _ in 0..rests { _ = session.respond("rest") }
