@@ -49,6 +49,9 @@ pub type Game {
   // A bone that a dog thinks it has in a hole is never in its own mouth, or still to be fetched.
   claim every dog: Dog { has_sane_caches(@minds[Int(dog)].journal, dog, @world) }
 
+  // A bone that a dog thinks is at a landmark is never in its own mouth, or in one of its caches.
+  claim every dog: Dog { has_sane_finds(@minds[Int(dog)], dog, @world) }
+
   // Each bone is where the last record of its moving left it.
   claim every bone: Bone { accounts_for(@history, bone, @world.place_of(bone)) }
 
@@ -91,6 +94,17 @@ spec fn has_sane_caches(journal: [Memory], dog: Dog, world: World) -> Bool {
   every spot: Spot {
     if cache_at(journal, spot) is some(bone) {
       world.place_of(bone) is :buried(_, _) | :carried(_) and world.place_of(bone) != :carried(dog)
+    }
+  }
+}
+
+spec fn has_sane_finds(mind: Mind, dog: Dog, world: World) -> Bool {
+  every landmark: Landmark {
+    if mind.find_at(landmark) is some(bone) {
+      place = world.place_of(bone)
+      (place == :lying(landmark) or place is :buried(_, _) | :carried(_))
+        and place != :carried(dog)
+        and every spot: Spot { cache_at(mind.journal, spot) != bone }
     }
   }
 }

@@ -1,5 +1,5 @@
 import crc
-import ./helpers { each_chosen_move, each_random_turn, sees, take_turn }
+import ./helpers { each_chosen_move, each_random_turn, each_squabbling_turn, sees, take_turn }
 
 test "a week is seven days of thirty turns, with three new finds a day" {
   var turns = 0
@@ -85,4 +85,49 @@ test "the history names just the dogs who remember each event" {
       )
     }
   })
+}
+
+test "a dog believes in the finds that it last saw, but not in one that it has seen dug up" {
+  var forgotten = 0
+  for seed in 0..60 {
+    var glimpses = Map<(Dog, Landmark), (Day, Bone?)>()
+    each_squabbling_turn(seed, (before, actor, game) => {
+      note_glimpses(edit glimpses, before)
+      known = glimpses.size
+      for record in game.history[before.history.size..] {
+        glimpses.retain(((dog, _), (_, find)) => match record.event.deed {
+          :unearthed(bone) => find != bone or not (dog == actor or record.watchers.has(dog))
+          :swapped(_, bone) => find != bone or dog != actor
+          else => true
+        })
+      }
+
+      forgotten += known - glimpses.size
+      note_glimpses(edit glimpses, game)
+      for dog in Dog.all {
+        for landmark in Landmark.all {
+          (mind, glimpse) = (game.mind_of(dog), glimpses.get((dog, landmark)))
+          (day, find) = glimpse else {
+            expect mind.find_at(landmark) is none and not mind.has_checked_today(landmark)
+            continue
+          }
+
+          expect mind.find_at(landmark) == find
+          expect mind.has_checked_today(landmark) == (day == game.time.day)
+        }
+      }
+    })
+  }
+
+  // It has to come up often, or this would show little.
+  expect forgotten >= 20
+}
+
+// Notes what's on top at each landmark that a dog can see, and the day.
+fn note_glimpses(edit glimpses: Map<(Dog, Landmark), (Day, Bone?)>, game: Game) {
+  for dog in Dog.all {
+    for landmark in Landmark.all.filter(each => can_see(game.world.spot_of(dog), each.spot)) {
+      glimpses[(dog, landmark)] = (game.time.day, game.world.top_find(landmark))
+    }
+  }
 }
