@@ -48,6 +48,8 @@ The game's `help` gives the main ones. These add to it:
   faker learns nothing of what's in that hole.
 - An onlooker does see which bone is picked up or dug up, and sees when a hole is empty.
 - Finds that nobody fetches pile up, and the best is on top.
+- A dog that digs up, turns up or watches another dig up a bone stops believing that it's at a landmark.
+  That landmark is `not checked` until it's next in sight, and the find is no mistake in the reveal.
 - At night the dogs go back to their kennels, and keep what they're carrying.
 - A dog counts as a witness anyone whom it can see, and who has a clear line to the digging, however
   far off. So it may count one who made nothing out, and may miss one in the long grass.

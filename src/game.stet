@@ -1,5 +1,5 @@
 // A week in the yard. This takes the dogs' turns in order, and shows each dog what it can see.
-part proofs/beliefs, proofs/caches, proofs/earth, proofs/fakes, proofs/scores
+part proofs/beliefs, proofs/caches, proofs/earth, proofs/fakes, proofs/finds, proofs/scores
 
 import random
 import ./cast { Bone, Dog, bone_count, dog_count }
@@ -131,14 +131,19 @@ spec fn was_dug(history: [Record], day: Day, spot: Spot) -> Bool {
 spec fn new_record(was: Game, now: Game) -> Record? { now.history.get(was.history.size) }
 
 // A dog forgets nothing, and whatever it newly remembers, it did, watched or found beside it. It
-// could see each witness and passer-by, and each landmark about which it changed its mind.
+// could see each witness and passer-by. It changes its mind about a landmark only if that's in
+// sight, or it has just seen that find dug up.
 spec fn learns_only_by_sight(was: Mind, now: Mind, dog: Dog, world: World) -> Bool {
   eye = world.spot_of(dog)
   now.journal.size >= was.journal.size
     and now.journal[..was.journal.size] == was.journal
     and every memory in now.journal[was.journal.size..] { came_by_sight(memory, now, dog, world) }
     and every landmark: Landmark {
-      now.find_at(landmark) == was.find_at(landmark) or can_see(eye, landmark.spot)
+      now.find_at(landmark) == was.find_at(landmark)
+        or can_see(eye, landmark.spot)
+        or (now.find_at(landmark) is none
+          and now.journal.get(was.journal.size) is some(:deed(seen, _))
+          and seen.deed.taken_out() == was.find_at(landmark))
     }
 }
 
@@ -221,6 +226,10 @@ pub fn Game.play(edit self, dog: Dog, action: Action) {
   prove every each: Dog { has_sane_caches(@minds[Int(each)].journal, each, @world) } by {
     caches_stay_sane((old @minds)[Int(each)], @minds[Int(each)], each, old @world, @world, event)
   }
+
+  prove every each: Dog { has_sane_finds(@minds[Int(each)], each, @world) } by {
+    finds_stay_sane((old @minds)[Int(each)], @minds[Int(each)], each, old @world, @world, event)
+  }
 }
 
 // The dog does what was asked, the clock moves on, and a new view is all that reaches each mind.
@@ -261,6 +270,7 @@ pub fn Game.start_day(edit self) {
   @world.pass_night()
   put_out_finds(edit @world, edit @rng)
   prove every each: Dog { has_sane_caches(@minds[Int(each)].journal, each, @world) }
+  prove every each: Dog { has_sane_finds(@minds[Int(each)], each, @world) }
   show(edit @minds, @world, @time, none)
 
   prove every each: Dog { knows_only_diggable_holes(@minds[Int(each)].journal) } by {
@@ -269,6 +279,10 @@ pub fn Game.start_day(edit self) {
 
   prove every each: Dog { has_sane_caches(@minds[Int(each)].journal, each, @world) } by {
     caches_stay_sane((old @minds)[Int(each)], @minds[Int(each)], each, @world, @world, none)
+  }
+
+  prove every each: Dog { has_sane_finds(@minds[Int(each)], each, @world) } by {
+    finds_stay_sane((old @minds)[Int(each)], @minds[Int(each)], each, @world, @world, none)
   }
 }
 
@@ -298,7 +312,7 @@ fn show_one(edit mind: Mind, dog: Dog, world: World, time: Time, event: Event?) 
   mind = observed(mind, view_of(world, dog, time, event))
   prove mind.view.time == time and mind.view.body == world.body(dog)
   prove learning.tracks_the_others(old mind, mind, dog, world)
-  prove learning.tracks_the_finds(old mind, mind, dog, world)
+  prove learning.tracks_the_finds(old mind, mind, dog, world, event)
   spec with_deed = up_to_the_deed(old mind, mind)
   prove if mind.view.event is some(seen) {
     deed = Memory.deed(seen, memory.witnesses_in(mind.view, seen))

@@ -1,5 +1,5 @@
 import crc
-import ./helpers { each_chosen_move, each_random_turn, each_squabbling_turn, sees, take_turn }
+import ./helpers { at, each_chosen_move, each_random_turn, each_squabble_over, sees, take_turn }
 
 test "a week is seven days of thirty turns, with three new finds a day" {
   var turns = 0
@@ -88,10 +88,14 @@ test "the history names just the dogs who remember each event" {
 }
 
 test "a dog believes in the finds that it last saw, but not in one that it has seen dug up" {
+  set_time_limit(120s)
+
+  // No landmark can be seen from these, so a dog there is often behind with the finds.
+  holes = [at("J9"), at("K9"), at("L9")]
   var forgotten = 0
-  for seed in 0..60 {
+  for seed in 0..150 {
     var glimpses = Map<(Dog, Landmark), (Day, Bone?)>()
-    each_squabbling_turn(seed, (before, actor, game) => {
+    each_squabble_over(holes, seed, (before, actor, game) => {
       note_glimpses(edit glimpses, before)
       known = glimpses.size
       for record in game.history[before.history.size..] {

@@ -141,7 +141,10 @@ pub fn each_random_turn(seed: Int, check: fn(Game, Dog, Game)) {
 // The same, with dogs who run random errands between the landmarks and just three holes. So each
 // hole is used again and again, often behind the back of a dog who saw it used before.
 pub fn each_squabbling_turn(seed: Int, check: fn(Game, Dog, Game)) {
-  holes = [at("G4"), at("K4"), at("F6")]
+  each_squabble_over([at("G4"), at("K4"), at("F6")], seed, check)
+}
+
+pub fn each_squabble_over(holes: [Spot; 3], seed: Int, check: fn(Game, Dog, Game)) {
   var game = Game(seed), rng = random.new(seed + 1), goals = copy holes
   while game.phase is not :over {
     :turn_of(dog) = game.phase else {

@@ -1,6 +1,6 @@
 // Just what a dog comes to know, said in terms of what's really so. The game proves this of every
 // dog at each turn and each dawn. None of it is run.
-import ./cast { Dog }
+import ./cast { Bone, Dog }
 import ./memory { Memory, adds_no_deed, takes_in_loose_earth }
 import ./mind { Mind }
 import ./senses { Event, can_see, can_watch }
@@ -39,7 +39,7 @@ pub spec fn learns_what_it_sees(
     and remembers_what_it_watched(was, now, dog, world, event)
     and notices_loose_earth(was, now, dog, world)
     and tracks_the_others(was, now, dog, world)
-    and tracks_the_finds(was, now, dog, world)
+    and tracks_the_finds(was, now, dog, world, event)
 }
 
 // It remembers a deed just if it did it or could watch it. The witnesses that it notes are the
@@ -106,17 +106,30 @@ pub spec fn tracks_the_others(was: Mind, now: Mind, dog: Dog, world: World) -> B
   }
 }
 
-// It knows what's on top at a landmark while that's in sight, and otherwise thinks as it did.
-pub spec fn tracks_the_finds(was: Mind, now: Mind, dog: Dog, world: World) -> Bool {
+// It knows what's on top at a landmark while that's in sight, and otherwise thinks as it did. But
+// if it sees that find dug up, it forgets that it looked.
+pub spec fn tracks_the_finds(was: Mind, now: Mind, dog: Dog, world: World, event: Event?) -> Bool {
   every landmark: Landmark {
     if can_see(world.spot_of(dog), landmark.spot) {
       now.find_at(landmark) == world.top_find(landmark) and now.has_checked_today(landmark)
+    } else if was.find_at(landmark) is some(bone) and sees_come_up(bone, dog, world, event) {
+      now.find_at(landmark) is none and not now.has_checked_today(landmark)
     } else {
       now.find_at(landmark) == was.find_at(landmark)
         and now.has_checked_today(landmark)
           == (is_same_day(was, now) and was.has_checked_today(landmark))
     }
   }
+}
+
+// Only the dog who makes a swap sees the bone that it turns up.
+spec fn sees_come_up(bone: Bone, dog: Dog, world: World, event: Event?) -> Bool {
+  real = event else return false
+  if real.dog == dog {
+    return real.deed is :unearthed(found) | :swapped(_, found) and found == bone
+  }
+
+  real.deed == :unearthed(bone) and can_watch(world.spot_of(dog), real.spot)
 }
 
 spec fn is_same_day(was: Mind, now: Mind) -> Bool { was.view.time.day == now.view.time.day }

@@ -65,7 +65,12 @@ pub fn Mind.observe(edit self, view: View) {
   }
 
   claim every landmark: Landmark {
-    @find_at(landmark) == (old self).find_at(landmark)
+    @find_at(landmark)
+        == (if has_find_come_up(old self, landmark, view) {
+          none
+        } else {
+          (old self).find_at(landmark)
+        })
       or any glance in view.glances { glance.landmark == landmark }
   }
 
@@ -80,7 +85,10 @@ pub fn Mind.observe(edit self, view: View) {
       @has_checked_today(landmark)
         and view.glances.has(Glance { landmark, find: @find_at(landmark) })
     } else {
-      @has_checked_today(landmark) == (is_same_day and (old self).has_checked_today(landmark))
+      @has_checked_today(landmark)
+        == (is_same_day
+          and (old self).has_checked_today(landmark)
+          and not has_find_come_up(old self, landmark, view))
     }
   }
 
@@ -101,9 +109,18 @@ pub fn Mind.observe(edit self, view: View) {
     if view.spot_of(dog) is some(spot) { @last_seen[dog] = (view.time.day, spot) }
   }
 
+  // A bone that's dug up can't still be at a landmark, and there's no telling what lay below it.
+  if view.event?.deed.taken_out() is some(bone) {
+    @last_glances.retain((_, (_, find)) => find != bone)
+  }
+
   for glance in view.glances {
     @last_glances[glance.landmark] = (view.time.day, glance.find)
   }
+}
+
+spec fn has_find_come_up(mind: Mind, landmark: Landmark, view: View) -> Bool {
+  view.event?.deed is some(:unearthed(bone) | :swapped(_, bone)) and mind.find_at(landmark) == bone
 }
 
 // Where it last saw that dog today.
@@ -120,7 +137,7 @@ pub fn Mind.has_checked_today(self, landmark: Landmark) -> Bool {
   @last_glances.get(landmark) is some((day, _)) and day == @view.time.day
 }
 
-// The find that was there when it last looked.
+// The find that was there when it last looked, unless it has since seen that bone dug up.
 pub fn Mind.find_at(self, landmark: Landmark) -> Bone? {
   (_, find) = try @last_glances.get(landmark)
   find

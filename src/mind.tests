@@ -119,6 +119,24 @@ test "she remembers who watched a hole after she has given up the cache in it" {
   expect scene.belief("H4")?.witnesses == [:otto]
 }
 
+test "she forgets a find that she sees come up, but not one that another dog turns up in a swap" {
+  (dog, deed, is_forgotten) = each(
+    (Dog.mabel, Deed.unearthed(:ham), true),
+    (Dog.mabel, Deed.swapped(:rib, :ham), true),
+    (Dog.you, Deed.unearthed(:ham), true),
+    (Dog.you, Deed.swapped(:rib, :ham), false),
+    (Dog.you, Deed.unearthed(:rib), false),
+    (Dog.otto, Deed.unearthed(:ham), false),
+  )
+  var scene = Scene(mabel: "H4", you: "N9", otto: "O1")
+  scene.world.put_out(:ham, :bench)
+  scene.happen(:otto, :faked)
+  _ = walk(edit scene.world, :mabel, "O9")
+  scene.happen(dog, deed)
+  expect (scene.mind.find_at(:bench) is none) == is_forgotten
+  expect scene.mind.has_checked_today(:bench) == not is_forgotten
+}
+
 test "she remembers a find and a dog that have gone out of sight" {
   var scene = Scene(mabel: "H4", you: "F4", otto: "O1")
   scene.world.put_out(:ham, :bench)
