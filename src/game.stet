@@ -7,7 +7,7 @@ import ./clock { Day, Time }
 import ./learning { knows_just_what_it_sees, learns_what_it_sees, up_to_the_deed }
 import ./memory { Memory, adds_no_deed, is_known_loose, takes_in_loose_earth }
 import ./mind { Contents, Mind, cache_at, knows_only_diggable_holes }
-import ./score { thinks_it_owns, worth_of_own_bones }
+import ./score { is_lost, thinks_it_owns, worth_of_own_bones }
 import ./senses { Event, View, can_see, can_watch, view_of }
 import ./world { Action, Place, World, moved_to, moves_and_tires, really_did }
 import ./yard { Landmark, Spot }

@@ -1,4 +1,4 @@
-// Proves what leaves a dog's running score alone, and when that score is the true one.
+// Proves what leaves a dog's running score alone, what can lower it, and when it's the true one.
 part of game
 
 // Has a dog bury or dig where the hole holds just what it thinks it has there: its cache, or
@@ -99,6 +99,50 @@ pub proof fn right_caches_give_the_true_score(game: Game, dog: Dog) {
     thinks_it_owns(game.mind_of(dog), bone)
       == (game.world.place_of(bone) is :carried(holder) | :buried(_, holder) and holder == dog)
   }
+}
+
+// A bone stops counting only at a deed that the dog did or watched. Either it saw the bone come up,
+// or that's one of the lost caches that the news tells of.
+// The first two requirements are what Game claims of every turn and every dawn.
+pub proof fn no_bone_is_lost_unremarked(was: Game, now: Game, dog: Dog, bone: Bone) {
+  spec event = new_record(was, now)?.event
+  spec journal = now.mind_of(dog).journal
+  spec at = was.mind_of(dog).journal.size
+
+  require is_truly_recorded(was, now)
+  require learns_what_it_sees(was.mind_of(dog), now.mind_of(dog), dog, now.world, event)
+  require thinks_it_owns(was.mind_of(dog), bone) and not thinks_it_owns(now.mind_of(dog), bone)
+
+  claim journal.get(at) is some(:deed(seen, _))
+    and (seen.deed == :unearthed(bone) or any spot: Spot { is_lost(journal, at, spot, bone) })
+
+  with_deed = up_to_the_deed(was.mind_of(dog), now.mind_of(dog))
+  only_suspicions_everywhere(with_deed, journal)
+  prove journal[..at] == was.mind_of(dog).journal
+  prove journal[..with_deed.size] == with_deed
+  prove cache_at(with_deed, now.world.spot_of(dog)) != bone
+  prove was.world.body(dog).carrying != bone
+  prove with_deed.size == at + 1
+  prove journal[at] is :deed(seen, _) and not (seen.deed is :swapped(_, found) and found == bone)
+  prove every spot: Spot {
+    if cache_at(was.mind_of(dog).journal, spot) == bone {
+      journal[at].event()?.deed == :unearthed(bone) or is_lost(journal, at, spot, bone)
+    }
+  }
+}
+
+// A lost cache really had lost its bone, unless another dog has only seemed to bury over it.
+pub proof fn gone_bones_are_gone(was: Game, now: Game, dog: Dog, spot: Spot, bone: Bone) {
+  spec event = new_record(was, now)?.event
+  spec journal = now.mind_of(dog).journal
+  spec at = was.mind_of(dog).journal.size
+
+  require is_truly_recorded(was, now)
+  require learns_what_it_sees(was.mind_of(dog), now.mind_of(dog), dog, now.world, event)
+  require is_lost(journal, at, spot, bone)
+
+  claim was.world.buried_at(spot) != bone
+    or (journal[at] is :deed(seen, _) and seen.spot == spot and seen.deed is :seemed_to_bury)
 }
 
 proof fn only_suspicions_everywhere(was: [Memory], now: [Memory]) {
