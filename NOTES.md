@@ -1,15 +1,7 @@
 # Notes
 
 ## Open questions about the spec
-- Should the score during the week give away what my dog hasn't seen? The ticket "Show my score as I
-  play" asks for the worth of the bones that I carry or buried last, falling when I lose one. That would
-  tell me of every unseen theft (against rule 7), and whether a dog who seems to bury something in my
-  cache took my bone or only faked (against rule 4). The ticket names neither rule, so both stand, and
-  the score counts my mouth and the caches in my notes. It can differ from the reveal's in two ways:
-  - A bone that's stolen unseen counts until my dog finds out. If it finds out by burying another bone
-    in that hole, or by digging there, that's when the score falls.
-  - A bone stops counting when I watch another dog seem to bury something in its hole, which becomes a
-    `?`. If that was a fake, the bone counts again when I dig it up.
+None.
 
 ## Rules that must always hold
 1. Every bone is in exactly one place. None is lost or doubled, and no mouth or hole holds two.
@@ -27,7 +19,8 @@
 10. Loose earth tells a dog only that someone dug there that day: never who, nor whether there's a bone.
 11. No dog notices loose earth that isn't there, or from more than one square away.
 12. No dog counts a passer-by whom it couldn't see, or at a square that it didn't know to be loose.
-13. No bone counts twice in my score, and moving a bone between my mouth and my own cache never changes it.
+13. No bone counts twice in my score. Moving a bone between my mouth and my cache leaves it alone, as
+    long as that hole holds what I think it does.
 14. The score at nightfall is the one on the next morning's first map.
 15. Showing the score costs no turn, interrupts no order and changes no dog's moves.
 16. A `dig` order never picks up a find.
@@ -81,12 +74,16 @@ The game's `help` gives the main ones. These add to it:
 - With no suspicion either, Mabel lies in the grass. Otto makes for the nearest diggable square that he
   hasn't been on or beside that day, picking among equals by chance. If there's none, he lies in the grass.
 - A computer dog buries in another's sight only on the day's last turn, or once it has been watched
-  with that bone for more than five turns (Mabel) or two (Otto).
+  with that bone for more than five turns (Mabel) or two (Otto). It counts as watched while it has a
+  dog in sight, even if it's hidden itself.
+- A computer dog fakes at most once with a bone before burying it.
 - Otto may raid before he moves a cache that was seen, and neither dog sets out to move one with
   anyone in sight. So such a cache can stay put for days.
 - The walk of a `dig` order goes round every landmark where you believe there's a find, by a shortest
   walk that does so. Other orders take a shortest walk, even over a find.
 - A line that can't be obeyed costs no turn.
+- `go` to your own square, and `follow` from where you lost that dog, are obeyed as a wait.
+- Your score during the week goes by what your dog knows: your mouth, and your `x` and `X`.
 - Every map during the week has your score on row 9 of its panel. The other dogs' wait for the reveal.
 - If a digging that you do or watch shows that an `x` or `X` had lost its bone (the hole is empty, or
   holds another, or the bone comes up elsewhere), the next line is `Your antler (3) is gone from H4.`

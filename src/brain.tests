@@ -357,6 +357,22 @@ test "a dog buries in another's sight only at nightfall, or once it's out of pat
   expect hurried_swaps >= 10
 }
 
+test "a dog fakes at most once with a bone before burying it" {
+  var fakes = 0
+  for seed in 0..20 {
+    var has_faked = [false, false, false]
+    _ = each_chosen_move(seed, (game, dog, action) => {
+      if action is :bury { has_faked[Int(dog)] = false }
+      if action is not :fake { return }
+      expect game.world.body(dog).carrying is not none and not has_faked[Int(dog)]
+      has_faked[Int(dog)] = true
+      fakes += 1
+    })
+  }
+
+  expect fakes >= 100
+}
+
 // A player can go back to a week by its number, so this changes only when the dogs are meant to.
 test "in the first twenty weeks, the computer dogs make the moves that are on record" {
   var checksum: u32 = 0

@@ -216,6 +216,19 @@ test "you're told when a dog whom you follow gives you the slip" {
   expect slips > 0
 }
 
+test "going to your own square, or following from where you lost that dog, is a wait" {
+  var session = Session(353), waiter = Session(353)
+  _ = session.respond("go h9")
+  _ = waiter.respond("wait")
+  expect session.mind() == waiter.mind()
+
+  (session, waiter) = (Session(8532), Session(8532))
+  expect session.reply_to(["go n8", "follow otto", ""]) == ["You've lost sight of Otto."]
+  expect session.reply_to(["follow otto"]) == ["You've lost sight of Otto."]
+  _ = waiter.reply_to(["go n8", "follow otto", "", "wait"])
+  expect session.mind() == waiter.mind()
+}
+
 test "seven rests end the week" {
   var session = Session(each(0..3))
   for _ in 0..7 {
