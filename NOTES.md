@@ -82,6 +82,8 @@ The game's `help` gives the main ones. These add to it:
 - The walk of a `dig` order goes round every landmark where you believe there's a find, by a shortest
   walk that does so. Other orders take a shortest walk, even over a find.
 - A line that can't be obeyed costs no turn.
+- An interrupted order is kept through any line that costs no turn. A new order or nightfall ends it.
+- A note stays on one line, however long.
 - `go` to your own square, and `follow` from where you lost that dog, are obeyed as a wait.
 - Your score during the week goes by what your dog knows: your mouth, and your `x` and `X`.
 - Every map during the week has your score on row 9 of its panel. The other dogs' wait for the reveal.
