@@ -28,6 +28,17 @@ test "a line that can't be obeyed says why, and costs no turn" {
   expect session.mind().view.time == clock.start
 }
 
+test "after six digs, an order to dig is refused before it takes a step" {
+  var session = Session(3)
+  for _ in 0..6 { _ = session.respond("fake") }
+  for line in ["dig c4", "fake"] {
+    expect session.respond(line) == ["Your paws are too sore to dig again today."]
+  }
+
+  expect session.respond("look").last()
+    == "Monday: 24 turns, 0 digs left. You're at H9, empty-mouthed."
+}
+
 test "news interrupts a walk, and an empty line carries on" {
   var session = Session(3)
   expect session.reply_to(["go door"]) == [
@@ -36,6 +47,27 @@ test "news interrupts a walk, and an empty line carries on" {
   ]
   expect session.reply_to(["", ""]).has("You pick up the pig's trotter (2) at H1.")
   expect session.respond("dig") == ["Your mouth is full. Bury that first."]
+}
+
+test "an interrupted walk is kept through lines that cost no turn" {
+  var session = Session(3)
+  expect session.respond("go door").has(pricked_ears)
+  expect session.mind().view.body.spot == at("H8")
+
+  _ = session.reply_to(["look", "notes", "help", "woof", "go b2"])
+  reply = session.respond("")
+  expect reply.has("Otto seems to bury something at M4.")
+  expect reply.last() == "Monday: 24 turns, 6 digs left. You're at H3, empty-mouthed."
+}
+
+test "nightfall ends an interrupted order, so the next empty line is a wait" {
+  var session = Session(3)
+  session.wait_for(turns: 28)
+  expect session.respond("fake a1").has(pricked_ears)
+  expect session.mind().view.body.spot == at("H8")
+  expect session.respond("").has(nightfall)
+  expect session.respond("").last()
+    == "Tuesday: 29 turns, 6 digs left. You're at H9, empty-mouthed."
 }
 
 test "a walk to a landmark stops when you see that it's bare" {
@@ -87,6 +119,17 @@ test "a raid goes round a find even if that takes longer, and other orders don't
   printed = if line == "dig i5" { session.see_through(line) } else { session.respond(line) }
   expect printed.has(told)
   expect printed[printed.size - 1].starts_with("Monday: {turns_left} turns")
+}
+
+test "an order to fake picks up a find on its way, and carries on" {
+  var session = Session(4)
+  _ = session.respond("rest")
+  on_the_way = session.respond("fake h4") + session.respond("")
+  expect on_the_way.has("You pick up the drumstick (1) at H6.")
+
+  reply = session.respond("")
+  expect reply.has("You make a great show of burying something at H4. Otto may have seen.")
+  expect reply.last() == "Tuesday: 24 turns, 5 digs left. You're at H4, with the drumstick (1)."
 }
 
 fn any_earth(edit rng: random.Rng) -> Spot {
@@ -281,6 +324,25 @@ test "a dog whom you saw find the hole empty is no witness to your later cache" 
   _ = session.respond("fake")
   session.wait_for(turns: 17)
   expect session.reply_to(["bury", "notes"]).has("  H5  Monday evening: your mutton shank (3).")
+}
+
+test "a note names the dogs who nosed around your cache in the order that they came" {
+  var session = at_h5(week: 4)
+  _ = session.respond("bury")
+  turns = List.filled_by(10, _ => session.respond("wait"))
+  ottos = turns.find_where(told => told.has("Otto is nosing around your cache at H5."))
+  expect ottos is some(turn) and turns[turn + 1].has("Mabel is nosing around your cache at H5.")
+  expect session.respond("notes")
+    .has("  H5  Monday morning: your rubber bone (1). Otto and Mabel may have seen.")
+}
+
+test "a theft under your nose has the third dog as its witness, and the map shows all three" {
+  var session = at_h5(week: 21)
+  _ = session.respond("bury")
+  session.wait_for(turns: 9)
+  reply = session.respond("wait")
+  expect reply.has("Otto digs up the T-bone (3) at H5. Mabel may have seen.")
+  expect reply.any(line => line.starts_with("5 |") and line[24..27] == "@MO")
 }
 
 // The middle character of a square, on the map that you'd be shown now.
@@ -518,6 +580,15 @@ test "a fake over your cache says that its bone may be gone, and the notes remem
   expect printed.any(line => line.starts_with("You dig up the venison shin (4) at I6."))
   expect scores_in(printed) == ["Your score: 4 points"]
   expect session.respond("notes") == ["You believe:", j6]
+}
+
+test "a note stays on one line, however long" {
+  var session = Session(1421)
+  expect session.reply_to(["n", "n", "n", "bury i6", "rest", "rest", "rest", "notes"]) == [
+    "You believe:",
+    "  I6  Wednesday afternoon: Otto seemed to bury something. Your marrowbone (5) was here."
+      + " Mabel may have seen.",
+  ]
 }
 
 const nightfall = "Night falls, and everyone goes to bed. By dawn there are three new finds."
