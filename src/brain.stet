@@ -1,8 +1,9 @@
 // How a computer dog chooses its moves. It's given its own Mind, and never the World.
 import random
+import ./belief { Belief, knows_only_diggable_holes }
 import ./cast { Dog }
 import ./clock { turns_per_day }
-import ./mind { Belief, Mind, knows_only_diggable_holes }
+import ./mind { Mind }
 import ./senses { View, can_see, can_watch }
 import ./world { Action }
 import ./yard { Landmark, Spot, all_spots, walking_distances }

@@ -1,9 +1,9 @@
 // The reveal at the week's end. It's the only thing printed that isn't drawn from your own Mind.
 import unicode/wrapping
+import ./belief { Belief }
 import ./cast { Bone, Dog }
 import ./clock { Time }
 import ./game { Game, Record, last_move }
-import ./mind { Belief }
 import ./mistakes { Misjudged }
 import ./screen
 import ./senses { Event }

@@ -2,11 +2,12 @@
 part proofs/beliefs, proofs/caches, proofs/earth, proofs/fakes, proofs/finds, proofs/scores
 
 import random
+import ./belief { Contents, cache_at, grounds, knows_only_diggable_holes, left_by }
 import ./cast { Bone, Dog, bone_count, dog_count }
 import ./clock { Day, Time }
 import ./learning { knows_just_what_it_sees, learns_what_it_sees, up_to_the_deed }
 import ./memory { Memory, adds_no_deed, is_known_loose, takes_in_loose_earth }
-import ./mind { Contents, Mind, cache_at, knows_only_diggable_holes }
+import ./mind { Mind }
 import ./score { is_lost, thinks_it_owns, worth_of_own_bones }
 import ./senses { Event, View, can_see, can_watch, view_of }
 import ./world { Action, Place, World, moved_to, moves_and_tires, really_did }

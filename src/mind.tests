@@ -1,6 +1,7 @@
+import ./belief { Contents }
 import ./clock
 import ./helpers { at, walk }
-import ./senses { view_of }
+import ./senses { Event, view_of }
 import ./world { Deed, World }
 
 // Mabel's mind, in a world where the dogs stand still.

@@ -1,7 +1,8 @@
 // Sets what each dog believes beside what's really so.
+import ./belief { Contents }
 import ./cast { Bone, Dog }
 import ./game { Game, Record }
-import ./mind { Contents, Mind }
+import ./mind { Mind }
 import ./senses { Event }
 import ./world { World }
 import ./yard { Landmark, Spot, all_spots }

@@ -1,8 +1,9 @@
 // What you noticed during one round, and whether it's worth interrupting an order for.
+import ./belief { beliefs_from }
 import ./cast { Dog }
 import ./command { Order }
 import ./memory { Memory }
-import ./mind { Mind, beliefs_from }
+import ./mind { Mind }
 import ./score { caches_lost }
 import ./screen
 import ./words { with_worth }

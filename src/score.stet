@@ -1,8 +1,9 @@
 // A dog's score as far as it knows. The true one, World.score, has to wait for the reveal: it would
 // tell of a theft that the dog never saw, and tell a fake over its cache from a swap.
+import ./belief { beliefs_from, cache_at }
 import ./cast { Bone }
 import ./memory { Memory }
-import ./mind { Mind, beliefs_from, cache_at }
+import ./mind { Mind }
 import ./yard { Spot, all_spots }
 
 // The worth of the bone in its mouth, and of those that it believes are in its caches.

@@ -1,8 +1,9 @@
 // What you're shown during the week. It's all drawn from your own Mind, so it can't leak a secret.
+import ./belief { Belief }
 import ./cast { Dog }
 import ./clock { Day, turns_per_day }
 import ./memory { Memory }
-import ./mind { Belief, Mind }
+import ./mind { Mind }
 import ./score { believed_score }
 import ./senses { Event, can_see }
 import ./words { name, names, points, with_worth }

@@ -21,19 +21,19 @@ pub proof fn new_beliefs_are_true(was: Game, now: Game, dog: Dog, spot: Spot, th
   }
 
   (before, after) = (was.mind_of(dog).journal, now.mind_of(dog).journal)
-  prove mind.grounds(before, spot) != mind.grounds(after, spot)
+  prove grounds(before, spot) != grounds(after, spot)
   with_deed = up_to_the_deed(was.mind_of(dog), now.mind_of(dog))
   only_suspicions_arise(with_deed, after, spot)
   takes_in_only_what_is_in_view(with_deed, after, now.mind_of(dog).view)
-  prove mind.grounds(after, spot) is some((held, _)) and held == thought
+  prove grounds(after, spot) is some((held, _)) and held == thought
 
   // Unless loose earth has just raised a suspicion, the belief comes from this turn's deed.
-  if mind.grounds(with_deed, spot) == mind.grounds(after, spot) {
+  if grounds(with_deed, spot) == grounds(after, spot) {
     prove not with_deed.is_empty() and with_deed[..with_deed.size - 1] == before
     prove with_deed.last() is some(:deed(seen, _))
       and seen.spot == spot
       and seen.deed is not :picked_up(_) | :faked
-      and mind.left_by(seen) == thought
+      and left_by(seen) == thought
     prove event is some(real) and real.spot == spot and real.deed is not :picked_up(_)
     prove event is some(real)
       and really_did(was.world, now.world, real.dog, real.deed)

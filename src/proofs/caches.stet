@@ -40,9 +40,7 @@ proof fn holes_stay_diggable(was: Mind, now: Mind, dog: Dog, world: World, event
   claim knows_only_diggable_holes(now.journal)
 
   with_deed = up_to_the_deed(was, now)
-  prove every spot: Spot {
-    mind.grounds(now.journal, spot) is none or spot.is_diggable()
-  } by {
+  prove every spot: Spot { grounds(now.journal, spot) is none or spot.is_diggable() } by {
     only_suspicions_arise(with_deed, now.journal, spot)
   }
 }

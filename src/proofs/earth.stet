@@ -40,8 +40,8 @@ spec fn is_in_view(memory: Memory, journal: [Memory], view: View) -> Bool {
 proof fn only_suspicions_arise(was: [Memory], now: [Memory], spot: Spot) {
   require adds_no_deed(was, now)
   claim cache_at(now, spot) == cache_at(was, spot)
-  claim mind.grounds(now, spot) == mind.grounds(was, spot)
-    or (mind.grounds(now, spot) is some((:suspected, _))
+  claim grounds(now, spot) == grounds(was, spot)
+    or (grounds(now, spot) is some((:suspected, _))
       and any memory in now[was.size..] { memory is :loose_earth(_, noticed) and noticed == spot })
 
   if now.size > was.size { only_suspicions_arise(was, now[..now.size - 1], spot) }
