@@ -15,6 +15,8 @@ pub type Contents =
   | known(Bone)             // This is its own cache.
 
 // What a dog thinks is in a hole, since when, and who else it thinks knows of it.
+// The witnesses to its own cache are all the dogs who may expect a bone there. Those to any other
+// hole are just the onlookers at the last digging, and at its own fakes there since.
 pub data Belief {
   contents: Contents,
   since: Time,
@@ -57,12 +59,7 @@ pub fn beliefs_from(journal: [Memory]) -> Map<Spot, Belief> {
     invariant every spot: Spot { is_borne_out(beliefs.get(spot), journal[..at], spot) }
 
     match memory {
-      // Whoever already expects a bone at a square is a witness to a cache that's made there.
-      :deed(event, _) if event.deed is :buried(_) | :swapped(_, _) => {
-        witnesses = Dog.all.filter(dog => expects_a_bone(journal[..at + 1], event.spot, dog))
-        revise(edit beliefs, event, witnesses)
-      }
-      :deed(event, witnesses) => revise(edit beliefs, event, witnesses)
+      :deed(event, onlookers) => revise(edit beliefs, event, onlookers, journal[..at + 1])
       :loose_earth(time, spot) => suspect(edit beliefs, time, spot)
       :passer_by(_, spot, dog) => count_passer_by(edit beliefs, spot, dog)
     }
@@ -75,37 +72,45 @@ pub fn beliefs_from(journal: [Memory]) -> Map<Spot, Belief> {
   beliefs
 }
 
-fn revise(edit beliefs: Map<Spot, Belief>, event: Event, witnesses: [Dog]) {
+// Takes in a deed that the dog did or watched. The onlookers are the dogs who it thinks watched
+// that one deed, and the journal is all that it remembers up to and including it.
+fn revise(edit beliefs: Map<Spot, Belief>, event: Event, onlookers: [Dog], journal: [Memory]) {
   claim every spot: Spot {
-    is_revised((old beliefs).get(spot), beliefs.get(spot), spot, event, witnesses)
+    is_revised((old beliefs).get(spot), beliefs.get(spot), spot, event, onlookers, journal)
   }
 
-  // A bone that turns up here can't still be in the hole where the dog left it.
-  if event.deed.taken_out() is some(found) {
-    beliefs.retain((_, belief) => belief.contents != :known(found))
-    for _, edit belief in beliefs {
-      if belief.covered == found { belief.covered = none }
+  if event.deed.taken_out() is some(found) { forget_bone(edit beliefs, found) }
+
+  (hole, since) = (event.spot, event.time)
+  match event.deed {
+    :buried(bone) | :swapped(bone, _) => {
+      // A dog who missed this burial is a danger too, if it already expects a bone here.
+      witnesses = Dog.all.filter(dog => expects_a_bone(journal, hole, dog))
+      beliefs[hole] = Belief { contents: :known(bone), since, witnesses }
     }
-  }
-
-  contents: Contents = match event.deed {
-    :picked_up(_) => return
-    :buried(bone) | :swapped(bone, _) => :known(bone)
-    :seemed_to_bury => :some_bone(event.dog)
-    :unearthed(_) | :found_nothing => :nothing
-    :faked => {
-      // A fake uncovers nothing, but it does draw eyes to whatever is below. A suspicion names
-      // nobody.
-      if edit beliefs.get(event.spot) is some(belief) and belief.contents is not :suspected {
-        add_witnesses(edit belief.witnesses, witnesses)
+    :seemed_to_bury => {
+      covered = beliefs.get(hole)?.own_bone()
+      beliefs[hole] = Belief {
+        contents: :some_bone(event.dog),
+        since,
+        witnesses: onlookers,
+        covered,
       }
-
-      return
     }
+    :unearthed(_) | :found_nothing => {
+      beliefs[hole] = Belief { contents: :nothing, since, witnesses: onlookers }
+    }
+    :faked => count_onlookers_at_fake(edit beliefs, hole, onlookers)
+    :picked_up(_) => {}
   }
+}
 
-  covered = if event.deed is :seemed_to_bury { beliefs.get(event.spot)?.own_bone() } else { none }
-  beliefs[event.spot] = Belief { contents, since: event.time, witnesses, covered }
+// A bone that has turned up can't still be in the hole where the dog left it.
+fn forget_bone(edit beliefs: Map<Spot, Belief>, found: Bone) {
+  beliefs.retain((_, belief) => belief.contents != :known(found))
+  for _, edit belief in beliefs {
+    if belief.covered == found { belief.covered = none }
+  }
 }
 
 // This goes by the last burial, fake or dig there that the dog did or watched, or its last passing
@@ -116,8 +121,8 @@ fn expects_a_bone(journal: [Memory], spot: Spot, dog: Dog) -> Bool {
   for memory in reverse journal {
     if memory.spot() != spot { continue }
     if memory is :passer_by(_, _, passer) and passer == dog { return true }
-    :deed(event, witnesses) = memory else continue
-    was_watching = witnesses.has(dog)
+    :deed(event, onlookers) = memory else continue
+    was_watching = onlookers.has(dog)
     match event.deed {
       :buried(_) | :swapped(_, _) | :faked => if was_watching { return true }
       :seemed_to_bury => if was_watching or event.dog == dog { return true }
@@ -127,6 +132,14 @@ fn expects_a_bone(journal: [Memory], spot: Spot, dog: Dog) -> Bool {
   }
 
   false
+}
+
+// A dog's own fake uncovers nothing, but it does draw eyes to whatever is below. A suspicion names
+// nobody.
+fn count_onlookers_at_fake(edit beliefs: Map<Spot, Belief>, spot: Spot, onlookers: [Dog]) {
+  if edit beliefs.get(spot) is some(belief) and belief.contents is not :suspected {
+    add_witnesses(edit belief.witnesses, onlookers)
+  }
 }
 
 fn add_witnesses(edit witnesses: List<Dog>, more: [Dog]) {
@@ -147,6 +160,7 @@ fn suspect(edit beliefs: Map<Spot, Belief>, time: Time, spot: Spot) {
   }
 }
 
+// A passer-by is a witness only to the dog's own cache.
 fn count_passer_by(edit beliefs: Map<Spot, Belief>, spot: Spot, dog: Dog) {
   if edit beliefs.get(spot) is some(belief) and belief.contents is :known(_) {
     belief.witnesses.push_unique(dog)

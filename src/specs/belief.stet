@@ -135,13 +135,14 @@ spec fn was_noted(journal: [Memory], spot: Spot, witness: Dog) -> Bool {
   any memory in journal { memory.spot() == spot and memory.counts(witness) }
 }
 
-// What one new event makes of a dog's belief about one square.
-pub spec fn is_revised(
+// What one new event makes of a dog's belief about one square. The journal ends with that event.
+spec fn is_revised(
   was: Belief?,
   now: Belief?,
   spot: Spot,
   event: Event,
-  witnesses: [Dog],
+  onlookers: [Dog],
+  journal: [Memory],
 ) -> Bool {
   Event { time, deed, .. } = event
   if spot != event.spot or deed is :picked_up(_) {
@@ -160,8 +161,14 @@ pub spec fn is_revised(
     return now is some(kept)
       and kept == Belief { ..held, witnesses: kept.witnesses }
       and every other: Dog {
-        kept.witnesses.has(other) == (held.witnesses.has(other) or witnesses.has(other))
+        kept.witnesses.has(other) == (held.witnesses.has(other) or onlookers.has(other))
       }
+  }
+
+  witnesses: [Dog] = if left_by(event) is :known(_) {
+    Dog.all.filter(dog => may_expect_a_bone(journal, spot, dog))
+  } else {
+    onlookers
   }
 
   covered = if deed is :seemed_to_bury { was?.own_bone() } else { none }
