@@ -1,11 +1,11 @@
 // Just what a dog comes to know, said in terms of what's really so. The game proves this of every
 // dog at each turn and each dawn. None of it is run.
-import ./cast { Bone, Dog }
-import ./memory { Memory, adds_no_deed, takes_in_loose_earth }
-import ./mind { Mind }
-import ./senses { Event, can_see, can_watch }
-import ./world { Deed, World }
-import ./yard { Landmark, Spot, has_clear_line }
+import ../cast { Bone, Dog }
+import ../memory { Memory, adds_no_deed, takes_in_loose_earth }
+import ../mind { Mind }
+import ../senses { Event, can_see, can_watch }
+import ../world { Deed, World }
+import ../yard { Landmark, Spot, has_clear_line }
 
 // On the first morning it knows what's in sight, and no more.
 pub spec fn knows_just_what_it_sees(mind: Mind, dog: Dog, world: World) -> Bool {
