@@ -1,16 +1,17 @@
 // A week in the yard. This takes the dogs' turns in order, and shows each dog what it can see.
 part specs/game
 part proofs/beliefs, proofs/caches, proofs/earth, proofs/fakes, proofs/finds, proofs/scores
+part proofs/showing
 
 import random
 import ./belief { Contents, cache_at, grounds, knows_only_diggable_holes, left_by }
 import ./cast { Bone, Dog, bone_count, dog_count }
 import ./clock { Day, Time }
-import ./specs/learning { knows_just_what_it_sees, learns_what_it_sees, up_to_the_deed }
 import ./memory { Memory, adds_no_deed, is_known_loose, takes_in_loose_earth }
 import ./mind { Mind }
 import ./score { is_lost, thinks_it_owns, worth_of_own_bones }
 import ./senses { Event, View, can_see, can_watch, view_of }
+import ./specs/learning { knows_just_what_it_sees, learns_what_it_sees, up_to_the_deed }
 import ./world { Action, Place, World, moved_to, moves_and_tires, really_did }
 import ./yard { Landmark, Spot }
 
@@ -123,24 +124,10 @@ pub fn Game.play(edit self, dog: Dog, action: Action) {
   (@phase, @time) = after_turn(dog, @time)
   show(edit @minds, @world, @time, event)
 
-  // Without this step, the claims take a long search.
+  // The rest is proof. Without the first two steps, the claims take a long search.
   prove new_record(old self, self)?.event == event
   prove is_truly_recorded(old self, self)
-  prove if event is some(happened) {
-    happened.deed is :picked_up(_) or happened.spot.is_diggable()
-  }
-
-  prove every each: Dog { knows_only_diggable_holes(@minds[Int(each)].journal) } by {
-    holes_stay_diggable((old @minds)[Int(each)], @minds[Int(each)], each, @world, event)
-  }
-
-  prove every each: Dog { has_sane_caches(@minds[Int(each)].journal, each, @world) } by {
-    caches_stay_sane((old @minds)[Int(each)], @minds[Int(each)], each, old @world, @world, event)
-  }
-
-  prove every each: Dog { has_sane_finds(@minds[Int(each)], each, @world) } by {
-    finds_stay_sane((old @minds)[Int(each)], @minds[Int(each)], each, old @world, @world, event)
-  }
+  proof minds_stay_sane(old @minds, @minds, old @world, @world, @time, event)
 }
 
 fn after_turn(dog: Dog, now: Time) -> (Phase, Time) {
@@ -149,6 +136,7 @@ fn after_turn(dog: Dog, now: Time) -> (Phase, Time) {
   if next.day == now.day { (:turn_of(:you), next) } else { (:night, now) }
 }
 
+// At dawn the dogs wake in their kennels, the day's finds are put out, and each dog looks around.
 pub fn Game.start_day(edit self) {
   require @phase is :night
 
@@ -156,23 +144,12 @@ pub fn Game.start_day(edit self) {
   @phase = :turn_of(:you)
   @world.pass_night()
   put_out_finds(edit @world, edit @rng)
-  prove every each: Dog { has_sane_caches(@minds[Int(each)].journal, each, @world) }
-  prove every each: Dog { has_sane_finds(@minds[Int(each)], each, @world) }
   show(edit @minds, @world, @time, none)
 
-  prove every each: Dog { knows_only_diggable_holes(@minds[Int(each)].journal) } by {
-    holes_stay_diggable((old @minds)[Int(each)], @minds[Int(each)], each, @world, none)
-  }
-
-  prove every each: Dog { has_sane_caches(@minds[Int(each)].journal, each, @world) } by {
-    caches_stay_sane((old @minds)[Int(each)], @minds[Int(each)], each, @world, @world, none)
-  }
-
-  prove every each: Dog { has_sane_finds(@minds[Int(each)], each, @world) } by {
-    finds_stay_sane((old @minds)[Int(each)], @minds[Int(each)], each, @world, @world, none)
-  }
+  proof minds_stay_sane(old @minds, @minds, old @world, @world, @time, none)
 }
 
+// Shows each dog what it can see of the world, and of the event if there has just been one.
 fn show(edit minds: [Mind; dog_count], world: World, time: Time, event: Event?) {
   proved require every dog: Dog { can_be_shown(minds[Int(dog)], world, time, event) }
   claim every dog: Dog {
@@ -197,36 +174,7 @@ fn show_one(edit mind: Mind, dog: Dog, world: World, time: Time, event: Event?) 
   claim was_shown(old mind, mind, dog, world, time, event)
 
   mind = observed(mind, view_of(world, dog, time, event))
-  prove mind.view.time == time and mind.view.body == world.body(dog)
-  prove learning.tracks_the_others(old mind, mind, dog, world)
-  prove learning.tracks_the_finds(old mind, mind, dog, world, event)
-  spec with_deed = up_to_the_deed(old mind, mind)
-  prove if mind.view.event is some(seen) {
-    deed = Memory.deed(seen, memory.witnesses_in(mind.view, seen))
-    adds_no_deed((old mind).journal + [deed], mind.journal)
-      and mind.journal.get((old mind).journal.size) == deed
-      and with_deed == (old mind).journal + [deed]
-  } else {
-    adds_no_deed((old mind).journal, mind.journal) and with_deed == (old mind).journal
-  }
-
-  prove takes_in_loose_earth(with_deed, mind.journal, mind.view)
-  proof takes_in_only_what_is_in_view(with_deed, mind.journal, mind.view)
-  prove mind.view.event == senses.seen(event, dog, world)
-  prove if mind.view.event is some(seen) {
-    mind.journal.get((old mind).journal.size) is some(first)
-      and first.event() == seen
-      and every other: Dog {
-        first.counts(other)
-          == (other != seen.dog
-            and mind.view.spot_of(other) is some(spot)
-            and yard.has_clear_line(spot, seen.spot))
-      }
-  }
-
-  prove learning.remembers_what_it_watched(old mind, mind, dog, world, event)
-  prove learning.notices_loose_earth(old mind, mind, dog, world)
-  proof learning_is_by_sight(old mind, mind, dog, world, event)
+  proof observing_shows_it(old mind, mind, dog, world, time, event)
 }
 
 // Claims need this, since they can't call a method that edits.

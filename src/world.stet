@@ -174,6 +174,9 @@ pub fn World.act(edit self, dog: Dog, action: Action) -> Deed? {
     @places == old @places
   }
 
+  // Nobody digs in long grass or paving.
+  claim if result is some(deed) { deed is :picked_up(_) or @spot_of(dog).is_diggable() }
+
   // Digging turns up whatever is there, and burying leaves the bone there.
   claim if action is :dig {
     result
