@@ -38,27 +38,38 @@ fn mark(world: World, spot: Spot) -> Text? {
   " {initial(owner)}{bone.worth}"
 }
 
+// The bone in a dog's mouth, and then its caches.
 fn hoard(game: Game, dog: Dog) -> List<Text> {
-  rows = Bone.all.filter_map(bone => match game.world.place_of(bone) {
-    :buried(spot, owner) if owner == dog => {
-      burial = burial_at(game, spot)
-      bone_row("{spot}", bone, "buried {burial.event.time}, seen by {names(burial.watchers)}")
-    }
-    :carried(owner) if owner == dog => bone_row("--", bone, "still being carried")
+  var rows = List<Text>()
+  if game.world.body(dog).carrying is some(bone) {
+    rows.push(bone_row("--", bone, "still being carried"))
+  }
+
+  caches = Bone.all.filter_map(bone => match game.world.place_of(bone) {
+    :buried(spot, owner) if owner == dog => (spot, bone)
     else => none
   })
 
-  section(if dog is :you { "Your bones" } else { "{dog.title}'s bones" }, rows.sorted())
+  for (spot, bone) in caches.sorted_by(((hole, _)) => hole.notes_order()) {
+    burial = burial_at(game, spot)
+    story = "buried {burial.event.time}, seen by {names(burial.watchers)}"
+    rows.push(bone_row("{spot}", bone, story))
+  }
+
+  section(if dog is :you { "Your bones" } else { "{dog.title}'s bones" }, rows)
 }
 
 fn leftovers(world: World) -> List<Text> {
   lying = Bone.all.filter_map(bone => match world.place_of(bone) {
-    :lying(landmark) => bone_row("{landmark.spot}", bone, "lying by the {landmark}")
+    :lying(landmark) => (landmark, bone)
     else => none
   })
 
+  var rows = lying
+    .sorted_by(((landmark, bone)) => (landmark.spot.notes_order(), bone.title))
+    .map(((landmark, bone)) => bone_row("{landmark.spot}", bone, "lying by the {landmark}"))
+
   indoors = Bone.all.filter(bone => world.place_of(bone) is :indoors).map(bone => bone.title)
-  var rows = lying.sorted()
   if not indoors.is_empty() {
     rows.append(wrapped_row("--", "Still indoors: {indoors.join(", ")}."))
   }
@@ -71,7 +82,7 @@ fn mistakes_of(game: Game, dog: Dog) -> List<Text> {
   mind = game.mind_of(dog)
   beliefs = mind.beliefs()
   var rows = List<Text>()
-  for spot in mistakes.wrong_holes(game.world, dog, mind).sorted_by(spot => "{spot}") {
+  for spot in mistakes.wrong_holes(game.world, dog, mind).sorted_by(spot => spot.notes_order()) {
     rows.append(wrapped_row("{spot}", wrong_hole(game, dog, spot, beliefs[spot])))
   }
 

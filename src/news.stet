@@ -25,7 +25,7 @@ pub fn between(before: Mind, now: Mind, order: Order) -> News {
   noticed = now.journal[before.journal.size..].filter(memory => memory is :loose_earth(_, _))
   News {
     your_deeds: deeds(before, now, dog => dog is :you),
-    loose_earth: noticed.sorted_by(memory => "{memory.spot()}").map(screen.tell),
+    loose_earth: noticed.sorted_by(memory => memory.spot().notes_order()).map(screen.tell),
     their_deeds: deeds(before, now, dog => dog is not :you),
     nosing: new_witnesses(before, now).map(screen.tell),
     finds: Landmark.all.filter_map(landmark => landmark_news(before, now, order, landmark)),
@@ -43,7 +43,7 @@ fn deeds(before: Mind, now: Mind, is_wanted: fn(Dog) -> Bool) -> List<Text> {
 
     // You can't tell a fake, which leaves your bone be, from a swap.
     verb = if event.deed is :seemed_to_bury { "may be" } else { "is" }
-    for (spot, bone) in caches_lost(now.journal, at).sorted_by(((hole, _)) => "{hole}") {
+    for (spot, bone) in caches_lost(now.journal, at).sorted_by(((hole, _)) => hole.notes_order()) {
       lines.push("Your {with_worth(bone)} {verb} gone from {spot}.")
     }
   }
@@ -64,7 +64,7 @@ fn new_witnesses(before: Mind, now: Mind) -> List<Memory> {
     }
   }
 
-  found.sorted_by(memory => ("{memory.spot()}", memory.counts(:otto)))
+  found.sorted_by(memory => (memory.spot().notes_order(), memory.counts(:otto)))
 }
 
 // A new find is always news, but a bare landmark is news only while you're on your way there.

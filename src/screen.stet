@@ -144,29 +144,27 @@ fn tell_deed(event: Event, witnesses: [Dog]) -> Text {
 
 // Lists the holes where you believe or suspect that there's a bone.
 pub fn notes(mind: Mind) -> List<Text> {
-  var lines = List<Text>()
-  for spot, belief in mind.beliefs() {
-    what = match belief.contents {
-      :known(bone) => "your {with_worth(bone)}"
-      :some_bone(digger) => "{name(digger)} seemed to bury something"
-      :suspected => "you noticed loose earth"
-      :nothing => continue
-    }
+  beliefs = mind.beliefs()
+  holes = beliefs.keys().sorted_by(spot => spot.notes_order())
+  lines = holes.filter_map(spot => note(spot, beliefs[spot]))
+  if lines.is_empty() { ["You know of no buried bones."] } else { ["You believe:"] + lines }
+}
 
-    warning = if belief.is_disturbed { " Someone has dug here since." } else { "" }
-    reminder = belief.covered.map(bone => " Your {with_worth(bone)} was here.") else ""
-    audience = if belief.witnesses.is_empty() {
-      ""
-    } else {
-      " {names(belief.witnesses)} may have seen."
-    }
-
-    lines.push("  {spot}  {belief.since}: {what}.{warning}{reminder}{audience}")
+fn note(spot: Spot, belief: Belief) -> Text? {
+  what = match belief.contents {
+    :known(bone) => "your {with_worth(bone)}"
+    :some_bone(digger) => "{name(digger)} seemed to bury something"
+    :suspected => "you noticed loose earth"
+    :nothing => return none
   }
 
-  if lines.is_empty() {
-    ["You know of no buried bones."]
+  warning = if belief.is_disturbed { " Someone has dug here since." } else { "" }
+  reminder = belief.covered.map(bone => " Your {with_worth(bone)} was here.") else ""
+  audience = if belief.witnesses.is_empty() {
+    ""
   } else {
-    ["You believe:"] + lines.sorted()
+    " {names(belief.witnesses)} may have seen."
   }
+
+  "  {spot}  {belief.since}: {what}.{warning}{reminder}{audience}"
 }

@@ -25,6 +25,10 @@ Spot is Shown {
   fn text(self) -> Text { "{Char(u8(Int('A') + @column))}{@row + 1}" }
 }
 
+// A sort key for the notes' order, which goes by column and then by row: A1, A2 ... A9, B1. The
+// news and the reveal list squares in that order too.
+pub fn Spot.notes_order(self) -> (Column, Row) { (@column, @row) }
+
 pub type Ground = earth | long_grass | hedge | shed
 
 // The places where finds turn up.

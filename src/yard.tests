@@ -9,6 +9,10 @@ test "names outside the yard are refused" {
   expect Spot.parse("o9") == Spot { column: 14, row: 8 }
 }
 
+test "the notes' order is the alphabetical order of the squares' names" {
+  expect all_spots().sorted_by(spot => spot.notes_order()).map(spot => "{spot}").is_sorted()
+}
+
 test "hedges and sheds block the view, and long grass doesn't" {
   expect not has_clear_line(at("D1"), at("F1"))
   expect not has_clear_line(at("A2"), at("D2"))
