@@ -8,6 +8,9 @@ pub table Dog | title: Str | kennel: Spot {
   otto        | "Otto"     | Spot { column: 14, row: 0 }
 }
 
+// A sort key that puts you first, then Mabel, then Otto.
+pub fn Dog.turn_order(self) -> Int { Int(self) }
+
 pub const dog_count = 3
 pub const bone_count = 21
 

@@ -1,11 +1,17 @@
 import ./ending
 import ./game { Game }
 import ./helpers { at, go, rows_under, sleep, take_turn }
+import ./news
 import ./screen
 import ./world { Action }
 
-fn told_of_c8(game: Game) -> List<Text> {
-  game.mind_of(:you).journal.filter(memory => memory.spot() == at("C8")).map(screen.tell)
+fn memories_of_c8(game: Game) -> List<Memory> {
+  game.mind_of(:you).journal.filter(memory => memory.spot() == at("C8"))
+}
+
+// Your news since the game was as it was.
+fn told_since(was: Game, game: Game) -> List<Text> {
+  news.between(was.mind_of(:you), game.mind_of(:you), :rest).lines()
 }
 
 fn your_notes(game: Game) -> List<Text> { copy screen.notes(game.mind_of(:you))[1..] }
@@ -31,14 +37,16 @@ test "yesterday's digging leaves nothing to notice" {
   var game = after_otto_buries_at_c8()
   sleep(edit game)
   go(edit game, :you, "D8")
-  expect told_of_c8(game) == [] and mark_at_c8(game) == "."
+  expect memories_of_c8(game) == [] and mark_at_c8(game) == "."
 }
 
 test "you notice loose earth once, and the suspicion outlasts the night and the bone" {
   var game = after_otto_buries_at_c8()
+  before = copy game
   for name in ["D8", "E8", "D8", "C8", "C7"] { go(edit game, :you, name) }
   expect game.time.day is :monday
-  expect told_of_c8(game) == ["You notice loose earth at C8."]
+  expect memories_of_c8(game) is [:loose_earth(_, _)]
+  expect told_since(before, game).has("You notice loose earth at C8.")
 
   sleep(edit game)
   expect mark_at_c8(game) == "o"
@@ -74,8 +82,10 @@ test "loose earth over your cache reads the same, whether it was robbed or only 
   visit_c8(edit game, :otto, each(Action.dig, Action.fake))
   expect mark_at_c8(game) == "x"
 
+  before = copy game
   go(edit game, :you, "C7")
-  expect told_of_c8(game).last() == "You notice loose earth at C8."
+  expect memories_of_c8(game).last() is some(:loose_earth(_, _))
+  expect told_since(before, game).has("You notice loose earth at C8.")
   expect mark_at_c8(game) == "X"
   expect your_notes(game) == ["  C8  Monday morning: your oxtail (3). Someone has dug here since."]
 }
@@ -94,7 +104,8 @@ test "a passer-by at your fake is a witness to your later cache, if the earth wa
   go(edit game, :mabel, "C7")
   if is_same_day { sleep(edit game) } else { go(edit game, :mabel, "A1") }
   visit_c8(edit game, :you, :bury)
-  expect told_of_c8(game).last() == "You bury the oxtail at C8. You see nobody."
+  expect memories_of_c8(game).last().map(news.deed_line)
+    == "You bury the oxtail at C8. You see nobody."
   expect (mark_at_c8(game), your_notes(game).join("\n"))
     == if is_same_day {
       ("X", "  C8  Tuesday morning: your oxtail (3). Mabel may have seen.")

@@ -1,13 +1,14 @@
-// What you noticed during one round, and whether it's worth interrupting an order for.
+// What you're told of a round, and whether that's worth interrupting an order for. It all comes
+// from your own Mind, so it can't leak a secret.
 import ./belief { beliefs_from }
 import ./cast { Dog }
+import ./clock { Day }
 import ./command { Order }
-import ./memory { Memory }
 import ./mind { Mind }
 import ./score { caches_lost }
-import ./screen
-import ./words { with_worth }
-import ./yard { Landmark }
+import ./senses { Event }
+import ./words { names, points, with_worth }
+import ./yard { Landmark, Spot }
 
 // Each field has the lines that tell of one kind of news.
 pub type News {
@@ -22,12 +23,11 @@ pub type News {
 pub fn between(before: Mind, now: Mind, order: Order) -> News {
   // Dogs flit in and out of sight, so that's only told if it will be the end of the order.
   is_wary = order is :once(_) | :go(_, some(_)) | :watch
-  noticed = now.journal[before.journal.size..].filter(memory => memory is :loose_earth(_, _))
   News {
     your_deeds: deeds(before, now, dog => dog is :you),
-    loose_earth: noticed.sorted_by(memory => memory.spot().notes_order()).map(screen.tell),
+    loose_earth: noticings(before, now),
     their_deeds: deeds(before, now, dog => dog is not :you),
-    nosing: new_witnesses(before, now).map(screen.tell),
+    nosing: nosings(before, now),
     finds: Landmark.all.filter_map(landmark => landmark_news(before, now, order, landmark)),
     arrivals: if is_wary { Dog.all.filter_map(dog => arrival(before, now, dog)) } else { [] },
   }
@@ -37,9 +37,9 @@ pub fn between(before: Mind, now: Mind, order: Order) -> News {
 fn deeds(before: Mind, now: Mind, is_wanted: fn(Dog) -> Bool) -> List<Text> {
   var lines = List<Text>()
   for at in before.journal.size..now.journal.size {
-    event = now.journal[at].event() else continue
+    :deed(event, witnesses) = now.journal[at] else continue
     if not is_wanted(event.dog) { continue }
-    lines.push(screen.tell(now.journal[at]))
+    lines.push(tell_deed(event, witnesses))
 
     // You can't tell a fake, which leaves your bone be, from a swap.
     verb = if event.deed is :seemed_to_bury { "may be" } else { "is" }
@@ -51,20 +51,55 @@ fn deeds(before: Mind, now: Mind, is_wanted: fn(Dog) -> Bool) -> List<Text> {
   lines
 }
 
-// The passers-by who gave a cache of yours a new witness, even if it has since been dug up.
-fn new_witnesses(before: Mind, now: Mind) -> List<Memory> {
-  var found = List<Memory>()
+// Tells of something that you did or watched.
+pub fn tell_deed(event: Event, witnesses: [Dog]) -> Text {
+  (dog, spot) = (event.dog, event.spot)
+  s = if dog is :you { "" } else { "s" }
+  story = match event.deed {
+    :picked_up(bone) => return "{dog.title} pick{s} up the {with_worth(bone)} at {spot}."
+    :buried(bone) => "bury the {bone.title} at {spot}"
+    :swapped(left, found) => "bury the {left.title} at {spot}, and turn up the {with_worth(found)}"
+    :faked => "make a great show of burying something at {spot}"
+    :seemed_to_bury => "seems to bury something at {spot}"
+    :unearthed(bone) => "dig{s} up the {with_worth(bone)} at {spot}"
+    :found_nothing => "dig{s} at {spot}, and find{s} nothing"
+  }
+
+  audience = if not witnesses.is_empty() {
+    " {names(witnesses)} may have seen."
+  } else if dog is :you {
+    " You see nobody."
+  } else {
+    ""
+  }
+
+  "{dog.title} {story}.{audience}"
+}
+
+fn noticings(before: Mind, now: Mind) -> List<Text> {
+  now.journal[before.journal.size..]
+    .filter_map(memory => if memory is :loose_earth(_, spot) { some(spot) } else { none })
+    .sorted_by(spot => spot.notes_order())
+    .map(spot => "You notice loose earth at {spot}.")
+}
+
+// A passer-by is nosing if it was a new witness to a cache that you had at that moment, even if
+// the cache has since been dug up.
+fn nosings(before: Mind, now: Mind) -> List<Text> {
+  var nosers = List<(Spot, Dog)>()
   for at in before.journal.size..now.journal.size {
     :passer_by(_, spot, dog) = now.journal[at] else continue
     beliefs = beliefs_from(now.journal[..at])
     if beliefs.get(spot) is some(belief)
         and belief.contents is :known(_)
         and not belief.witnesses.has(dog) {
-      found.push(now.journal[at])
+      nosers.push((spot, dog))
     }
   }
 
-  found.sorted_by(memory => (memory.spot().notes_order(), memory.counts(:otto)))
+  nosers
+    .sorted_by(((spot, dog)) => (spot.notes_order(), dog.turn_order()))
+    .map(((spot, dog)) => "{dog.title} is nosing around your cache at {spot}.")
 }
 
 // A new find is always news, but a bare landmark is news only while you're on your way there.
@@ -105,4 +140,10 @@ pub fn News.interrupts(self, order: Order) -> Bool {
     :follow(_) => has_event
     :once(_) | :rest => false
   }
+}
+
+pub fn day_result(day: Day, score: Int, last_nights_score: Int) -> Text {
+  gain = score - last_nights_score
+  change = if gain > 0 { "up {gain}" } else if gain < 0 { "down {-gain}" } else { "no change" }
+  "You end {day.title} with {points(score)}, {change}."
 }

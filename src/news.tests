@@ -2,8 +2,32 @@ import ./cast { Bone }
 import ./clock
 import ./game { Game }
 import ./helpers { act, at, bring, each_squabbling_turn, go, take_turn, walk }
+import ./memory { Memory }
 import ./senses { view_of }
-import ./world { Action, World }
+import ./world { Action, Deed, World }
+
+// The line that tells of a memory, which has to be of a deed.
+pub fn deed_line(memory: Memory) -> Text {
+  :deed(event, witnesses) = memory else panic("that's no deed")
+  tell_deed(event, witnesses)
+}
+
+test "swaps, fakes, digs and fetches are each told as what they were" {
+  (dog, deed, story) = each(
+    (
+      Dog.you,
+      Deed.swapped(:rib, :ham),
+      "You bury the spare rib at G5, and turn up the ham bone (4). Mabel may have seen.",
+    ),
+    (Dog.you, Deed.faked, "You make a great show of burying something at G5. Mabel may have seen."),
+    (Dog.you, Deed.unearthed(:ham), "You dig up the ham bone (4) at G5. Mabel may have seen."),
+    (Dog.otto, Deed.unearthed(:ham), "Otto digs up the ham bone (4) at G5. Mabel may have seen."),
+    (Dog.otto, Deed.found_nothing, "Otto digs at G5, and finds nothing. Mabel may have seen."),
+    (Dog.otto, Deed.picked_up(:ham), "Otto picks up the ham bone (4) at G5."),
+  )
+  event = Event { time: clock.start, dog, spot: at("G5"), deed }
+  expect tell_deed(event, [:mabel]) == story
+}
 
 // The kinds of line that tell of a turn, in the order that they're told.
 type Kind = your_deed | noticing | arrival | mabels_deed | ottos_deed | nosing | find
@@ -35,9 +59,12 @@ test "a turn's lines tell of your deed, loose earth, who came, what they did, no
       // No deed or noticing is lost or told twice.
       memories = now.journal[was.journal.size..]
       expect told.filter(line => kind_of(line) is :your_deed | :mabels_deed | :ottos_deed)
-        == memories.filter(memory => memory is :deed(_, _)).map(screen.tell)
+        == memories.filter(memory => memory is :deed(_, _)).map(deed_line)
       expect told.filter(line => kind_of(line) is :noticing)
-        == memories.filter(memory => memory is :loose_earth(_, _)).map(screen.tell).sorted()
+        == memories
+          .filter(memory => memory is :loose_earth(_, _))
+          .map(memory => "You notice loose earth at {memory.spot()}.")
+          .sorted()
 
       for index in 1..kinds.size { neighbors.add((kinds[index - 1], kinds[index])) }
     })

@@ -134,7 +134,7 @@ test "each loss of a cache is told once, straight after the digging that shows i
       if dog is :you { (start, passages) = (before, []) }
       (was, now) = (start.mind_of(:you), game.mind_of(:you))
       if game.history.get(before.history.size) is some(record) and is_in_view(game, record.event) {
-        deed_line = screen.tell(now.journal[before.mind_of(:you).journal.size])
+        deed_line = news.deed_line(now.journal[before.mind_of(:you).journal.size])
         passages.push([deed_line] + tally.warnings(record.event))
         tally.note(game, record.event)
       }

@@ -1,11 +1,10 @@
-// What you're shown during the week. It's all drawn from your own Mind, so it can't leak a secret.
+// Your map and your notes. They're drawn from your own Mind, so they can't leak a secret.
 import ./belief { Belief }
 import ./cast { Dog }
-import ./clock { Day, turns_per_day }
-import ./memory { Memory }
+import ./clock { turns_per_day }
 import ./mind { Mind }
 import ./score { believed_score }
-import ./senses { Event, can_see }
+import ./senses { can_see }
 import ./words { name, names, points, with_worth }
 import ./yard { Landmark, Spot }
 
@@ -101,45 +100,6 @@ fn is_hidden(mind: Mind) -> Bool {
   here = mind.view.body.spot
   here.ground() is :long_grass
     and not Dog.all.any(dog => mind.view.spot_of(dog) is some(spot) and can_see(spot, here))
-}
-
-pub fn day_result(day: Day, score: Int, last_nights_score: Int) -> Text {
-  gain = score - last_nights_score
-  change = if gain > 0 { "up {gain}" } else if gain < 0 { "down {-gain}" } else { "no change" }
-  "You end {day.title} with {points(score)}, {change}."
-}
-
-pub fn tell(memory: Memory) -> Text {
-  match memory {
-    :deed(event, witnesses) => tell_deed(event, witnesses)
-    :loose_earth(_, spot) => "You notice loose earth at {spot}."
-    :passer_by(_, spot, dog) => "{dog.title} is nosing around your cache at {spot}."
-  }
-}
-
-// Tells of something that you did or watched.
-fn tell_deed(event: Event, witnesses: [Dog]) -> Text {
-  (dog, spot) = (event.dog, event.spot)
-  s = if dog is :you { "" } else { "s" }
-  story = match event.deed {
-    :picked_up(bone) => return "{dog.title} pick{s} up the {with_worth(bone)} at {spot}."
-    :buried(bone) => "bury the {bone.title} at {spot}"
-    :swapped(left, found) => "bury the {left.title} at {spot}, and turn up the {with_worth(found)}"
-    :faked => "make a great show of burying something at {spot}"
-    :seemed_to_bury => "seems to bury something at {spot}"
-    :unearthed(bone) => "dig{s} up the {with_worth(bone)} at {spot}"
-    :found_nothing => "dig{s} at {spot}, and find{s} nothing"
-  }
-
-  audience = if not witnesses.is_empty() {
-    " {names(witnesses)} may have seen."
-  } else if dog is :you {
-    " You see nobody."
-  } else {
-    ""
-  }
-
-  "{dog.title} {story}.{audience}"
 }
 
 // Lists the holes where you believe or suspect that there's a bone.

@@ -4,7 +4,7 @@ import ./game { Game }
 import ./helpers { act, at, bring, each_chosen_move, each_squabbling_turn, sees, walk }
 import ./news
 import ./senses { Event, view_of }
-import ./world { Deed, World }
+import ./world { World }
 
 // You bury one bone alone and another in front of Otto, who then fakes. Mabel hides in the grass.
 fn after_a_busy_morning() -> Mind {
@@ -83,28 +83,11 @@ test "you're told that you're hidden just when you're in long grass, and no dog 
 }
 
 test "events are told as you saw them" {
-  expect after_a_busy_morning().journal.map(tell) == [
+  expect after_a_busy_morning().journal.map(news.deed_line) == [
     "You bury the spare rib at B9. You see nobody.",
     "You bury the ham bone at G5. Otto may have seen.",
     "Otto seems to bury something at H4.",
   ]
-}
-
-test "swaps, fakes, digs and fetches are each told as what they were" {
-  (dog, deed, story) = each(
-    (
-      Dog.you,
-      Deed.swapped(:rib, :ham),
-      "You bury the spare rib at G5, and turn up the ham bone (4). Mabel may have seen.",
-    ),
-    (Dog.you, Deed.faked, "You make a great show of burying something at G5. Mabel may have seen."),
-    (Dog.you, Deed.unearthed(:ham), "You dig up the ham bone (4) at G5. Mabel may have seen."),
-    (Dog.otto, Deed.unearthed(:ham), "Otto digs up the ham bone (4) at G5. Mabel may have seen."),
-    (Dog.otto, Deed.found_nothing, "Otto digs at G5, and finds nothing. Mabel may have seen."),
-    (Dog.otto, Deed.picked_up(:ham), "Otto picks up the ham bone (4) at G5."),
-  )
-  event = Event { time: clock.start, dog, spot: at("G5"), deed }
-  expect tell(:deed(event, [:mabel])) == story
 }
 
 test "the notes list your caches and the burials that you watched" {

@@ -61,7 +61,7 @@ fn Session.obey(edit self, order: Order) -> List<Text> {
     if @seat.phase() is :over { return lines }
     if @seat.phase() is :night {
       score = believed_score(@mind())
-      lines.push(screen.day_result(@mind().view.time.day, score, @last_nights_score))
+      lines.push(news.day_result(@mind().view.time.day, score, @last_nights_score))
       @last_nights_score = score
       @seat.start_day()
       lines.push("Night falls, and everyone goes to bed. By dawn there are three new finds.")
