@@ -2,7 +2,7 @@
 import ./command { Order }
 import ./manual
 import ./mind { Mind }
-import ./news
+import ./news { News }
 import ./score { believed_score }
 import ./screen
 import ./seat { Seat }
@@ -46,41 +46,52 @@ pub fn Session.respond(edit self, line: Str) -> List<Text> {
   }
 }
 
-// Plays turns until the order is done, there's news that you may want to act on, or night falls.
+// Why an order stopped.
+type Stop = week_over | nightfall | done | interrupted
+
 fn Session.obey(edit self, order: Order) -> List<Text> {
   if objection(order, @mind()) is some(reason) { return [reason] }
 
-  @unfinished = none
   var lines = List<Text>()
+  stop = @play_rounds(order, edit lines)
+  @unfinished = if stop is :interrupted { order } else { none }
+  match stop {
+    :week_over => return lines
+    :nightfall => lines.append(@pass_night())
+    :done => if order is :follow(dog) { lines.push("You've lost sight of {dog.title}.") }
+    :interrupted => lines.push("You prick up your ears. (An empty line carries on.)")
+  }
+
+  lines + [""] + @look()
+}
+
+// Plays until something stops the order, and adds each round's news to the lines.
+fn Session.play_rounds(edit self, order: Order, edit lines: List<Text>) -> Stop {
   loop {
     before = copy @mind()
     action = next_action(order, before)
     @seat.play_round(action)
     noticed = news.between(before, @mind(), order)
     lines.append(noticed.lines())
-    if @seat.phase() is :over { return lines }
-    if @seat.phase() is :night {
-      score = believed_score(@mind())
-      lines.push(news.day_result(@mind().view.time.day, score, @last_nights_score))
-      @last_nights_score = score
-      @seat.start_day()
-      lines.push("Night falls, and everyone goes to bed. By dawn there are three new finds.")
-      break
-    }
-
-    if is_done(order, action, @mind()) {
-      if order is :follow(dog) { lines.push("You've lost sight of {dog.title}.") }
-      break
-    }
-
-    if noticed.interrupts(order) {
-      @unfinished = order
-      lines.push("You prick up your ears. (An empty line carries on.)")
-      break
-    }
+    if @reason_to_stop(order, action, noticed) is some(stop) { return stop }
   }
+}
 
-  lines + [""] + @look()
+// The first reason that applies wins, so news can't interrupt an order that's over anyway.
+fn Session.reason_to_stop(self, order: Order, last_action: Action, noticed: News) -> Stop? {
+  if @seat.phase() is :over { return :week_over }
+  if @seat.phase() is :night { return :nightfall }
+  if is_done(order, last_action, @mind()) { return :done }
+  if noticed.interrupts(order) { :interrupted } else { none }
+}
+
+// Starts the next day, and returns the lines that close this one.
+fn Session.pass_night(edit self) -> List<Text> {
+  score = believed_score(@mind())
+  day_result = news.day_result(@mind().view.time.day, score, @last_nights_score)
+  @last_nights_score = score
+  @seat.start_day()
+  [day_result, "Night falls, and everyone goes to bed. By dawn there are three new finds."]
 }
 
 // Says why an order can't be carried out, before it has cost a turn.
