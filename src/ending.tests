@@ -1,6 +1,6 @@
 import ./helpers {
   after_a_theft, bring, each_random_turn, each_squabbling_turn, go, rows_under, sees, self_play,
-  sleep, take_turn,
+  sleep, take_turn, watches,
 }
 import ./yard { Landmark, all_spots, has_clear_line }
 
@@ -138,11 +138,7 @@ type Chronicle {
 
 fn Chronicle.note(edit self, game: Game, event: Event) {
   Event { time, dog, spot, deed } = event
-  watchers = Dog.all.filter(
-    other => other != dog
-      and sees(game, other, dog)
-      and game.world.spot_of(other).distance(spot) <= 5
-  )
+  watchers = Dog.all.filter(other => other != dog and watches(game, other, dog))
   if deed is :picked_up(bone) {
     @fetches[bone] = "{dog.title} fetched it on {time}."
     return

@@ -6,9 +6,20 @@ import ./clock
 import ./mind { Mind }
 import ./senses { Event, view_of }
 import ./world { Action, Deed, World }
-import ./yard { Landmark, Spot, has_clear_line }
+import ./yard { Landmark, Spot, all_spots, has_clear_line }
 
 pub fn at(name: Str) -> Spot { Spot.parse(name) else panic("no such square") }
+
+// The squares that a dog can stand on.
+pub fn open_spots() -> List<Spot> { all_spots().filter(spot => not spot.is_solid()) }
+
+// The three characters that show a square, on the map that's among these lines.
+pub fn square_on(printed: [Text], spot: Spot) -> Text {
+  label = "{spot.row + 1} |"
+  row = printed.first_where(line => line.starts_with(label)) else panic("there's no map")
+  start = label.size + 3 * spot.column
+  row[start..start + 3]
+}
 
 // The rows under one of the reveal's headings.
 pub fn rows_under(printed: [Text], heading: Str) -> [Text] {
@@ -21,6 +32,11 @@ pub fn sees(game: Game, viewer: Dog, other: Dog) -> Bool {
   (eye, spot) = (game.world.spot_of(viewer), game.world.spot_of(other))
   is_hidden = spot.ground() == :long_grass and eye.distance(spot) > 1
   has_clear_line(eye, spot) and not is_hidden
+}
+
+// The rule of watching, in the same words. Like `sees`, it's kept apart from the game's own rule.
+pub fn watches(game: Game, viewer: Dog, other: Dog) -> Bool {
+  sees(game, viewer, other) and game.world.spot_of(viewer).distance(game.world.spot_of(other)) <= 5
 }
 
 // Walks a dog to a square, and returns what came of its last step.

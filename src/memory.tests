@@ -1,6 +1,6 @@
 import ./ending
 import ./game { Game }
-import ./helpers { at, go, rows_under, sleep, take_turn }
+import ./helpers { at, go, rows_under, sleep, square_on, take_turn }
 import ./news
 import ./screen
 import ./world { Action }
@@ -16,7 +16,7 @@ fn told_since(was: Game, game: Game) -> List<Text> {
 
 fn your_notes(game: Game) -> List<Text> { copy screen.notes(game.mind_of(:you))[1..] }
 
-fn mark_at_c8(game: Game) -> Text { screen.look(game.mind_of(:you))[9][10..11] }
+fn your_map(game: Game) -> List<Text> { screen.look(game.mind_of(:you)) }
 
 // A dog goes to C8, does that there, and goes off behind the hedge.
 fn visit_c8(edit game: Game, dog: Dog, action: Action) {
@@ -37,7 +37,7 @@ test "yesterday's digging leaves nothing to notice" {
   var game = after_otto_buries_at_c8()
   sleep(edit game)
   go(edit game, :you, "D8")
-  expect memories_of_c8(game) == [] and mark_at_c8(game) == "."
+  expect memories_of_c8(game) == [] and square_on(your_map(game), at("C8")) == " . "
 }
 
 test "you notice loose earth once, and the suspicion outlasts the night and the bone" {
@@ -49,7 +49,7 @@ test "you notice loose earth once, and the suspicion outlasts the night and the 
   expect told_since(before, game).has("You notice loose earth at C8.")
 
   sleep(edit game)
-  expect mark_at_c8(game) == "o"
+  expect square_on(your_map(game), at("C8")) == " o "
   expect your_notes(game) == ["  C8  Monday evening: you noticed loose earth."]
 
   sleep(edit game)
@@ -80,13 +80,13 @@ test "loose earth over your cache reads the same, whether it was robbed or only 
   sleep(edit game)
   go(edit game, :otto, "C4")
   visit_c8(edit game, :otto, each(Action.dig, Action.fake))
-  expect mark_at_c8(game) == "x"
+  expect square_on(your_map(game), at("C8")) == " x "
 
   before = copy game
   go(edit game, :you, "C7")
   expect memories_of_c8(game).last() is some(:loose_earth(_, _))
   expect told_since(before, game).has("You notice loose earth at C8.")
-  expect mark_at_c8(game) == "X"
+  expect square_on(your_map(game), at("C8")) == " X "
   expect your_notes(game) == ["  C8  Monday morning: your oxtail (3). Someone has dug here since."]
 }
 
@@ -106,11 +106,11 @@ test "a passer-by at your fake is a witness to your later cache, if the earth wa
   visit_c8(edit game, :you, :bury)
   expect memories_of_c8(game).last().map(news.deed_line)
     == "You bury the oxtail at C8. You see nobody."
-  expect (mark_at_c8(game), your_notes(game).join("\n"))
+  expect (square_on(your_map(game), at("C8")), your_notes(game).join("\n"))
     == if is_same_day {
-      ("X", "  C8  Tuesday morning: your oxtail (3). Mabel may have seen.")
+      (" X ", "  C8  Tuesday morning: your oxtail (3). Mabel may have seen.")
     } else {
-      ("x", "  C8  Tuesday afternoon: your oxtail (3).")
+      (" x ", "  C8  Tuesday afternoon: your oxtail (3).")
     }
 }
 

@@ -1,6 +1,6 @@
 import ./cast { Dog }
 import ./game { Game }
-import ./helpers { at, each_squabbling_turn, go, sees, sleep, take_turn }
+import ./helpers { at, each_squabbling_turn, go, sleep, take_turn, watches }
 import ./news
 import ./screen
 import ./senses { Event }
@@ -69,13 +69,9 @@ test "your score doesn't tell a fake over your cache from a swap" {
 // A model of the caches that you'd count by hand. It goes by the game, and not your mind.
 type Tally { caches: Map<Spot, Bone> = Map() }
 
-fn is_in_view(game: Game, event: Event) -> Bool {
-  sees(game, :you, event.dog) and game.world.spot_of(:you).distance(event.spot) <= 5
-}
-
 fn Tally.note(edit self, game: Game, event: Event) {
   Event { dog, spot, deed, .. } = event
-  if not is_in_view(game, event) or deed is :picked_up(_) or (dog is :you and deed is :faked) {
+  if not watches(game, :you, dog) or deed is :picked_up(_) or (dog is :you and deed is :faked) {
     return
   }
 
@@ -133,7 +129,7 @@ test "each loss of a cache is told once, straight after the digging that shows i
     each_squabbling_turn(seed, (before, dog, game) => {
       if dog is :you { (start, passages) = (before, []) }
       (was, now) = (start.mind_of(:you), game.mind_of(:you))
-      if game.history.get(before.history.size) is some(record) and is_in_view(game, record.event) {
+      if game.history.get(before.history.size) is some(record) and watches(game, :you, dog) {
         deed_line = news.deed_line(now.journal[before.mind_of(:you).journal.size])
         passages.push([deed_line] + tally.warnings(record.event))
         tally.note(game, record.event)

@@ -1,7 +1,10 @@
 import ./cast { Bone }
 import ./clock
 import ./game { Game }
-import ./helpers { act, at, bring, each_chosen_move, each_squabbling_turn, sees, walk }
+import ./helpers {
+  act, at, bring, each_chosen_move, each_squabbling_turn, open_spots, sees, square_on, walk,
+  watches,
+}
 import ./news
 import ./senses { Event, view_of }
 import ./world { World }
@@ -44,7 +47,8 @@ test "the map shows what you see and believe, and not the dog in the grass" {
 test "dogs who share a square are all drawn" {
   var world = World.new()
   for dog in [Dog.you, Dog.otto] { _ = walk(edit world, dog, "A4") }
-  expect look(Mind(view_of(world, :you, clock.start, none)))[5].starts_with("4 |@O  . ")
+  map = look(Mind(view_of(world, :you, clock.start, none)))
+  expect square_on(map, at("A4")) == "@O " and square_on(map, at("B4")) == " . "
 }
 
 test "a dog who has gone out of sight leaves the map, and the panel says where he was" {
@@ -69,11 +73,10 @@ test "you aren't told that you're hidden while a dog is right next to you" {
 
 test "you're told that you're hidden just when you're in long grass, and no dog is shown you" {
   other = each(Dog.mabel, Dog.otto)
-  open_spots = yard.all_spots().filter(spot => not spot.is_solid())
   var world = World.new()
-  for yours in open_spots.filter(spot => spot.ground() is :long_grass) + [at("A9"), at("H1")] {
+  for yours in open_spots().filter(spot => spot.ground() is :long_grass) + [at("A9"), at("H1")] {
     _ = walk(edit world, :you, "{yours}")
-    for theirs in open_spots {
+    for theirs in open_spots() {
       _ = walk(edit world, other, "{theirs}")
       is_seen = Dog.all.any(dog => view_of(world, dog, clock.start, none).spot_of(:you) == yours)
       expect status(Mind(view_of(world, :you, clock.start, none))).contains("hidden")
@@ -130,8 +133,7 @@ type Notebook {
 fn Notebook.note_digging(edit self, game: Game, event: Event) {
   Event { time, dog: digger, spot, deed } = event
   @dug.add((time.day, spot))
-  is_in_view = sees(game, :you, digger) and game.world.spot_of(:you).distance(spot) <= 5
-  if not is_in_view { return }
+  if not watches(game, :you, digger) { return }
   @known_loose.add((time.day, spot))
   if digger is not :you and deed is :buried(_) | :swapped(_, _) | :faked {
     if @caches.get(spot) is some(bone) { @covered[spot] = bone }
@@ -231,7 +233,10 @@ test "the notes, the map and the news give just your suspicions, and what's a da
             (spot, time) => "  {spot}  {time}: you noticed loose earth.{notebook.reminder(spot)}"
           )
           .sorted()
-      for spot, _ in notebook.suspicions { expect_mark(mind, spot, 'o') }
+      for spot, _ in notebook.suspicions {
+        expect is_under_a_dog(mind, spot) or square_on(look(mind), spot) == " o "
+      }
+
       suspicions += notebook.suspicions.size
 
       caches = rows.filter(row => row.contains(": your "))
@@ -245,10 +250,11 @@ test "the notes, the map and the news give just your suspicions, and what's a da
 
         is_disturbed = notebook.disturbed.has(spot)
         expect row.contains("). Someone has dug here since.") == is_disturbed
-        expect_mark(mind, spot, if dogs.is_empty() and not is_disturbed { 'x' } else { 'X' })
 
         if is_under_a_dog(mind, spot) { continue }
-        if dogs.is_empty() and not is_disturbed { safe_caches += 1 }
+        is_safe = dogs.is_empty() and not is_disturbed
+        expect square_on(look(mind), spot) == if is_safe { " x " } else { " X " }
+        if is_safe { safe_caches += 1 }
         if dogs.is_empty() and is_disturbed { only_disturbed += 1 }
         if dogs.any(dog => not was_noted_since(mind, spot, dog)) { earlier_witnesses += 1 }
       }
@@ -277,7 +283,8 @@ test "a hole's note says that your bone was there, for just as long as you can't
         expect rest is some(audience)
           and (audience.is_empty() or audience.ends_with(" may have seen."))
         if noted.has(row) { continue }
-        expect_mark(mind, spot, if is_suspicion { 'o' } else { '?' })
+        expect is_under_a_dog(mind, spot)
+          or square_on(look(mind), spot) == if is_suspicion { " o " } else { " ? " }
         noted.push(row)
       }
     })
@@ -289,13 +296,9 @@ test "a hole's note says that your bone was there, for just as long as you can't
   }
 }
 
+// A dog who stands on a square hides its mark.
 fn is_under_a_dog(mind: Mind, spot: Spot) -> Bool {
   mind.view.body.spot == spot or Dog.all.any(dog => mind.view.spot_of(dog) == spot)
-}
-
-// A dog who stands on a square hides its mark.
-fn expect_mark(mind: Mind, spot: Spot, letter: u8) {
-  expect is_under_a_dog(mind, spot) or look(mind)[spot.row + 2][3 * spot.column + 4] == letter
 }
 
 // Whether you noted that dog at the making of your cache there, or later.

@@ -1,7 +1,6 @@
 import ./clock
-import ./helpers { at, bring, walk }
+import ./helpers { at, bring, open_spots, walk }
 import ./world { Action }
-import ./yard { all_spots }
 
 // What Otto, who stands at `lookout`, sees when you do something at H4 with a bone in your mouth.
 fn ottos_view(lookout: Str, action: Action) -> View {
@@ -19,9 +18,8 @@ test "a dog in long grass sees out, and is seen only from next to it" {
 }
 
 test "between any two open squares, sight and watching are as the help says" {
-  open_spots = all_spots().filter(spot => not spot.is_solid())
-  for from in open_spots {
-    for to in open_spots {
+  for from in open_spots() {
+    for to in open_spots() {
       (across, down) = (from.column - to.column, from.row - to.row)
       is_hidden = to.ground() == :long_grass and not (-1 <= across <= 1 and -1 <= down <= 1)
       is_seen = has_clear_line(from, to) and not is_hidden
@@ -55,7 +53,7 @@ test "loose earth is seen only from its square or the eight around it, long gras
   _ = walk(edit world, :you, "C8")
   _ = world.act(:you, :fake)
   near = ["B7", "C7", "B8", "C8", "D8", "B9", "C9", "D9"].map(at)  // D7 is a hedge.
-  for spot in all_spots().filter(each => not each.is_solid()) {
+  for spot in open_spots() {
     _ = walk(edit world, :otto, "{spot}")
     expect view_of(world, :otto, clock.start, none).loose_earth
       == if near.has(spot) { [at("C8")] } else { [] }

@@ -1,7 +1,7 @@
 import random
 import ./cast { Bone, Dog }
 import ./clock
-import ./helpers { at, rows_under }
+import ./helpers { at, open_spots, rows_under, square_on }
 import ./senses { Glance, view_of }
 import ./world { Deed, World }
 import ./yard { Direction, Landmark, Spot, all_spots }
@@ -161,7 +161,7 @@ test "an order to dig picks nothing up, and only the night keeps it from digging
 
 // A slow model of how far each square is from the goal, for a dog who keeps off some squares.
 fn steps_to(goal: Spot, barred: [Spot]) -> Map<Spot, Int> {
-  open = all_spots().filter(spot => not spot.is_solid() and not barred.has(spot))
+  open = open_spots().filter(spot => not barred.has(spot))
   var steps = Map<Spot, Int>(), ring: List<Spot> = [goal], radius = 0
   while not ring.is_empty() {
     for spot in ring { steps[spot] = radius }
@@ -300,7 +300,7 @@ test "a dog who watched your fake is a witness to the cache that you later make 
   expect session.reply_to(["bury"]) == ["You bury the biscuit bone at H5. You see nobody."]
   expect session.respond("notes")
     .has("  H5  Monday afternoon: your biscuit bone (1). Mabel may have seen.")
-  expect session.respond("s").any(line => line.starts_with("5 |") and line[24..27] == " X ")
+  expect square_on(session.respond("s"), at("H5")) == " X "
   expect session.finish().has("  H5  biscuit bone (1)   buried Monday afternoon, seen by nobody")
 }
 
@@ -342,11 +342,8 @@ test "a theft under your nose has the third dog as its witness, and the map show
   session.wait_for(turns: 9)
   reply = session.respond("wait")
   expect reply.has("Otto digs up the T-bone (3) at H5. Mabel may have seen.")
-  expect reply.any(line => line.starts_with("5 |") and line[24..27] == "@MO")
+  expect square_on(reply, at("H5")) == "@MO"
 }
-
-// The middle character of a square, on the map that you'd be shown now.
-fn Session.mark_at(self, name: Str) -> u8 { @look()[at(name).row + 2][3 * at(name).column + 4] }
 
 test "the dog whose bone you swap for yours is a witness to that cache" {
   var session = Session(1626)
@@ -359,7 +356,7 @@ test "the dog whose bone you swap for yours is a witness to that cache" {
   ]
 
   _ = session.respond("rest")
-  expect session.mark_at("D2") == 'X'
+  expect square_on(session.look(), at("D2")) == " X "
 }
 
 test "a dog who seemed to bury yesterday is a witness there, unless you saw him dig it out" {
@@ -408,7 +405,8 @@ test "you notice loose earth when you step beside it, and not a step sooner" {
 test "loose earth is marked and noted alike, and only the reveal tells the fake from the burial" {
   var session = near_ottos_diggings()
   _ = session.respond("n")
-  expect session.respond("n").any(line => line.starts_with("2 |") and line[24..30] == " o  o ")
+  map = session.respond("n")
+  expect square_on(map, at("H2")) == " o " and square_on(map, at("I2")) == " o "
   expect session.respond("notes") == [
     "You believe:",
     "  H2  Monday afternoon: you noticed loose earth.",
@@ -457,7 +455,7 @@ test "a dog who is hidden beside your cache isn't counted until you see her" {
     expect not session.respond("wait").any(line => line.contains("nosing"))
   }
 
-  expect session.look()[5][24..27] == " x "
+  expect square_on(session.look(), at("H4")) == " x "
   expect session.respond("notes").has("  H4  Monday morning: your T-bone (3).")
   expect session.reply_to(["wait"])
     == ["Mabel comes into sight at H4.", "Mabel is nosing around your cache at H4."]
@@ -567,7 +565,8 @@ test "a fake over your cache says that its bone may be gone, and the notes remem
     Your venison shin (4) may be gone from I6.
     Otto seems to bury something at J6.
     """)
-  expect tuesday.has("You end Tuesday with 0 points, down 4.") and session.mark_at("I6") == '?'
+  expect tuesday.has("You end Tuesday with 0 points, down 4.")
+    and square_on(session.look(), at("I6")) == " ? "
 
   j6 = "  J6  Tuesday evening: Otto seemed to bury something."
   expect session.respond("notes") == [
@@ -684,7 +683,8 @@ test "a bone that you dig up is no longer shown at its landmark, or held against
 
   _ = session.respond("dig k5")
   expect session.mind().view.body.carrying == :biscuit
-  expect session.look()[2].ends_with("| door  H1  not checked") and session.mark_at("H1") == '+'
+  expect session.look()[2].ends_with("| door  H1  not checked")
+    and square_on(session.look(), at("H1")) == " + "
 
   _ = session.respond("quit")
   printed = session.finish()

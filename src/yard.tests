@@ -1,6 +1,4 @@
-import ./helpers { at }
-
-fn open_spots() -> List<Spot> { all_spots().filter(spot => not spot.is_solid()) }
+import ./helpers { at, open_spots }
 
 test "a square's name reads back" (spot: Spot) { expect Spot.parse("{spot}") == spot }
 
