@@ -194,3 +194,20 @@ pub fn each_squabble_over(holes: [Spot; 3], seed: Int, check: fn(Game, Dog, Game
     check(before, dog, game)
   }
 }
+
+// One move by each dog: your mind before and after, and the deeds that you did or watched, as they
+// really were. Those are taken from the game, and not from your mind.
+pub data Round { was: Mind, now: Mind, watched: List<Event> }
+
+// Plays a week of squabbling dogs, and calls `check` after each whole round.
+pub fn each_squabbling_round(seed: Int, check: fn(Round)) {
+  var was: Mind = Game(seed).mind_of(:you), watched = List<Event>()
+  each_squabbling_turn(seed, (before, dog, game) => {
+    if dog == Dog.all.first() { (was, watched) = (before.mind_of(:you), []) }
+    if game.history.get(before.history.size) is some(record) and watches(game, :you, dog) {
+      watched.push(record.event)
+    }
+
+    if dog == Dog.all.last() { check(Round { was, now: game.mind_of(:you), watched }) }
+  })
+}

@@ -1,7 +1,7 @@
 import ./cast { Bone }
 import ./clock
 import ./game { Game }
-import ./helpers { act, at, bring, each_squabbling_turn, go, take_turn, walk }
+import ./helpers { act, at, bring, each_squabbling_round, go, take_turn, walk }
 import ./memory { Memory }
 import ./senses { view_of }
 import ./world { Action, Deed, World }
@@ -45,11 +45,8 @@ test "a turn's lines tell of your deed, loose earth, who came, what they did, no
   order = each(Order.once(:wait), Order.go(at("H1"), none), Order.go(at("G4"), :dig), Order.rest)
   var neighbors = Set<(Kind, Kind)>()
   for seed in 0..40 {
-    var start = Game(seed)
-    each_squabbling_turn(seed, (before, dog, game) => {
-      if dog is :you { start = before }
-      if dog is not :otto { return }
-      (was, now) = (start.mind_of(:you), game.mind_of(:you))
+    each_squabbling_round(seed, round => {
+      (was, now) = (round.was, round.now)
 
       // A lost cache is told along with its digging, which score.tests checks.
       told = between(was, now, order).lines().filter(line => not line.contains(" gone from "))

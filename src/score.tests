@@ -1,6 +1,6 @@
 import ./cast { Dog }
 import ./game { Game }
-import ./helpers { at, each_squabbling_turn, go, sleep, take_turn, watches }
+import ./helpers { at, each_squabbling_round, each_squabbling_turn, go, sleep, take_turn, watches }
 import ./news
 import ./screen
 import ./senses { Event }
@@ -69,11 +69,10 @@ test "your score doesn't tell a fake over your cache from a swap" {
 // A model of the caches that you'd count by hand. It goes by the game, and not your mind.
 type Tally { caches: Map<Spot, Bone> = Map() }
 
-fn Tally.note(edit self, game: Game, event: Event) {
+// Notes a deed that you did or watched.
+fn Tally.note(edit self, event: Event) {
   Event { dog, spot, deed, .. } = event
-  if not watches(game, :you, dog) or deed is :picked_up(_) or (dog is :you and deed is :faked) {
-    return
-  }
+  if deed is :picked_up(_) or (dog is :you and deed is :faked) { return }
 
   _ = @caches.swap_remove(spot)
   if deed is :unearthed(found) | :swapped(_, found) and (dog is :you or deed is :unearthed(_)) {
@@ -88,7 +87,10 @@ test "your score is your mouth and your caches added up, after every move of 40 
   for seed in 0..40 {
     var tally = Tally {}
     each_squabbling_turn(seed, (before, _, game) => {
-      for record in game.history[before.history.size..] { tally.note(game, record.event) }
+      for record in game.history[before.history.size..] {
+        if watches(game, :you, record.event.dog) { tally.note(record.event) }
+      }
+
       in_mouth = game.world.body(:you).carrying?.worth else 0
       score = game.your_score()
       expect score == in_mouth + tally.caches.values().sum(bone => bone.worth)
@@ -125,18 +127,18 @@ fn Tally.warnings(self, event: Event) -> List<Text> {
 test "each loss of a cache is told once, straight after the digging that shows it" {
   var all_warnings = List<Text>()
   for seed in 0..100 {
-    var tally = Tally {}, start = Game(seed), passages = List<List<Text>>()
-    each_squabbling_turn(seed, (before, dog, game) => {
-      if dog is :you { (start, passages) = (before, []) }
-      (was, now) = (start.mind_of(:you), game.mind_of(:you))
-      if game.history.get(before.history.size) is some(record) and watches(game, :you, dog) {
-        deed_line = news.deed_line(now.journal[before.mind_of(:you).journal.size])
-        passages.push([deed_line] + tally.warnings(record.event))
-        tally.note(game, record.event)
+    var tally = Tally {}
+    each_squabbling_round(seed, round => {
+      deeds = round.now.journal[round.was.journal.size..].filter(memory => memory is :deed(_, _))
+      expect deeds.size == round.watched.size
+
+      var passages = List<List<Text>>()
+      for index, event in round.watched {
+        passages.push([news.deed_line(deeds[index])] + tally.warnings(event))
+        tally.note(event)
       }
 
-      if dog is not :otto { return }
-      told = news.between(was, now, :watch).lines()
+      told = news.between(round.was, round.now, :watch).lines()
       for passage in passages { expect told.join("\n").contains(passage.join("\n")) }
       warnings = passages.flat_map(passage => copy passage[1..])
       expect told.filter(line => line.starts_with("Your ")) == warnings
@@ -161,11 +163,8 @@ fn bones_on_screen(mind: Mind) -> List<Bone> {
 test "whenever a bone stops counting in your score, that turn's lines name it" {
   var losses = 0
   for seed in 0..40 {
-    var start = Game(seed)
-    each_squabbling_turn(seed, (before, dog, game) => {
-      if dog is :you { start = before }
-      if dog is not :otto { return }
-      (was, now) = (start.mind_of(:you), game.mind_of(:you))
+    each_squabbling_round(seed, round => {
+      (was, now) = (round.was, round.now)
       kept = bones_on_screen(now)
       expect believed_score(now) == kept.sum(bone => bone.worth)
       for bone in bones_on_screen(was).filter(each => not kept.has(each)) {
