@@ -1,25 +1,12 @@
 import crc
 import ./clock
 import ./helpers { at, bring, each_chosen_move, sees, self_play }
-import ./senses { Event, view_of }
+import ./scene { Scene }
+import ./senses { Event }
 import ./world { Deed, World }
 
-// A computer dog on its own, except for you. The clock stands still on Monday evening.
-type Scene { world: World, mind: Mind, brain: Brain, time: clock.Time = evening }
-
+// Each scene has Mabel on her own, except for you. The clock stands still on Monday evening.
 const evening = clock.Time { day: :monday, turn: 20 }
-
-fn Scene.new(temper: Temper, seed: Int, take world: World) -> Scene {
-  mind = Mind(view_of(world, :mabel, evening, none))
-  Scene { world, mind, brain: Brain(:mabel, temper, seed) }
-}
-
-fn Scene.act(edit self, dog: Dog, action: Action) -> Event? {
-  deed = @world.act(dog, action)
-  event = deed.map(done => Event { time: @time, dog, spot: @world.spot_of(dog), deed: done })
-  @mind.observe(view_of(@world, :mabel, @time, event))
-  event
-}
 
 fn Scene.send_you_to(edit self, name: Str) {
   _ = helpers.walk(edit @world, :you, name)
@@ -38,40 +25,48 @@ fn Scene.wait_for_tuesday(edit self) {
 }
 
 // Lets her have some turns, and returns what she did. You may stay on her heels.
-fn Scene.let_her_play(edit self, is_followed: Bool = false, turns: Int = 30) -> List<Event> {
+fn Brain.play(
+  edit self,
+  edit scene: Scene,
+  is_followed: Bool = false,
+  turns: Int = 30,
+) -> List<Event> {
   var events = List<Event>()
   for _ in 0..turns {
-    action = @brain.choose(@mind)
-    if @act(:mabel, action) is some(event) { events.push(event) }
-    if is_followed {
-      _ = @act(:you, walk(@world.spot_of(:you), @world.spot_of(:mabel)))
+    action = @choose(scene.mind)
+    done = scene.act(:mabel, action)
+    spot = scene.world.spot_of(:mabel)
+    if done is some(deed) {
+      events.push(Event { time: scene.time, dog: :mabel, spot, deed })
     }
+
+    if is_followed { _ = scene.act(:you, walk(scene.world.spot_of(:you), spot)) }
   }
 
   events
 }
 
 // She has the ham bone at G5. Otto is in his kennel, and you're where the test puts you.
-fn with_ham(temper: Temper, seed: Int, your_spot: Str) -> Scene {
+fn with_ham(your_spot: Str) -> Scene {
   var world = World.new()
   bring(edit world, :mabel, :ham, "G5")
   _ = helpers.walk(edit world, :you, your_spot)
-  Scene(temper, seed, world)
+  Scene(:mabel, world, evening)
 }
 
 fn deeds(events: [Event]) -> List<Deed> { events.map(event => event.deed) }
 
 test "a dog who was seen burying digs the bone up, and reburies it unobserved" {
-  var scene = with_ham(each(Temper.all), each(0..5), your_spot: "F5")
+  var scene = with_ham(your_spot: "F5"), mabel = Brain(:mabel, each(Temper.all), each(0..5))
   _ = scene.act(:mabel, :bury)
   scene.send_you_to("O9")
-  expect deeds(scene.let_her_play()) == [:unearthed(:ham), :buried(:ham)]
+  expect deeds(mabel.play(edit scene)) == [:unearthed(:ham), :buried(:ham)]
   expect scene.world.buried_at(at("G5")) is none
   expect scene.mind.beliefs().all((_, belief) => belief.witnesses.is_empty())
 }
 
 test "a dog who notices loose earth over her cache moves the bone" {
-  var scene = with_ham(each(Temper.all), each(0..5), your_spot: "O9")
+  var scene = with_ham(your_spot: "O9"), mabel = Brain(:mabel, each(Temper.all), each(0..5))
   _ = scene.act(:mabel, :bury)
   scene.wait_for_tuesday()
   scene.send_you_to("G5")
@@ -80,12 +75,12 @@ test "a dog who notices loose earth over her cache moves the bone" {
   expect not scene.mind.beliefs()[at("G5")].may_have_been_seen()
 
   scene.send_her_to("G4")
-  expect deeds(scene.let_her_play()) == [:unearthed(:ham), :buried(:ham)]
+  expect deeds(mabel.play(edit scene)) == [:unearthed(:ham), :buried(:ham)]
   expect scene.world.buried_at(at("G5")) is none
 }
 
 test "a dog moves a bone only if she saw you beside it while the earth was loose" {
-  var scene = with_ham(each(Temper.all), each(0..5), your_spot: "O9")
+  var scene = with_ham(your_spot: "O9"), mabel = Brain(:mabel, each(Temper.all), each(0..5))
   scene.send_her_to("C8")
   _ = scene.act(:mabel, :bury)
   (is_next_day, your_spot) = each((false, "C7"), (true, "C7"), (false, "B7"))
@@ -102,26 +97,26 @@ test "a dog moves a bone only if she saw you beside it while the earth was loose
     []
   }
 
-  expect deeds(scene.let_her_play()) == expected
+  expect deeds(mabel.play(edit scene)) == expected
 }
 
 test "a spy in the long grass doesn't make her move her bone" {
-  var scene = with_ham(each(Temper.all), each(0..5), your_spot: "G3")
+  var scene = with_ham(your_spot: "G3"), mabel = Brain(:mabel, each(Temper.all), each(0..5))
   _ = scene.act(:mabel, :bury)
   scene.send_you_to("O9")
-  expect scene.let_her_play() == []
+  expect mabel.play(edit scene) == []
 }
 
 test "a dog who is followed fakes first, and in the end buries anyway" {
-  var scene = with_ham(each(Temper.all), each(0..5), your_spot: "F5")
-  expect deeds(scene.let_her_play(is_followed: true)) == [:faked, :buried(:ham)]
+  var scene = with_ham(your_spot: "F5"), mabel = Brain(:mabel, each(Temper.all), each(0..5))
+  expect deeds(mabel.play(edit scene, is_followed: true)) == [:faked, :buried(:ham)]
 }
 
 test "a dog who turns up a bone in a hurried burial starts afresh with that one" {
-  var rehearsal = with_ham(:worrier, 0, your_spot: "F5")
-  hole = rehearsal.let_her_play(is_followed: true)[1].spot
+  var rehearsal = with_ham(your_spot: "F5"), understudy = Brain(:mabel, :worrier, 0)
+  hole = understudy.play(edit rehearsal, is_followed: true)[1].spot
 
-  var scene = with_ham(:worrier, 0, your_spot: "F5")
+  var scene = with_ham(your_spot: "F5"), mabel = Brain(:mabel, :worrier, 0)
   bring(edit scene.world, :otto, :marrow, "{hole}")
   _ = scene.world.act(:otto, :bury)
 
@@ -129,12 +124,13 @@ test "a dog who turns up a bone in a hurried burial starts afresh with that one"
   scene.world.pass_night()
   _ = helpers.walk(edit scene.world, :mabel, "G5")
   _ = helpers.walk(edit scene.world, :you, "F5")
-  expect deeds(scene.let_her_play(is_followed: true, turns: 6)) == [:faked, :swapped(:ham, :marrow)]
-  expect scene.let_her_play(is_followed: true, turns: 5) == []
+  expect deeds(mabel.play(edit scene, is_followed: true, turns: 6))
+    == [:faked, :swapped(:ham, :marrow)]
+  expect mabel.play(edit scene, is_followed: true, turns: 5) == []
 }
 
 test "even at nightfall, a dog doesn't bury in a hole that she knows has been robbed" {
-  var scene = with_ham(each(Temper.all), 1, your_spot: "O9")
+  var scene = with_ham(your_spot: "O9"), mabel = Brain(:mabel, each(Temper.all), 1)
   _ = scene.act(:mabel, :bury)
   bring(edit scene.world, :mabel, :rib, "K9")
   scene.send_you_to("G5")
@@ -144,10 +140,10 @@ test "even at nightfall, a dog doesn't bury in a hole that she knows has been ro
 
   // She comes back in time to see her ham bone come out of the wrong hole.
   _ = helpers.walk(edit scene.world, :mabel, "G5")
-  expect scene.act(:you, :dig)?.deed == :unearthed(:ham)
+  expect scene.act(:you, :dig) == :unearthed(:ham)
   scene.time = clock.Time { ..evening, turn: turns_per_day - 1 }
   scene.send_you_to("O9")
-  expect scene.brain.choose(scene.mind) is :step(_)
+  expect mabel.choose(scene.mind) is :step(_)
 }
 
 test "even at nightfall, a dog doesn't bury where she has noticed loose earth, on any day" {
@@ -157,20 +153,20 @@ test "even at nightfall, a dog doesn't bury where she has noticed loose earth, o
   if has_dug { _ = world.act(:you, :fake) }
   _ = helpers.walk(edit world, :you, "O9")
   bring(edit world, :mabel, :ham, "G5")
-  var scene = Scene(each(Temper.all), 1, world)
+  var scene = Scene(:mabel, world, evening), mabel = Brain(:mabel, each(Temper.all), 1)
   if each(true, false) { scene.wait_for_tuesday() }
   scene.time.turn = turns_per_day - 1
   scene.send_you_to("O9")
   scene.send_her_to("G5")
-  expect (scene.brain.choose(scene.mind) is :bury) == not has_dug
+  expect (mabel.choose(scene.mind) is :bury) == not has_dug
 }
 
 // She watches from G3 while you do these things at G5, F5 and F6, and then you leave.
-fn watching_you(temper: Temper, actions: [Action]) -> Scene {
+fn watching_you(actions: [Action]) -> Scene {
   var world = World.new()
   _ = helpers.walk(edit world, :mabel, "G3")
   bring(edit world, :you, :ham, "G5")
-  var scene = Scene(temper, 1, world)
+  var scene = Scene(:mabel, world, evening)
   for index, action in actions {
     scene.send_you_to(["G5", "F5", "F6"][index])
     _ = scene.act(:you, action)
@@ -181,36 +177,36 @@ fn watching_you(temper: Temper, actions: [Action]) -> Scene {
 }
 
 test "a dog raids a burial that it watched" {
-  var scene = watching_you(each(Temper.all), [:fake, :bury])
-  expect deeds(scene.let_her_play()) == [:found_nothing, :unearthed(:ham), :buried(:ham)]
+  var scene = watching_you([:fake, :bury]), mabel = Brain(:mabel, each(Temper.all), 1)
+  expect deeds(mabel.play(edit scene)) == [:found_nothing, :unearthed(:ham), :buried(:ham)]
 }
 
 test "a dog who has been fooled twice gives up on that trickster for the day" {
-  var scene = watching_you(each(Temper.all), [:fake, :fake, :bury])
-  expect deeds(scene.let_her_play()) == [:found_nothing, :found_nothing]
+  var scene = watching_you([:fake, :fake, :bury]), mabel = Brain(:mabel, each(Temper.all), 1)
+  expect deeds(mabel.play(edit scene)) == [:found_nothing, :found_nothing]
 }
 
 test "a dog who was fooled twice yesterday raids that trickster again" {
-  var scene = watching_you(each(Temper.all), [:fake, :fake, :bury])
-  _ = scene.let_her_play()
+  var scene = watching_you([:fake, :fake, :bury]), mabel = Brain(:mabel, each(Temper.all), 1)
+  _ = mabel.play(edit scene)
   scene.wait_for_tuesday()
   scene.send_you_to("M9")
-  expect deeds(scene.let_her_play()) == [:unearthed(:ham), :buried(:ham)]
+  expect deeds(mabel.play(edit scene)) == [:unearthed(:ham), :buried(:ham)]
 }
 
 test "a dog isn't put off by holes that she only watched another dog find empty" {
-  var scene = watching_you(each(Temper.all), [:fake, :fake, :bury])
+  var scene = watching_you([:fake, :fake, :bury]), mabel = Brain(:mabel, each(Temper.all), 1)
   for name in ["G5", "F5"] {
     scene.send_you_to(name)
-    expect scene.act(:you, :dig)?.deed == :found_nothing
+    expect scene.act(:you, :dig) == :found_nothing
   }
 
   scene.send_you_to("O9")
-  expect deeds(scene.let_her_play()) == [:unearthed(:ham), :buried(:ham)]
+  expect deeds(mabel.play(edit scene)) == [:unearthed(:ham), :buried(:ham)]
 }
 
 // Behind her back you do these things at G5, F5 and F6. She then comes to G6, beside all three.
-fn finding_your_diggings(temper: Temper, actions: [Action]) -> Scene {
+fn finding_your_diggings(actions: [Action]) -> Scene {
   var world = World.new()
   bring(edit world, :you, :ham, "G5")
   for index, action in actions {
@@ -220,38 +216,39 @@ fn finding_your_diggings(temper: Temper, actions: [Action]) -> Scene {
 
   _ = helpers.walk(edit world, :you, "O9")
   _ = helpers.walk(edit world, :mabel, "G6")
-  Scene(temper, 1, world)
+  Scene(:mabel, world, evening)
 }
 
 test "an idle dog digs at her nearest suspicion, whoever is in sight" {
-  var scene = finding_your_diggings(each(Temper.all), [:fake, :fake, :bury])
+  var scene = finding_your_diggings([:fake, :fake, :bury])
+  var mabel = Brain(:mabel, each(Temper.all), 1)
   (start, nearest_one) = each(("H4", "G5"), ("E7", "F6"))
   scene.send_her_to(start)
   scene.send_you_to(each("O9", "G6"))
-  expect scene.let_her_play(turns: 2).map(event => event.spot) == [at(nearest_one)]
+  expect mabel.play(edit scene, turns: 2).map(event => event.spot) == [at(nearest_one)]
 }
 
 test "a dog fetches a find before she digs at a suspicion" {
-  var scene = finding_your_diggings(each(Temper.all), [:bury])
+  var scene = finding_your_diggings([:bury]), mabel = Brain(:mabel, each(Temper.all), 1)
   scene.world.put_out(:rib, :bench)
   scene.send_her_to("G5")
-  expect deeds(scene.let_her_play())
+  expect deeds(mabel.play(edit scene))
     == [:picked_up(:rib), :buried(:rib), :unearthed(:ham), :buried(:ham)]
 }
 
 test "a dog with one dig left keeps her suspicion for the next day" {
-  var scene = finding_your_diggings(each(Temper.all), [:bury])
+  var scene = finding_your_diggings([:bury]), mabel = Brain(:mabel, each(Temper.all), 1)
   for _ in 0..5 { _ = scene.act(:mabel, :fake) }
-  expect scene.let_her_play() == []
-  expect scene.brain.plan is :spy(_)
+  expect mabel.play(edit scene) == []
+  expect mabel.plan is :spy(_)
 
   scene.wait_for_tuesday()
   scene.send_you_to("O9")
-  expect deeds(scene.let_her_play()) == [:unearthed(:ham), :buried(:ham)]
+  expect deeds(mabel.play(edit scene)) == [:unearthed(:ham), :buried(:ham)]
 }
 
 test "finding nothing under loose earth counts against no dog, even one she once saw bury there" {
-  var scene = watching_you(each(Temper.all), [:fake, :fake])
+  var scene = watching_you([:fake, :fake]), mabel = Brain(:mabel, each(Temper.all), 1)
   scene.wait_for_tuesday()
   for name in ["G5", "F5"] {
     scene.send_you_to(name)
@@ -259,13 +256,13 @@ test "finding nothing under loose earth counts against no dog, even one she once
   }
 
   scene.send_you_to("O9")
-  expect deeds(scene.let_her_play()) == [:found_nothing, :found_nothing]
+  expect deeds(mabel.play(edit scene)) == [:found_nothing, :found_nothing]
 
   scene.send_her_to("G3")
   scene.send_you_to("F6")
   _ = scene.act(:you, :bury)
   scene.send_you_to("O9")
-  expect deeds(scene.let_her_play()) == [:unearthed(:ham), :buried(:ham)]
+  expect deeds(mabel.play(edit scene)) == [:unearthed(:ham), :buried(:ham)]
 }
 
 test "a rogue with nothing to do prowls until he finds a far cache, and a worrier lies in the grass" {
@@ -274,11 +271,11 @@ test "a rogue with nothing to do prowls until he finds a far cache, and a worrie
   _ = world.act(:you, :bury)
   _ = helpers.walk(edit world, :you, "M9")
   temper = each(Temper.all)
-  var scene = Scene(temper, each(0..3), world)
-  expect deeds(scene.let_her_play(turns: 150)).has(:unearthed(:ham)) == (temper is :rogue)
+  var scene = Scene(:mabel, world, evening), mabel = Brain(:mabel, temper, each(0..3))
+  expect deeds(mabel.play(edit scene, turns: 150)).has(:unearthed(:ham)) == (temper is :rogue)
 
   // Even he lies down, once he has been everywhere.
-  expect scene.brain.plan is :spy(_)
+  expect mabel.plan is :spy(_)
 }
 
 test "an idle Otto steps towards the nearest earth that he hasn't been on or beside that day" {

@@ -2,9 +2,8 @@ import random
 import ./brain { Brain }
 import ./game { Game }
 import ./cast { Bone, Dog }
-import ./clock
 import ./mind { Mind }
-import ./senses { Event, view_of }
+import ./senses { Event }
 import ./world { Action, Deed, World }
 import ./yard { Landmark, Spot, all_spots, has_clear_line }
 
@@ -54,13 +53,6 @@ pub fn bring(edit world: World, dog: Dog, bone: Bone, name: Str) {
   world.put_out(bone, :bench)
   expect walk(edit world, dog, "H6") == :picked_up(bone)
   _ = walk(edit world, dog, name)
-}
-
-// A dog does this, and you take in what you see of it.
-pub fn act(edit world: World, edit mind: Mind, dog: Dog, action: Action) {
-  deed = world.act(dog, action)
-  event = deed.map(done => Event { time: clock.start, dog, spot: world.spot_of(dog), deed: done })
-  mind.observe(view_of(world, :you, clock.start, event))
 }
 
 // Plays a whole week, with a computer dog in your place too.

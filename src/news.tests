@@ -1,9 +1,9 @@
 import ./cast { Bone }
 import ./clock
 import ./game { Game }
-import ./helpers { act, at, bring, each_squabbling_round, go, take_turn, walk }
+import ./helpers { at, bring, each_squabbling_round, go, take_turn, walk }
 import ./memory { Memory }
-import ./senses { view_of }
+import ./scene { Scene }
 import ./world { Action, Deed, World }
 
 // The line that tells of a memory, which has to be of a deed.
@@ -120,19 +120,19 @@ test "loose earth is told in the notes' order, and interrupts any order but a re
 test "nosing is told by square, then Mabel before Otto, and interrupts any order but a rest" {
   var world = World.new()
   _ = walk(edit world, :mabel, "C1")
-  var mind = Mind(view_of(world, :you, clock.start, none))
+  var scene = Scene(:you, world)
   for (bone, hole) in [(Bone.ham, "C7"), (Bone.rib, "B8")] {
-    bring(edit world, :you, bone, hole)
-    act(edit world, edit mind, :you, :bury)
+    bring(edit scene.world, :you, bone, hole)
+    _ = scene.act(:you, :bury)
   }
 
   // Otto is beside both caches before Mabel is.
-  before = copy mind
-  _ = walk(edit world, :otto, "B7")
-  _ = walk(edit world, :mabel, "A6")
-  act(edit world, edit mind, :you, :wait)
-  act(edit world, edit mind, :mabel, :step(:se))
-  news = between(before, mind, :rest)
+  before = copy scene.mind
+  _ = walk(edit scene.world, :otto, "B7")
+  _ = walk(edit scene.world, :mabel, "A6")
+  _ = scene.act(:you, :wait)
+  _ = scene.act(:mabel, :step(:se))
+  news = between(before, scene.mind, :rest)
   expect news.lines() == [
     "Mabel is nosing around your cache at B8.",
     "Otto is nosing around your cache at B8.",
@@ -158,22 +158,21 @@ test "nosing is told even if the cache is dug up in the same turn" {
 
 test "two caches that one digging shows to be robbed are told in the notes' order" {
   (first_hole, second_hole) = each(("C7", "B8"), ("B8", "C7"))
-  var world = World.new()
-  var mind = Mind(view_of(world, :you, clock.start, none))
+  var scene = Scene(:you)
   for (bone, hole) in [(Bone.ham, "C7"), (Bone.rib, "B8")] {
-    bring(edit world, :you, bone, hole)
-    act(edit world, edit mind, :you, :bury)
+    bring(edit scene.world, :you, bone, hole)
+    _ = scene.act(:you, :bury)
   }
 
   // Behind your back, Otto swaps one of your bones for the other.
   for (hole, action) in [(first_hole, Action.dig), (second_hole, Action.bury), ("O1", :wait)] {
-    _ = walk(edit world, :otto, hole)
-    _ = world.act(:otto, action)
+    _ = walk(edit scene.world, :otto, hole)
+    _ = scene.world.act(:otto, action)
   }
 
-  _ = walk(edit world, :you, second_hole)
-  before = copy mind
-  act(edit world, edit mind, :you, :dig)
-  expect between(before, mind, :rest).lines()[1..]
+  _ = walk(edit scene.world, :you, second_hole)
+  before = copy scene.mind
+  _ = scene.act(:you, :dig)
+  expect between(before, scene.mind, :rest).lines()[1..]
     == ["Your spare rib (2) is gone from B8.", "Your ham bone (4) is gone from C7."]
 }

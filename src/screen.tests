@@ -2,28 +2,27 @@ import ./cast { Bone }
 import ./clock
 import ./game { Game }
 import ./helpers {
-  act, at, bring, each_chosen_move, each_squabbling_turn, open_spots, sees, square_on, walk,
-  watches,
+  at, bring, each_chosen_move, each_squabbling_turn, open_spots, sees, square_on, walk, watches,
 }
 import ./news
+import ./scene { Scene }
 import ./senses { Event, view_of }
 import ./world { World }
 
 // You bury one bone alone and another in front of Otto, who then fakes. Mabel hides in the grass.
 fn after_a_busy_morning() -> Mind {
-  var world = World.new()
-  var mind = Mind(view_of(world, :you, clock.start, none))
-  _ = walk(edit world, :mabel, "G3")
-  bring(edit world, :you, :rib, "B9")
-  act(edit world, edit mind, :you, :bury)
-  bring(edit world, :you, :ham, "G5")
-  _ = walk(edit world, :otto, "H4")
-  act(edit world, edit mind, :you, :bury)
-  act(edit world, edit mind, :otto, :fake)
-  world.put_out(:marrow, :door)
-  act(edit world, edit mind, :otto, :step(:n))
-  act(edit world, edit mind, :you, :step(:e))
-  mind
+  var scene = Scene(:you)
+  _ = walk(edit scene.world, :mabel, "G3")
+  bring(edit scene.world, :you, :rib, "B9")
+  _ = scene.act(:you, :bury)
+  bring(edit scene.world, :you, :ham, "G5")
+  _ = walk(edit scene.world, :otto, "H4")
+  _ = scene.act(:you, :bury)
+  _ = scene.act(:otto, :fake)
+  scene.world.put_out(:marrow, :door)
+  _ = scene.act(:otto, :step(:n))
+  _ = scene.act(:you, :step(:e))
+  scene.mind
 }
 
 test "the map shows what you see and believe, and not the dog in the grass" {
@@ -54,13 +53,13 @@ test "dogs who share a square are all drawn" {
 test "a dog who has gone out of sight leaves the map, and the panel says where he was" {
   var world = World.new()
   _ = walk(edit world, :otto, "H4")
-  var mind = Mind(view_of(world, :you, clock.start, none))
-  expect look(mind).any(line => line.contains("(O)"))
+  var scene = Scene(:you, world)
+  expect look(scene.mind).any(line => line.contains("(O)"))
 
-  _ = walk(edit world, :otto, "O1")
-  act(edit world, edit mind, :you, :wait)
-  expect not look(mind).any(line => line.contains("(O)"))
-  expect panel(mind).has("Otto  H4  when last seen")
+  _ = walk(edit scene.world, :otto, "O1")
+  _ = scene.act(:you, :wait)
+  expect not look(scene.mind).any(line => line.contains("(O)"))
+  expect panel(scene.mind).has("Otto  H4  when last seen")
 }
 
 test "you aren't told that you're hidden while a dog is right next to you" {
@@ -103,15 +102,14 @@ test "the notes list your caches and the burials that you watched" {
 }
 
 test "the notes go by square, and leave out the holes that you know are empty" {
-  var world = World.new()
-  var mind = Mind(view_of(world, :you, clock.start, none))
-  bring(edit world, :you, :ham, "K9")
-  act(edit world, edit mind, :you, :bury)
-  bring(edit world, :you, :rib, "B9")
-  act(edit world, edit mind, :you, :bury)
-  act(edit world, edit mind, :you, :step(:e))
-  act(edit world, edit mind, :you, :dig)
-  expect notes(mind) == [
+  var scene = Scene(:you)
+  bring(edit scene.world, :you, :ham, "K9")
+  _ = scene.act(:you, :bury)
+  bring(edit scene.world, :you, :rib, "B9")
+  _ = scene.act(:you, :bury)
+  _ = scene.act(:you, :step(:e))
+  _ = scene.act(:you, :dig)
+  expect notes(scene.mind) == [
     "You believe:",
     "  B9  Monday morning: your spare rib (2). Mabel may have seen.",
     "  K9  Monday morning: your ham bone (4).",
