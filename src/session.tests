@@ -2,16 +2,13 @@ import random
 import ./cast { Bone, Dog }
 import ./clock
 import ./helpers { at, open_spots, rows_under, square_on }
+import ./play/player {
+  alone_at_h4, at_h5, near_ottos_diggings, nightfall, pricked_ears, reply_to, scores_in,
+  see_through, wait_for,
+}
 import ./senses { Glance, view_of }
 import ./world { Deed, World }
 import ./yard { Direction, Landmark, Spot, all_spots }
-
-// Types each line in turn, and returns what the last one printed before the map.
-fn Session.reply_to(edit self, lines: [Str]) -> List<Text> {
-  var reply = List<Text>()
-  for line in lines { reply = @respond(line) }
-  copy reply[..reply.find("") else reply.size]
-}
 
 test "a line that can't be obeyed says why, and costs no turn" {
   (line, reason) = each(
@@ -41,11 +38,9 @@ test "after six digs, an order to dig is refused before it takes a step" {
 
 test "news interrupts a walk, and an empty line carries on" {
   var session = Session(3)
-  expect session.reply_to(["go door"]) == [
-    "You spot the soup bone (2) by the gate.",
-    "You prick up your ears. (An empty line carries on.)",
-  ]
-  expect session.reply_to(["", ""]).has("You pick up the pig's trotter (2) at H1.")
+  expect reply_to(edit session, ["go door"])
+    == ["You spot the soup bone (2) by the gate.", pricked_ears]
+  expect reply_to(edit session, ["", ""]).has("You pick up the pig's trotter (2) at H1.")
   expect session.respond("dig") == ["Your mouth is full. Bury that first."]
 }
 
@@ -54,7 +49,7 @@ test "an interrupted walk is kept through lines that cost no turn" {
   expect session.respond("go door").has(pricked_ears)
   expect session.mind().view.body.spot == at("H8")
 
-  _ = session.reply_to(["look", "notes", "help", "woof", "go b2"])
+  _ = reply_to(edit session, ["look", "notes", "help", "woof", "go b2"])
   reply = session.respond("")
   expect reply.has("Otto seems to bury something at M4.")
   expect reply.last() == "Monday: 24 turns, 6 digs left. You're at H3, empty-mouthed."
@@ -62,7 +57,7 @@ test "an interrupted walk is kept through lines that cost no turn" {
 
 test "nightfall ends an interrupted order, so the next empty line is a wait" {
   var session = Session(3)
-  session.wait_for(turns: 28)
+  wait_for(edit session, turns: 28)
   expect session.respond("fake a1").has(pricked_ears)
   expect session.mind().view.body.spot == at("H8")
   expect session.respond("").has(nightfall)
@@ -72,29 +67,16 @@ test "nightfall ends an interrupted order, so the next empty line is a wait" {
 
 test "a walk to a landmark stops when you see that it's bare" {
   var session = Session(3)
-  expect session.reply_to(["go bin", ""]).has("There's nothing by the bin.")
+  expect reply_to(edit session, ["go bin", ""]).has("There's nothing by the bin.")
   expect session.mind().view.body.spot != at("A5")
 }
 
 test "an order to dig goes round a find that lies against the fence" {
   var session = Session(3)
-  _ = session.reply_to(["go h2", "", "", "go g1"])
-  printed = session.see_through("dig i1")
+  _ = reply_to(edit session, ["go h2", "", "", "go g1"])
+  printed = see_through(edit session, "dig i1")
   expect not has_fetch(printed) and printed.any(line => line.starts_with("You dig at I1"))
   expect session.unfinished is none
-}
-
-const pricked_ears = "You prick up your ears. (An empty line carries on.)"
-
-// Gives an order, and carries on after each interruption. Returns all that was printed.
-fn Session.see_through(edit self, line: Str) -> List<Text> {
-  var printed = List<Text>(), reply = @respond(line)
-  while reply.has(pricked_ears) {
-    printed.append(reply)
-    reply = @respond("")
-  }
-
-  printed + reply
 }
 
 fn has_fetch(printed: [Text]) -> Bool { printed.any(line => line.starts_with("You pick up")) }
@@ -102,7 +84,7 @@ fn has_fetch(printed: [Text]) -> Bool { printed.any(line => line.starts_with("Yo
 test "a raid goes round the find that's in its way" {
   var session = Session(4)
   _ = session.respond("rest")
-  printed = session.see_through("dig h4")
+  printed = see_through(edit session, "dig h4")
   expect not has_fetch(printed)
   expect printed.has("You dig up the rubber bone (1) at H4. Otto may have seen.")
   expect printed.last() == "Tuesday: 24 turns, 5 digs left. You're at H4, with the rubber bone (1)."
@@ -115,8 +97,8 @@ test "a raid goes round a find even if that takes longer, and other orders don't
     ("fake i5", "You pick up the rubber bone (1) at H6.", 27),
   )
   var session = Session(4)
-  _ = session.reply_to(["n", "nw"])
-  printed = if line == "dig i5" { session.see_through(line) } else { session.respond(line) }
+  _ = reply_to(edit session, ["n", "nw"])
+  printed = if line == "dig i5" { see_through(edit session, line) } else { session.respond(line) }
   expect printed.has(told)
   expect printed[printed.size - 1].starts_with("Monday: {turns_left} turns")
 }
@@ -145,9 +127,9 @@ test "an order to dig picks nothing up, and only the night keeps it from digging
       if body.digs_left == 0 {
         _ = session.respond("rest")
       } else if body.carrying is not none {
-        _ = session.see_through("bury {goal}")
+        _ = see_through(edit session, "bury {goal}")
       } else {
-        printed = session.see_through("dig {goal}")
+        printed = see_through(edit session, "dig {goal}")
         has_dug = printed.any(line => line.starts_with("You dig") and line.contains(" at {goal}"))
         expect not has_fetch(printed)
         expect has_dug or printed.has(nightfall) or session.is_over()
@@ -217,8 +199,8 @@ test "an order to dig somewhere walks there, and digs once" {
 
 test "a bare landmark isn't news unless you're on your way there, and hoped for a find" {
   var session = Session(3)
-  expect session.reply_to(["go bin", ""]).has("There's nothing by the bin.")
-  expect not session.reply_to(["go bin"]).has("There's nothing by the bin.")
+  expect reply_to(edit session, ["go bin", ""]).has("There's nothing by the bin.")
+  expect not reply_to(edit session, ["go bin"]).has("There's nothing by the bin.")
 
   session = Session(3)
   for line in ["go a4", "", "", ""] {
@@ -232,14 +214,14 @@ test "you're told of the night, and wake in your kennel" {
   var session = Session(3)
   _ = session.respond("e")
   reply = session.respond("rest")
-  expect reply.has("Night falls, and everyone goes to bed. By dawn there are three new finds.")
+  expect reply.has(nightfall)
   expect reply.last() == "Tuesday: 30 turns, 6 digs left. You're at H9, empty-mouthed."
 }
 
 test "a dog who comes into sight ends a watch, but goes unremarked during a rest" {
   var session = Session(3)
-  expect session.reply_to(["watch"]).has("Otto comes into sight at O2.")
-  expect not session.reply_to(["rest"]).any(line => line.contains("comes into sight"))
+  expect reply_to(edit session, ["watch"]).has("Otto comes into sight at O2.")
+  expect not reply_to(edit session, ["rest"]).any(line => line.contains("comes into sight"))
 }
 
 test "you're told when a dog whom you follow gives you the slip" {
@@ -248,7 +230,7 @@ test "you're told when a dog whom you follow gives you the slip" {
     var session = Session(week)
     while not session.is_over() {
       line = if session.mind().view.spot_of(:otto) is none { "watch" } else { "follow otto" }
-      if session.reply_to([line]).has("You've lost sight of Otto.") {
+      if reply_to(edit session, [line]).has("You've lost sight of Otto.") {
         expect session.mind().view.spot_of(:otto) is none
         expect session.mind().last_spot_of(:otto) == session.mind().view.body.spot
         slips += 1
@@ -266,9 +248,9 @@ test "going to your own square, or following from where you lost that dog, is a 
   expect session.mind() == waiter.mind()
 
   (session, waiter) = (Session(8532), Session(8532))
-  expect session.reply_to(["go n8", "follow otto", ""]) == ["You've lost sight of Otto."]
-  expect session.reply_to(["follow otto"]) == ["You've lost sight of Otto."]
-  _ = waiter.reply_to(["go n8", "follow otto", "", "wait"])
+  expect reply_to(edit session, ["go n8", "follow otto", ""]) == ["You've lost sight of Otto."]
+  expect reply_to(edit session, ["follow otto"]) == ["You've lost sight of Otto."]
+  _ = reply_to(edit waiter, ["go n8", "follow otto", "", "wait"])
   expect session.mind() == waiter.mind()
 }
 
@@ -282,22 +264,11 @@ test "seven rests end the week" {
   expect session.is_over()
 }
 
-// You fetch the find from the bench, and stand at H5 with Mabel in sight.
-fn at_h5(week: Int) -> Session {
-  var session = Session(week)
-  _ = session.reply_to(["n", "n", "n", "n"])
-  session
-}
-
-fn Session.wait_for(edit self, turns: Int) {
-  for _ in 0..turns { _ = @respond("wait") }
-}
-
 test "a dog who watched your fake is a witness to the cache that you later make there alone" {
   var session = at_h5(week: 1)
   _ = session.respond("fake")
-  session.wait_for(turns: 5)
-  expect session.reply_to(["bury"]) == ["You bury the biscuit bone at H5. You see nobody."]
+  wait_for(edit session, turns: 5)
+  expect reply_to(edit session, ["bury"]) == ["You bury the biscuit bone at H5. You see nobody."]
   expect session.respond("notes")
     .has("  H5  Monday afternoon: your biscuit bone (1). Mabel may have seen.")
   expect square_on(session.respond("s"), at("H5")) == " X "
@@ -307,23 +278,25 @@ test "a dog who watched your fake is a witness to the cache that you later make 
 test "a dog who missed your digging the bone up is still a witness when you put it back" {
   var session = at_h5(week: 1)
   _ = session.respond("bury")
-  session.wait_for(turns: 5)
-  expect session.reply_to(["dig", "bury", "notes"])
+  wait_for(edit session, turns: 5)
+  expect reply_to(edit session, ["dig", "bury", "notes"])
     .has("  H5  Monday afternoon: your biscuit bone (1). Mabel may have seen.")
 }
 
 test "a dog who watched you dig the bone up is no witness when you put it back" {
   var session = at_h5(week: 1)
-  _ = session.reply_to(["bury", "dig"])
-  session.wait_for(turns: 4)
-  expect session.reply_to(["bury", "notes"]).has("  H5  Monday afternoon: your biscuit bone (1).")
+  _ = reply_to(edit session, ["bury", "dig"])
+  wait_for(edit session, turns: 4)
+  expect reply_to(edit session, ["bury", "notes"])
+    .has("  H5  Monday afternoon: your biscuit bone (1).")
 }
 
 test "a dog whom you saw find the hole empty is no witness to your later cache" {
   var session = at_h5(week: 2)
   _ = session.respond("fake")
-  session.wait_for(turns: 17)
-  expect session.reply_to(["bury", "notes"]).has("  H5  Monday evening: your mutton shank (3).")
+  wait_for(edit session, turns: 17)
+  expect reply_to(edit session, ["bury", "notes"])
+    .has("  H5  Monday evening: your mutton shank (3).")
 }
 
 test "a note names the dogs who nosed around your cache in the order that they came" {
@@ -339,7 +312,7 @@ test "a note names the dogs who nosed around your cache in the order that they c
 test "a theft under your nose has the third dog as its witness, and the map shows all three" {
   var session = at_h5(week: 21)
   _ = session.respond("bury")
-  session.wait_for(turns: 9)
+  wait_for(edit session, turns: 9)
   reply = session.respond("wait")
   expect reply.has("Otto digs up the T-bone (3) at H5. Mabel may have seen.")
   expect square_on(reply, at("H5")) == "@MO"
@@ -347,7 +320,7 @@ test "a theft under your nose has the third dog as its witness, and the map show
 
 test "the dog whose bone you swap for yours is a witness to that cache" {
   var session = Session(1626)
-  expect session.reply_to(["n", "n", "n", "watch", "watch", "watch", "bury d2"])
+  expect reply_to(edit session, ["n", "n", "n", "watch", "watch", "watch", "bury d2"])
     .has("You bury the duck wing at D2, and turn up the marrowbone (5). You see nobody.")
   expect session.respond("notes") == [
     "You believe:",
@@ -365,7 +338,7 @@ test "a dog who seemed to bury yesterday is a witness there, unless you saw him 
     ("bury j6", "  J6  Tuesday morning: your drumstick (1)."),
   )
   var session = Session(4)
-  expect session.reply_to(["rest", "n", "n", "n", line, "notes"]).has(note)
+  expect reply_to(edit session, ["rest", "n", "n", "n", line, "notes"]).has(note)
 }
 
 test "the help says that a hole's earlier digger makes a cache X" {
@@ -376,29 +349,21 @@ test "the help says that a hole's earlier digger makes a cache X" {
 test "your burial is told before a dog who then comes into sight" {
   var session = at_h5(week: 1)
   _ = session.respond("bury")
-  session.wait_for(turns: 5)
-  expect session.reply_to(["dig", "bury"])
+  wait_for(edit session, turns: 5)
+  expect reply_to(edit session, ["dig", "bury"])
     == ["You bury the biscuit bone at H5. You see nobody.", "Mabel comes into sight at H4."]
 }
 
 test "your fetch is told before a dog who then comes into sight" {
   var session = Session(1)
-  expect session.reply_to(["n", "n", "n"])
+  expect reply_to(edit session, ["n", "n", "n"])
     == ["You pick up the biscuit bone (1) at H6.", "Mabel comes into sight at D2."]
-}
-
-// Out of your range, Otto has faked at H2 and buried at I2. You walk up to H5.
-fn near_ottos_diggings() -> Session {
-  var session = Session(12)
-  session.wait_for(turns: 8)
-  _ = session.reply_to(["n", "n", "n", "n"])
-  session
 }
 
 test "you notice loose earth when you step beside it, and not a step sooner" {
   var session = near_ottos_diggings()
-  expect not session.reply_to(["n"]).any(line => line.contains("notice"))
-  expect session.reply_to(["n"])
+  expect not reply_to(edit session, ["n"]).any(line => line.contains("notice"))
+  expect reply_to(edit session, ["n"])
     == ["You notice loose earth at H2.", "You notice loose earth at I2."]
 }
 
@@ -421,43 +386,34 @@ test "loose earth is marked and noted alike, and only the reveal tells the fake 
 
 test "noticing loose earth interrupts a walk" {
   var session = near_ottos_diggings()
-  expect session.reply_to(["n", "go h2"]) == [
-    "You notice loose earth at H2.",
-    "You notice loose earth at I2.",
-    "You prick up your ears. (An empty line carries on.)",
-  ]
-  expect session.reply_to([""]) == [] and session.mind().view.body.spot == at("H2")
-}
-
-// You fetch the T-bone, and stand at H4 with nobody in sight.
-fn alone_at_h4() -> Session {
-  var session = at_h5(week: 5)
-  _ = session.respond("n")
-  session
+  expect reply_to(edit session, ["n", "go h2"])
+    == ["You notice loose earth at H2.", "You notice loose earth at I2.", pricked_ears]
+  expect reply_to(edit session, [""]) == [] and session.mind().view.body.spot == at("H2")
 }
 
 test "a dog whom you see beside your new cache is nosing around it, and you're told so once" {
   var session = alone_at_h4()
-  expect session.reply_to(["bury"])[0] == "You bury the T-bone at H4. You see nobody."
-  session.wait_for(turns: 6)
-  expect session.reply_to(["wait"])
+  expect reply_to(edit session, ["bury"])[0] == "You bury the T-bone at H4. You see nobody."
+  wait_for(edit session, turns: 6)
+  expect reply_to(edit session, ["wait"])
     == ["Otto comes into sight at J6.", "Mabel is nosing around your cache at H4."]
   expect session.mind().view.spot_of(:mabel) == at("G3")
   expect session.respond("notes").has("  H4  Monday morning: your T-bone (3). Mabel may have seen.")
-  expect not session.reply_to(["wait"]).has("Mabel is nosing around your cache at H4.")
-  expect session.reply_to(["wait"]).has("Mabel digs up the T-bone (3) at H4. Otto may have seen.")
+  expect not reply_to(edit session, ["wait"]).has("Mabel is nosing around your cache at H4.")
+  expect reply_to(edit session, ["wait"])
+    .has("Mabel digs up the T-bone (3) at H4. Otto may have seen.")
 }
 
 test "a dog who is hidden beside your cache isn't counted until you see her" {
   var session = alone_at_h4()
-  _ = session.reply_to(["bury", "s"])
+  _ = reply_to(edit session, ["bury", "s"])
   for _ in 0..6 {
     expect not session.respond("wait").any(line => line.contains("nosing"))
   }
 
   expect square_on(session.look(), at("H4")) == " x "
   expect session.respond("notes").has("  H4  Monday morning: your T-bone (3).")
-  expect session.reply_to(["wait"])
+  expect reply_to(edit session, ["wait"])
     == ["Mabel comes into sight at H4.", "Mabel is nosing around your cache at H4."]
 }
 
@@ -468,7 +424,8 @@ test "a fake that nobody watched still draws a dog to dig, and no cache means no
     expect not session.respond("wait").any(line => line.contains("nosing"))
   }
 
-  expect session.reply_to(["wait"]) == ["Mabel digs at H4, and finds nothing. Otto may have seen."]
+  expect reply_to(edit session, ["wait"])
+    == ["Mabel digs at H4, and finds nothing. Otto may have seen."]
 }
 
 test "the help explains loose earth and its mark" {
@@ -477,14 +434,11 @@ test "the help explains loose earth and its mark" {
   expect help.contains("leaves loose earth until nightfall") and help.contains("  o  loose earth")
 }
 
-// What the panel has on row 9 of each map in a reply.
-fn scores_in(reply: [Text]) -> List<Text> {
-  reply.filter(line => line.starts_with("9 |")).map(line => "{line[49..].trim()}")
-}
-
 // Types each line in turn, and checks the score on the map that follows it.
-fn Session.expect_score(edit self, lines: [Str], score: Str) {
-  for line in lines { expect scores_in(@respond(line)) == ["Your score: {score}"] }
+fn expect_score(edit session: Session, lines: [Str], score: Str) {
+  for line in lines {
+    expect scores_in(session.respond(line)) == ["Your score: {score}"]
+  }
 }
 
 test "your score rises when you fetch a bone, and stays as you bury it and dig it up" {
@@ -492,14 +446,14 @@ test "your score rises when you fetch a bone, and stays as you bury it and dig i
   expect session.look()[9].ends_with("|")
   expect session.look()[10]
     == "9 |         '''   [=][=](@) .  .  .  . ''' .  . | Your score: 0 points"
-  session.expect_score(["n", "n"], "0 points")
-  session.expect_score(["n", "n", "n", "bury", "dig"], "3 points")
+  expect_score(edit session, ["n", "n"], "0 points")
+  expect_score(edit session, ["n", "n", "n", "bury", "dig"], "3 points")
 }
 
 test "your score falls on the map that follows a theft" {
   var session = alone_at_h4()
-  session.expect_score(["bury"], "3 points")
-  for _ in 0..8 { session.expect_score(["wait"], "3 points") }
+  expect_score(edit session, ["bury"], "3 points")
+  for _ in 0..8 { expect_score(edit session, ["wait"], "3 points") }
   reply = session.respond("wait")
   expect reply.has("Mabel digs up the T-bone (3) at H4. Otto may have seen.")
   expect scores_in(reply) == ["Your score: 0 points"]
@@ -508,32 +462,32 @@ test "your score falls on the map that follows a theft" {
 
 test "a swap adds the bone that you turn up to the one that you leave" {
   var session = near_ottos_diggings()
-  _ = session.reply_to(["n", "n"])
-  session.expect_score(["ne"], "2 points")
+  _ = reply_to(edit session, ["n", "n"])
+  expect_score(edit session, ["ne"], "2 points")
   reply = session.respond("bury")
   expect reply.has(
     "You bury the spare rib at I2, and turn up the lamb chop (2). Mabel and Otto may have seen."
   )
   expect scores_in(reply) == ["Your score: 4 points"]
-  session.expect_score(["look"], "4 points")
+  expect_score(edit session, ["look"], "4 points")
 }
 
 // On Monday you bury the antler at H4, and it's stolen while you're at A9.
 fn robbed_unawares() -> Session {
   var session = Session(0)
-  session.expect_no_loss(["n", "n", "n", "bury h4", "", "", "a9", "", "", "rest"])
+  expect_no_loss(edit session, ["n", "n", "n", "bury h4", "", "", "a9", "", "", "rest"])
   session
 }
 
-fn Session.expect_no_loss(edit self, lines: [Str]) {
+fn expect_no_loss(edit session: Session, lines: [Str]) {
   for line in lines {
-    expect not @respond(line).any(told => told.contains(" gone from "))
+    expect not session.respond(line).any(told => told.contains(" gone from "))
   }
 }
 
 test "burying in your robbed cache tells you that its bone is gone" {
   var session = robbed_unawares()
-  session.expect_no_loss(["n", "n", "n"])
+  expect_no_loss(edit session, ["n", "n", "n"])
   reply = session.respond("bury h4")
   expect reply.join("\n").contains("""
     You bury the fish bone at H4. You see nobody.
@@ -544,7 +498,7 @@ test "burying in your robbed cache tells you that its bone is gone" {
 
 test "digging in your robbed cache tells you that its bone is gone, once" {
   var session = robbed_unawares()
-  session.expect_no_loss(["n", "n", "nw", "ne", "n"])
+  expect_no_loss(edit session, ["n", "n", "nw", "ne", "n"])
   expect session.respond("dig")[..2]
     == ["You dig at H4, and find nothing. You see nobody.", "Your antler (3) is gone from H4."]
   expect not session.respond("dig").any(line => line.contains("antler"))
@@ -553,13 +507,14 @@ test "digging in your robbed cache tells you that its bone is gone, once" {
 test "a bone that you see come out of its own hole needs no second line" {
   var session = alone_at_h4()
   _ = session.respond("bury")
-  session.wait_for(turns: 8)
-  expect session.reply_to(["wait"]) == ["Mabel digs up the T-bone (3) at H4. Otto may have seen."]
+  wait_for(edit session, turns: 8)
+  expect reply_to(edit session, ["wait"])
+    == ["Mabel digs up the T-bone (3) at H4. Otto may have seen."]
 }
 
 test "a fake over your cache says that its bone may be gone, and the notes remember it" {
   var session = Session(264)
-  tuesday = session.reply_to(["n", "n", "n", "bury i6", "rest", "rest"])
+  tuesday = reply_to(edit session, ["n", "n", "n", "bury i6", "rest", "rest"])
   expect tuesday.join("\n").contains("""
     Otto seems to bury something at I6.
     Your venison shin (4) may be gone from I6.
@@ -583,14 +538,12 @@ test "a fake over your cache says that its bone may be gone, and the notes remem
 
 test "a note stays on one line, however long" {
   var session = Session(1421)
-  expect session.reply_to(["n", "n", "n", "bury i6", "rest", "rest", "rest", "notes"]) == [
+  expect reply_to(edit session, ["n", "n", "n", "bury i6", "rest", "rest", "rest", "notes"]) == [
     "You believe:",
     "  I6  Wednesday afternoon: Otto seemed to bury something. Your marrowbone (5) was here."
       + " Mabel may have seen.",
   ]
 }
-
-const nightfall = "Night falls, and everyone goes to bed. By dawn there are three new finds."
 
 fn day_results(printed: [Text]) -> List<Text> {
   printed.filter(line => line.starts_with("You end"))
@@ -598,8 +551,8 @@ fn day_results(printed: [Text]) -> List<Text> {
 
 test "one point is singular, and a day's change is since the nightfall before" {
   var session = Session(1)
-  session.expect_score(["n", "n"], "0 points")
-  session.expect_score(["n", "n", "fake"], "1 point")
+  expect_score(edit session, ["n", "n"], "0 points")
+  expect_score(edit session, ["n", "n", "fake"], "1 point")
   for result in ["You end Monday with 1 point, up 1.", "You end Tuesday with 1 point, no change."] {
     reply = session.respond("rest")
     expect day_results(reply) == [result] and scores_in(reply) == ["Your score: 1 point"]
@@ -608,7 +561,7 @@ test "one point is singular, and a day's change is since the nightfall before" {
 
 test "the day's result comes after its last news, and just before night falls" {
   var session = Session(21)
-  _ = session.reply_to(["n", "n", "n", "s", "s", "bury"])
+  _ = reply_to(edit session, ["n", "n", "n", "s", "s", "bury"])
   monday = session.respond("rest")
   expect monday[..4] == [
     "Otto is nosing around your cache at H8.",
@@ -678,7 +631,7 @@ test "the help says where to find your score" {
 
 test "a bone that you dig up is no longer shown at its landmark, or held against you" {
   var session = Session(4359)
-  _ = session.reply_to(["gate", "watch", "", "", "", ""])
+  _ = reply_to(edit session, ["gate", "watch", "", "", "", ""])
   expect session.look()[2].ends_with("| door  H1  biscuit bone (1)")
 
   _ = session.respond("dig k5")
