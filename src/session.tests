@@ -10,6 +10,9 @@ import ./senses { Glance, view_of }
 import ./world { Deed, World }
 import ./yard { Direction, Landmark, Spot, all_spots }
 
+// This lets the tests in play/ see what your dog knows.
+pub fn mind_of(session: Session) -> read Mind { session.mind() }
+
 test "a line that can't be obeyed says why, and costs no turn" {
   (line, reason) = each(
     ("woof", "You tilt your head. Type help for the commands."),
@@ -197,27 +200,6 @@ test "an order to dig somewhere walks there, and digs once" {
   expect session.mind().view.time.turn == 4
 }
 
-test "a bare landmark isn't news unless you're on your way there, and hoped for a find" {
-  var session = Session(3)
-  expect reply_to(edit session, ["go bin", ""]).has("There's nothing by the bin.")
-  expect not reply_to(edit session, ["go bin"]).has("There's nothing by the bin.")
-
-  session = Session(3)
-  for line in ["go a4", "", "", ""] {
-    expect not session.respond(line).has("There's nothing by the bin.")
-  }
-
-  expect session.mind().has_checked_today(:bin)
-}
-
-test "you're told of the night, and wake in your kennel" {
-  var session = Session(3)
-  _ = session.respond("e")
-  reply = session.respond("rest")
-  expect reply.has(nightfall)
-  expect reply.last() == "Tuesday: 30 turns, 6 digs left. You're at H9, empty-mouthed."
-}
-
 test "a dog who comes into sight ends a watch, but goes unremarked during a rest" {
   var session = Session(3)
   expect reply_to(edit session, ["watch"]).has("Otto comes into sight at O2.")
@@ -262,176 +244,6 @@ test "seven rests end the week" {
   }
 
   expect session.is_over()
-}
-
-test "a dog who watched your fake is a witness to the cache that you later make there alone" {
-  var session = at_h5(week: 1)
-  _ = session.respond("fake")
-  wait_for(edit session, turns: 5)
-  expect reply_to(edit session, ["bury"]) == ["You bury the biscuit bone at H5. You see nobody."]
-  expect session.respond("notes")
-    .has("  H5  Monday afternoon: your biscuit bone (1). Mabel may have seen.")
-  expect square_on(session.respond("s"), at("H5")) == " X "
-  expect session.finish().has("  H5  biscuit bone (1)   buried Monday afternoon, seen by nobody")
-}
-
-test "a dog who missed your digging the bone up is still a witness when you put it back" {
-  var session = at_h5(week: 1)
-  _ = session.respond("bury")
-  wait_for(edit session, turns: 5)
-  expect reply_to(edit session, ["dig", "bury", "notes"])
-    .has("  H5  Monday afternoon: your biscuit bone (1). Mabel may have seen.")
-}
-
-test "a dog who watched you dig the bone up is no witness when you put it back" {
-  var session = at_h5(week: 1)
-  _ = reply_to(edit session, ["bury", "dig"])
-  wait_for(edit session, turns: 4)
-  expect reply_to(edit session, ["bury", "notes"])
-    .has("  H5  Monday afternoon: your biscuit bone (1).")
-}
-
-test "a dog whom you saw find the hole empty is no witness to your later cache" {
-  var session = at_h5(week: 2)
-  _ = session.respond("fake")
-  wait_for(edit session, turns: 17)
-  expect reply_to(edit session, ["bury", "notes"])
-    .has("  H5  Monday evening: your mutton shank (3).")
-}
-
-test "a note names the dogs who nosed around your cache in the order that they came" {
-  var session = at_h5(week: 4)
-  _ = session.respond("bury")
-  turns = List.filled_by(10, _ => session.respond("wait"))
-  ottos = turns.find_where(told => told.has("Otto is nosing around your cache at H5."))
-  expect ottos is some(turn) and turns[turn + 1].has("Mabel is nosing around your cache at H5.")
-  expect session.respond("notes")
-    .has("  H5  Monday morning: your rubber bone (1). Otto and Mabel may have seen.")
-}
-
-test "a theft under your nose has the third dog as its witness, and the map shows all three" {
-  var session = at_h5(week: 21)
-  _ = session.respond("bury")
-  wait_for(edit session, turns: 9)
-  reply = session.respond("wait")
-  expect reply.has("Otto digs up the T-bone (3) at H5. Mabel may have seen.")
-  expect square_on(reply, at("H5")) == "@MO"
-}
-
-test "the dog whose bone you swap for yours is a witness to that cache" {
-  var session = Session(1626)
-  expect reply_to(edit session, ["n", "n", "n", "watch", "watch", "watch", "bury d2"])
-    .has("You bury the duck wing at D2, and turn up the marrowbone (5). You see nobody.")
-  expect session.respond("notes") == [
-    "You believe:",
-    "  D2  Monday afternoon: your duck wing (1). Mabel may have seen.",
-    "  G1  Monday morning: Mabel seemed to bury something.",
-  ]
-
-  _ = session.respond("rest")
-  expect square_on(session.look(), at("D2")) == " X "
-}
-
-test "a dog who seemed to bury yesterday is a witness there, unless you saw him dig it out" {
-  (line, note) = each(
-    ("bury i6", "  I6  Tuesday morning: your drumstick (1). Otto may have seen."),
-    ("bury j6", "  J6  Tuesday morning: your drumstick (1)."),
-  )
-  var session = Session(4)
-  expect reply_to(edit session, ["rest", "n", "n", "n", line, "notes"]).has(note)
-}
-
-test "the help says that a hole's earlier digger makes a cache X" {
-  var session = Session(3)
-  expect session.respond("help").join("\n").contains("X too if you watched a dog seem to bury")
-}
-
-test "your burial is told before a dog who then comes into sight" {
-  var session = at_h5(week: 1)
-  _ = session.respond("bury")
-  wait_for(edit session, turns: 5)
-  expect reply_to(edit session, ["dig", "bury"])
-    == ["You bury the biscuit bone at H5. You see nobody.", "Mabel comes into sight at H4."]
-}
-
-test "your fetch is told before a dog who then comes into sight" {
-  var session = Session(1)
-  expect reply_to(edit session, ["n", "n", "n"])
-    == ["You pick up the biscuit bone (1) at H6.", "Mabel comes into sight at D2."]
-}
-
-test "you notice loose earth when you step beside it, and not a step sooner" {
-  var session = near_ottos_diggings()
-  expect not reply_to(edit session, ["n"]).any(line => line.contains("notice"))
-  expect reply_to(edit session, ["n"])
-    == ["You notice loose earth at H2.", "You notice loose earth at I2."]
-}
-
-test "loose earth is marked and noted alike, and only the reveal tells the fake from the burial" {
-  var session = near_ottos_diggings()
-  _ = session.respond("n")
-  map = session.respond("n")
-  expect square_on(map, at("H2")) == " o " and square_on(map, at("I2")) == " o "
-  expect session.respond("notes") == [
-    "You believe:",
-    "  H2  Monday afternoon: you noticed loose earth.",
-    "  I2  Monday afternoon: you noticed loose earth.",
-  ]
-
-  _ = session.respond("quit")
-  printed = session.finish()
-  expect rows_under(printed, "What you got wrong")
-    == [`  H2  "That loose earth hides a bone." Otto faked it on Monday morning.`]
-}
-
-test "noticing loose earth interrupts a walk" {
-  var session = near_ottos_diggings()
-  expect reply_to(edit session, ["n", "go h2"])
-    == ["You notice loose earth at H2.", "You notice loose earth at I2.", pricked_ears]
-  expect reply_to(edit session, [""]) == [] and session.mind().view.body.spot == at("H2")
-}
-
-test "a dog whom you see beside your new cache is nosing around it, and you're told so once" {
-  var session = alone_at_h4()
-  expect reply_to(edit session, ["bury"])[0] == "You bury the T-bone at H4. You see nobody."
-  wait_for(edit session, turns: 6)
-  expect reply_to(edit session, ["wait"])
-    == ["Otto comes into sight at J6.", "Mabel is nosing around your cache at H4."]
-  expect session.mind().view.spot_of(:mabel) == at("G3")
-  expect session.respond("notes").has("  H4  Monday morning: your T-bone (3). Mabel may have seen.")
-  expect not reply_to(edit session, ["wait"]).has("Mabel is nosing around your cache at H4.")
-  expect reply_to(edit session, ["wait"])
-    .has("Mabel digs up the T-bone (3) at H4. Otto may have seen.")
-}
-
-test "a dog who is hidden beside your cache isn't counted until you see her" {
-  var session = alone_at_h4()
-  _ = reply_to(edit session, ["bury", "s"])
-  for _ in 0..6 {
-    expect not session.respond("wait").any(line => line.contains("nosing"))
-  }
-
-  expect square_on(session.look(), at("H4")) == " x "
-  expect session.respond("notes").has("  H4  Monday morning: your T-bone (3).")
-  expect reply_to(edit session, ["wait"])
-    == ["Mabel comes into sight at H4.", "Mabel is nosing around your cache at H4."]
-}
-
-test "a fake that nobody watched still draws a dog to dig, and no cache means no nosing" {
-  var session = alone_at_h4()
-  _ = session.respond("fake")
-  for _ in 0..8 {
-    expect not session.respond("wait").any(line => line.contains("nosing"))
-  }
-
-  expect reply_to(edit session, ["wait"])
-    == ["Mabel digs at H4, and finds nothing. Otto may have seen."]
-}
-
-test "the help explains loose earth and its mark" {
-  var session = Session(3)
-  help = session.respond("help").join("\n")
-  expect help.contains("leaves loose earth until nightfall") and help.contains("  o  loose earth")
 }
 
 // Types each line in turn, and checks the score on the map that follows it.
