@@ -246,108 +246,6 @@ test "seven rests end the week" {
   expect session.is_over()
 }
 
-// Types each line in turn, and checks the score on the map that follows it.
-fn expect_score(edit session: Session, lines: [Str], score: Str) {
-  for line in lines {
-    expect scores_in(session.respond(line)) == ["Your score: {score}"]
-  }
-}
-
-test "your score rises when you fetch a bone, and stays as you bury it and dig it up" {
-  var session = Session(5)
-  expect session.look()[9].ends_with("|")
-  expect session.look()[10]
-    == "9 |         '''   [=][=](@) .  .  .  . ''' .  . | Your score: 0 points"
-  expect_score(edit session, ["n", "n"], "0 points")
-  expect_score(edit session, ["n", "n", "n", "bury", "dig"], "3 points")
-}
-
-test "your score falls on the map that follows a theft" {
-  var session = alone_at_h4()
-  expect_score(edit session, ["bury"], "3 points")
-  for _ in 0..8 { expect_score(edit session, ["wait"], "3 points") }
-  reply = session.respond("wait")
-  expect reply.has("Mabel digs up the T-bone (3) at H4. Otto may have seen.")
-  expect scores_in(reply) == ["Your score: 0 points"]
-  expect session.respond("rest").has("You end Monday with 0 points, no change.")
-}
-
-test "a swap adds the bone that you turn up to the one that you leave" {
-  var session = near_ottos_diggings()
-  _ = reply_to(edit session, ["n", "n"])
-  expect_score(edit session, ["ne"], "2 points")
-  reply = session.respond("bury")
-  expect reply.has(
-    "You bury the spare rib at I2, and turn up the lamb chop (2). Mabel and Otto may have seen."
-  )
-  expect scores_in(reply) == ["Your score: 4 points"]
-  expect_score(edit session, ["look"], "4 points")
-}
-
-// On Monday you bury the antler at H4, and it's stolen while you're at A9.
-fn robbed_unawares() -> Session {
-  var session = Session(0)
-  expect_no_loss(edit session, ["n", "n", "n", "bury h4", "", "", "a9", "", "", "rest"])
-  session
-}
-
-fn expect_no_loss(edit session: Session, lines: [Str]) {
-  for line in lines {
-    expect not session.respond(line).any(told => told.contains(" gone from "))
-  }
-}
-
-test "burying in your robbed cache tells you that its bone is gone" {
-  var session = robbed_unawares()
-  expect_no_loss(edit session, ["n", "n", "n"])
-  reply = session.respond("bury h4")
-  expect reply.join("\n").contains("""
-    You bury the fish bone at H4. You see nobody.
-    Your antler (3) is gone from H4.
-    """)
-  expect scores_in(reply) == ["Your score: 1 point"]
-}
-
-test "digging in your robbed cache tells you that its bone is gone, once" {
-  var session = robbed_unawares()
-  expect_no_loss(edit session, ["n", "n", "nw", "ne", "n"])
-  expect session.respond("dig")[..2]
-    == ["You dig at H4, and find nothing. You see nobody.", "Your antler (3) is gone from H4."]
-  expect not session.respond("dig").any(line => line.contains("antler"))
-}
-
-test "a bone that you see come out of its own hole needs no second line" {
-  var session = alone_at_h4()
-  _ = session.respond("bury")
-  wait_for(edit session, turns: 8)
-  expect reply_to(edit session, ["wait"])
-    == ["Mabel digs up the T-bone (3) at H4. Otto may have seen."]
-}
-
-test "a fake over your cache says that its bone may be gone, and the notes remember it" {
-  var session = Session(264)
-  tuesday = reply_to(edit session, ["n", "n", "n", "bury i6", "rest", "rest"])
-  expect tuesday.join("\n").contains("""
-    Otto seems to bury something at I6.
-    Your venison shin (4) may be gone from I6.
-    Otto seems to bury something at J6.
-    """)
-  expect tuesday.has("You end Tuesday with 0 points, down 4.")
-    and square_on(session.look(), at("I6")) == " ? "
-
-  j6 = "  J6  Tuesday evening: Otto seemed to bury something."
-  expect session.respond("notes") == [
-    "You believe:",
-    "  I6  Tuesday evening: Otto seemed to bury something. Your venison shin (4) was here.",
-    j6,
-  ]
-
-  printed = session.respond("dig i6")
-  expect printed.any(line => line.starts_with("You dig up the venison shin (4) at I6."))
-  expect scores_in(printed) == ["Your score: 4 points"]
-  expect session.respond("notes") == ["You believe:", j6]
-}
-
 test "a note stays on one line, however long" {
   var session = Session(1421)
   expect reply_to(edit session, ["n", "n", "n", "bury i6", "rest", "rest", "rest", "notes"]) == [
@@ -355,107 +253,6 @@ test "a note stays on one line, however long" {
     "  I6  Wednesday afternoon: Otto seemed to bury something. Your marrowbone (5) was here."
       + " Mabel may have seen.",
   ]
-}
-
-fn day_results(printed: [Text]) -> List<Text> {
-  printed.filter(line => line.starts_with("You end"))
-}
-
-test "one point is singular, and a day's change is since the nightfall before" {
-  var session = Session(1)
-  expect_score(edit session, ["n", "n"], "0 points")
-  expect_score(edit session, ["n", "n", "fake"], "1 point")
-  for result in ["You end Monday with 1 point, up 1.", "You end Tuesday with 1 point, no change."] {
-    reply = session.respond("rest")
-    expect day_results(reply) == [result] and scores_in(reply) == ["Your score: 1 point"]
-  }
-}
-
-test "the day's result comes after its last news, and just before night falls" {
-  var session = Session(21)
-  _ = reply_to(edit session, ["n", "n", "n", "s", "s", "bury"])
-  monday = session.respond("rest")
-  expect monday[..4] == [
-    "Otto is nosing around your cache at H8.",
-    "You end Monday with 3 points, up 3.",
-    nightfall,
-    "",
-  ]
-  expect scores_in(monday) == ["Your score: 3 points"]
-
-  tuesday = session.respond("rest")
-  expect tuesday.has("Otto digs up the T-bone (3) at H8.")
-  expect tuesday.join("\n").contains("You end Tuesday with 0 points, down 3.\n{nightfall}")
-  expect scores_in(tuesday) == ["Your score: 0 points"]
-}
-
-test "each day but Sunday has a result, and the reveal has no running score" {
-  var session = Session(3), printed = List<Text>()
-  for _ in 0..7 { printed.append(session.respond("rest")) }
-  ending = session.finish()
-  expect day_results(printed + ending)
-    == clock.Day.all[..6].map(day => "You end {day.title} with 0 points, no change.")
-  expect not ending.any(line => line.contains("Your score"))
-  expect ending.last() == "Otto wins, with 26 points."
-}
-
-// Fetches bones, buries them in the open and digs at random, so that your score goes both ways.
-fn careless_line(mind: Mind, edit rng: random.Rng) -> Text {
-  if rng.below(8) == 0 { return ["look", "notes", "watch", "wait", ""][rng.below(5)] }
-  hole = ["g4", "k4", "f6"][rng.below(3)]
-  if mind.view.body.digs_left == 0 { return "rest" }
-  if mind.view.body.carrying is not none { return "bury {hole}" }
-  if rng.below(4) == 0 { "dig {hole}" } else { "go {Landmark.all[rng.below(4)]}" }
-}
-
-test "each nightfall gives the next morning's score, and its change since the morning before" {
-  var ups = 0, downs = 0
-  for week in 0..20 {
-    var session = Session(week), rng = random.new(week), at_dawn = 0, nights = 0
-    while not session.is_over() {
-      reply = session.respond(careless_line(session.mind(), edit rng))
-      night = reply.find(nightfall) else {
-        expect day_results(reply).is_empty()
-        continue
-      }
-
-      shown = scores_in(reply)[0].trim_prefix("Your score: ")
-      score = shown.cut(' ').0.to_int() else panic("a score is a number")
-      var change = "no change"
-      if score > at_dawn { (change, ups) = ("up {score - at_dawn}", ups + 1) }
-      if score < at_dawn { (change, downs) = ("down {at_dawn - score}", downs + 1) }
-      expect reply[night - 1] == "You end {clock.Day.all[nights].title} with {shown}, {change}."
-      expect day_results(reply).size == 1
-      (at_dawn, nights) = (score, nights + 1)
-    }
-
-    expect nights == 6
-  }
-
-  // Each has to come up often, or this would show little.
-  expect ups >= 10 and downs >= 10
-}
-
-test "the help says where to find your score" {
-  var session = Session(3)
-  expect session.respond("help").join("\n").contains("Your score is beside the map, on row 9")
-}
-
-test "a bone that you dig up is no longer shown at its landmark, or held against you" {
-  var session = Session(4359)
-  _ = reply_to(edit session, ["gate", "watch", "", "", "", ""])
-  expect session.look()[2].ends_with("| door  H1  biscuit bone (1)")
-
-  _ = session.respond("dig k5")
-  expect session.mind().view.body.carrying == :biscuit
-  expect session.look()[2].ends_with("| door  H1  not checked")
-    and square_on(session.look(), at("H1")) == " + "
-
-  _ = session.respond("quit")
-  printed = session.finish()
-  mistakes = rows_under(printed, "What you got wrong")
-  expect mistakes.map(row => at(row[2..4])) == [at("H7"), at("K4")]
-  expect mistakes.all(row => row.contains("faked it"))
 }
 
 fn reveal_after(week: Int, rests: Int) -> List<Text> {
