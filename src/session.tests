@@ -1,17 +1,43 @@
+// How orders are refused, carried out and interrupted. The tests in play/ cover the rest of play.
 import random
-import ./cast { Bone, Dog }
+import ./cast { Bone }
 import ./clock
-import ./helpers { at, open_spots, rows_under, square_on }
-import ./play/player {
-  alone_at_h4, at_h5, near_ottos_diggings, nightfall, pricked_ears, reply_to, scores_in,
-  see_through, wait_for,
-}
+import ./helpers { at, open_spots }
+import ./play/player { nightfall, pricked_ears, reply_to, see_through, wait_for }
 import ./senses { Glance, view_of }
 import ./world { Deed, World }
-import ./yard { Direction, Landmark, Spot, all_spots }
+import ./yard { Landmark, Spot, all_spots }
 
 // This lets the tests in play/ see what your dog knows.
 pub fn mind_of(session: Session) -> read Mind { session.mind() }
+
+fn has_fetch(printed: [Text]) -> Bool { printed.any(line => line.starts_with("You pick up")) }
+
+fn any_earth(edit rng: random.Rng) -> Spot {
+  rng.choice(all_spots().filter(spot => spot.is_diggable())) else panic("the yard has earth")
+}
+
+// A slow model of how far each square is from the goal, for a dog who keeps off some squares.
+fn steps_to(goal: Spot, barred: [Spot]) -> Map<Spot, Int> {
+  open = open_spots().filter(spot => not barred.has(spot))
+  var steps = Map<Spot, Int>(), ring: List<Spot> = [goal], radius = 0
+  while not ring.is_empty() {
+    for spot in ring { steps[spot] = radius }
+    ring = open.filter(spot => not steps.has(spot) and ring.any(near => near.distance(spot) == 1))
+    radius += 1
+  }
+
+  expect steps.size == open.size
+  steps
+}
+
+// You're on that square, and believe that just those landmarks have a find.
+fn believing_in_finds(here: Spot, stocked: [Landmark]) -> Mind {
+  var view = view_of(World.new(), :you, clock.start, none)
+  view.body.spot = here
+  view.glances = stocked.map(landmark => Glance { landmark, find: Bone.all[Int(landmark)] })
+  Mind(view)
+}
 
 test "a line that can't be obeyed says why, and costs no turn" {
   (line, reason) = each(
@@ -26,17 +52,6 @@ test "a line that can't be obeyed says why, and costs no turn" {
   var session = Session(3)
   expect session.respond(line) == [reason]
   expect session.mind().view.time == clock.start
-}
-
-test "after six digs, an order to dig is refused before it takes a step" {
-  var session = Session(3)
-  for _ in 0..6 { _ = session.respond("fake") }
-  for line in ["dig c4", "fake"] {
-    expect session.respond(line) == ["Your paws are too sore to dig again today."]
-  }
-
-  expect session.respond("look").last()
-    == "Monday: 24 turns, 0 digs left. You're at H9, empty-mouthed."
 }
 
 test "news interrupts a walk, and an empty line carries on" {
@@ -72,132 +87,6 @@ test "a walk to a landmark stops when you see that it's bare" {
   var session = Session(3)
   expect reply_to(edit session, ["go bin", ""]).has("There's nothing by the bin.")
   expect session.mind().view.body.spot != at("A5")
-}
-
-test "an order to dig goes round a find that lies against the fence" {
-  var session = Session(3)
-  _ = reply_to(edit session, ["go h2", "", "", "go g1"])
-  printed = see_through(edit session, "dig i1")
-  expect not has_fetch(printed) and printed.any(line => line.starts_with("You dig at I1"))
-  expect session.unfinished is none
-}
-
-fn has_fetch(printed: [Text]) -> Bool { printed.any(line => line.starts_with("You pick up")) }
-
-test "a raid goes round the find that's in its way" {
-  var session = Session(4)
-  _ = session.respond("rest")
-  printed = see_through(edit session, "dig h4")
-  expect not has_fetch(printed)
-  expect printed.has("You dig up the rubber bone (1) at H4. Otto may have seen.")
-  expect printed.last() == "Tuesday: 24 turns, 5 digs left. You're at H4, with the rubber bone (1)."
-}
-
-test "a raid goes round a find even if that takes longer, and other orders don't" {
-  (line, told, turns_left) = each(
-    ("dig i5", "You dig at I5, and find nothing. You see nobody.", 24),
-    ("go i5", "You pick up the rubber bone (1) at H6.", 27),
-    ("fake i5", "You pick up the rubber bone (1) at H6.", 27),
-  )
-  var session = Session(4)
-  _ = reply_to(edit session, ["n", "nw"])
-  printed = if line == "dig i5" { see_through(edit session, line) } else { session.respond(line) }
-  expect printed.has(told)
-  expect printed[printed.size - 1].starts_with("Monday: {turns_left} turns")
-}
-
-test "an order to fake picks up a find on its way, and carries on" {
-  var session = Session(4)
-  _ = session.respond("rest")
-  on_the_way = session.respond("fake h4") + session.respond("")
-  expect on_the_way.has("You pick up the drumstick (1) at H6.")
-
-  reply = session.respond("")
-  expect reply.has("You make a great show of burying something at H4. Otto may have seen.")
-  expect reply.last() == "Tuesday: 24 turns, 5 digs left. You're at H4, with the drumstick (1)."
-}
-
-fn any_earth(edit rng: random.Rng) -> Spot {
-  rng.choice(all_spots().filter(spot => spot.is_diggable())) else panic("the yard has earth")
-}
-
-test "an order to dig picks nothing up, and only the night keeps it from digging" {
-  var digs = 0
-  for week in 0..20 {
-    var session = Session(week), rng = random.new(week)
-    while not session.is_over() {
-      (body, goal) = (session.mind().view.body, any_earth(edit rng))
-      if body.digs_left == 0 {
-        _ = session.respond("rest")
-      } else if body.carrying is not none {
-        _ = see_through(edit session, "bury {goal}")
-      } else {
-        printed = see_through(edit session, "dig {goal}")
-        has_dug = printed.any(line => line.starts_with("You dig") and line.contains(" at {goal}"))
-        expect not has_fetch(printed)
-        expect has_dug or printed.has(nightfall) or session.is_over()
-        if has_dug { digs += 1 }
-      }
-    }
-  }
-
-  expect digs >= 200
-}
-
-// A slow model of how far each square is from the goal, for a dog who keeps off some squares.
-fn steps_to(goal: Spot, barred: [Spot]) -> Map<Spot, Int> {
-  open = open_spots().filter(spot => not barred.has(spot))
-  var steps = Map<Spot, Int>(), ring: List<Spot> = [goal], radius = 0
-  while not ring.is_empty() {
-    for spot in ring { steps[spot] = radius }
-    ring = open.filter(spot => not steps.has(spot) and ring.any(near => near.distance(spot) == 1))
-    radius += 1
-  }
-
-  expect steps.size == open.size
-  steps
-}
-
-// You're on that square, and believe that just those landmarks have a find.
-fn believing_in_finds(here: Spot, stocked: [Landmark]) -> Mind {
-  var view = view_of(World.new(), :you, clock.start, none)
-  view.body.spot = here
-  view.glances = stocked.map(landmark => Glance { landmark, find: Bone.all[Int(landmark)] })
-  Mind(view)
-}
-
-test "an order to dig takes a shortest walk round the finds, and other orders walk straight" {
-  stocked = Landmark.all.filter(_ => each(false, true))
-  barred = stocked.map(landmark => landmark.spot)
-  var rng = random.new(stocked.sum(landmark => 1 << Int(landmark)))
-  for _ in 0..4 {
-    goal = any_earth(edit rng)
-    steps = steps_to(goal, barred)
-    for here, steps_left in steps {
-      mind = believing_in_finds(here, stocked)
-      action = next_action(:go(goal, :dig), mind)
-      straight = here.direction_to(goal) else {
-        expect action is :dig
-        continue
-      }
-
-      expect action is :step(direction)
-        and here.step(direction) is some(next)
-        and steps.get(next) == steps_left - 1
-      for order in [Order.go(goal, none), :go(goal, :bury), :go(goal, :fake)] {
-        expect next_action(order, mind) == :step(straight)
-      }
-    }
-  }
-}
-
-test "an order to dig somewhere walks there, and digs once" {
-  (verb, deed) = each(("fake", Deed.faked), ("dig", Deed.found_nothing))
-  var session = Session(3)
-  _ = session.respond("{verb} k9")
-  expect session.mind().journal.map(memory => (memory.spot(), memory.event()?.deed))
-    == [(at("K9"), some(deed))]
-  expect session.mind().view.time.turn == 4
 }
 
 test "a dog who comes into sight ends a watch, but goes unremarked during a rest" {
@@ -246,102 +135,111 @@ test "seven rests end the week" {
   expect session.is_over()
 }
 
-test "a note stays on one line, however long" {
-  var session = Session(1421)
-  expect reply_to(edit session, ["n", "n", "n", "bury i6", "rest", "rest", "rest", "notes"]) == [
-    "You believe:",
-    "  I6  Wednesday afternoon: Otto seemed to bury something. Your marrowbone (5) was here."
-      + " Mabel may have seen.",
-  ]
-}
-
-fn reveal_after(week: Int, rests: Int) -> List<Text> {
-  var session = Session(week)
-  for _ in 0..rests { _ = session.respond("rest") }
-  session.finish()
-}
-
-test "the reveal dates each misjudged witness, so two diggings on one square can be told apart" {
-  expect reveal_after(week: 112, rests: 2).join("\n").contains("""
-    What you got wrong
-      H4  Tuesday, turn 16: "Mabel didn't see Otto dig." Oh, but Mabel did.
-
-    What Mabel got wrong
-      G1  "There's a bone here." Otto faked it on Tuesday morning.
-      G1  Tuesday, turn 10: "You saw Otto dig." It was too far to make out.
-      H4  Tuesday, turn 16: "You didn't see Otto dig." Oh, but you did.
-
-    What Otto got wrong
-      J3  Monday, turn 10: "Mabel saw me dig." It was too far to make out.
-      J3  Monday, turn 27: "Mabel didn't see me dig." Oh, but Mabel did.
-      G1  Tuesday, turn 10: "You saw me dig." It was too far to make out.
-
-
-    """)
-}
-
-test "sleeping through week 3 gives the reveal that the README shows" {
-  printed = reveal_after(week: 3, rests: 7)
-  ottos = rows_under(printed, "What Otto got wrong")
-  expect ottos.has(`  A8  "My antler is here." Mabel dug it up on Sunday morning.`)
-  expect ottos.has(`  I2  Monday, turn 17: "Mabel didn't see me dig." Oh, but Mabel did.`)
-  expect rows_under(printed, "What Mabel got wrong")
-    .has(`  G1  Thursday, turn 27: "Otto didn't see me dig." Oh, but Otto did.`)
-  expect printed.last() == "Otto wins, with 26 points."
-}
-
-// What you knew after each line of one day, what you were told, and what was really going on.
-data Diary { minds: List<Mind>, replies: List<List<Text>>, truth: List<Text> }
-
-// You slink off behind the hedge to K9, and ask all that you can while the others bury bones.
-fn monday_in_a_corner(seed: Int) -> Diary {
-  var session = Session(seed)
-  var minds: List<Mind> = [session.mind()], replies: List<List<Text>> = [session.look()]
-  var script = List.filled(3, "e") + List.filled(25, "wait")
-  script.extend(["look", "notes", "help", "bury c4", "dig bin", "fake b2"])
-  for line in script {
-    replies.push(session.respond(line))
-    minds.push(session.mind())
+test "after six digs, an order to dig is refused before it takes a step" {
+  var session = Session(3)
+  for _ in 0..6 { _ = session.respond("fake") }
+  for line in ["dig c4", "fake"] {
+    expect session.respond(line) == ["Your paws are too sore to dig again today."]
   }
 
-  Diary { minds, replies, truth: session.finish() }
+  expect session.respond("look").last()
+    == "Monday: 24 turns, 0 digs left. You're at H9, empty-mouthed."
 }
 
-test "weeks that look alike to your dog read alike, whatever goes on out of its sight" {
-  diaries = List.filled_by(100, monday_in_a_corner)
-  var secrets_kept = 0
-  for index, one in diaries {
-    for other in diaries[..index] {
-      if one.minds != other.minds { continue }
-      expect one.replies == other.replies
-      has_burials = one.truth.any(line => line.contains("buried Monday"))
-      if has_burials and one.truth != other.truth { secrets_kept += 1 }
+test "an order to dig somewhere walks there, and digs once" {
+  (verb, deed) = each(("fake", Deed.faked), ("dig", Deed.found_nothing))
+  var session = Session(3)
+  _ = session.respond("{verb} k9")
+  expect session.mind().journal.map(memory => (memory.spot(), memory.event()?.deed))
+    == [(at("K9"), some(deed))]
+  expect session.mind().view.time.turn == 4
+}
+
+test "an order to dig goes round a find that lies against the fence" {
+  var session = Session(3)
+  _ = reply_to(edit session, ["go h2", "", "", "go g1"])
+  printed = see_through(edit session, "dig i1")
+  expect not has_fetch(printed) and printed.any(line => line.starts_with("You dig at I1"))
+  expect session.unfinished is none
+}
+
+test "a raid goes round the find that's in its way" {
+  var session = Session(4)
+  _ = session.respond("rest")
+  printed = see_through(edit session, "dig h4")
+  expect not has_fetch(printed)
+  expect printed.has("You dig up the rubber bone (1) at H4. Otto may have seen.")
+  expect printed.last() == "Tuesday: 24 turns, 5 digs left. You're at H4, with the rubber bone (1)."
+}
+
+test "a raid goes round a find even if that takes longer, and other orders don't" {
+  (line, told, turns_left) = each(
+    ("dig i5", "You dig at I5, and find nothing. You see nobody.", 24),
+    ("go i5", "You pick up the rubber bone (1) at H6.", 27),
+    ("fake i5", "You pick up the rubber bone (1) at H6.", 27),
+  )
+  var session = Session(4)
+  _ = reply_to(edit session, ["n", "nw"])
+  printed = if line == "dig i5" { see_through(edit session, line) } else { session.respond(line) }
+  expect printed.has(told)
+  expect printed[printed.size - 1].starts_with("Monday: {turns_left} turns")
+}
+
+test "an order to fake picks up a find on its way, and carries on" {
+  var session = Session(4)
+  _ = session.respond("rest")
+  on_the_way = session.respond("fake h4") + session.respond("")
+  expect on_the_way.has("You pick up the drumstick (1) at H6.")
+
+  reply = session.respond("")
+  expect reply.has("You make a great show of burying something at H4. Otto may have seen.")
+  expect reply.last() == "Tuesday: 24 turns, 5 digs left. You're at H4, with the drumstick (1)."
+}
+
+test "an order to dig picks nothing up, and only the night keeps it from digging" {
+  var digs = 0
+  for week in 0..20 {
+    var session = Session(week), rng = random.new(week)
+    while not session.is_over() {
+      (body, goal) = (session.mind().view.body, any_earth(edit rng))
+      if body.digs_left == 0 {
+        _ = session.respond("rest")
+      } else if body.carrying is not none {
+        _ = see_through(edit session, "bury {goal}")
+      } else {
+        printed = see_through(edit session, "dig {goal}")
+        has_dug = printed.any(line => line.starts_with("You dig") and line.contains(" at {goal}"))
+        expect not has_fetch(printed)
+        expect has_dug or printed.has(nightfall) or session.is_over()
+        if has_dug { digs += 1 }
+      }
     }
   }
 
-  expect secrets_kept >= 10
+  expect digs >= 200
 }
 
-type Line = bare(Verb) | at(Verb, Spot) | to(Verb, Landmark) | step(Direction) | follow(Dog) | empty
-type Verb = go | bury | fake | dig | wait | watch | look | notes
+test "an order to dig takes a shortest walk round the finds, and other orders walk straight" {
+  stocked = Landmark.all.filter(_ => each(false, true))
+  barred = stocked.map(landmark => landmark.spot)
+  var rng = random.new(stocked.sum(landmark => 1 << Int(landmark)))
+  for _ in 0..4 {
+    goal = any_earth(edit rng)
+    steps = steps_to(goal, barred)
+    for here, steps_left in steps {
+      mind = believing_in_finds(here, stocked)
+      action = next_action(:go(goal, :dig), mind)
+      straight = here.direction_to(goal) else {
+        expect action is :dig
+        continue
+      }
 
-fn Line.text(self) -> Text {
-  match self {
-    :bare(verb) => verb.name
-    :at(verb, spot) => "{verb} {spot}"
-    :to(verb, landmark) => "{verb} {landmark}"
-    :step(direction) => direction.name
-    :follow(dog) => "follow {dog}"
-    :empty => ""
+      expect action is :step(direction)
+        and here.step(direction) is some(next)
+        and steps.get(next) == steps_left - 1
+      for order in [Order.go(goal, none), :go(goal, :bury), :go(goal, :fake)] {
+        expect next_action(order, mind) == :step(straight)
+      }
+    }
   }
-}
-
-test "no commands crash the game, or print a line that's too wide" (seed: Int, lines: List<Line>) {
-  var session = Session(seed)
-  for line in lines {
-    if session.is_over() { break }
-    expect session.respond(line.text()).all(printed => printed.size <= 100)
-  }
-
-  expect session.finish().all(printed => printed.size < 80)
 }
