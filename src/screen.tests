@@ -116,6 +116,33 @@ test "the notes go by square, and leave out the holes that you know are empty" {
   ]
 }
 
+// A note is never wrapped, so this is just the width of the longest that there can be.
+pub const widest_note = 121
+
+test "no note is too wide, even with all that its kind of note can say" {
+  (bone, digger) = (each(Bone.all), each(Dog.mabel, Dog.otto))
+  since = clock.Time { day: each(clock.Day.all), turn: each(0, 10, 20) }
+  witnesses = [Dog.mabel, Dog.otto]
+  fullest = [
+    Belief { contents: :known(bone), since, witnesses, is_disturbed: true },
+    Belief { contents: :some_bone(digger), since, witnesses, covered: bone },
+    Belief { contents: :suspected, since, witnesses: [], covered: bone },
+  ]
+  for belief in fullest {
+    expect note(at("G5"), belief) is some(line) and line.size <= widest_note
+  }
+}
+
+test "the widest note comes of your fake over Mabel's, on top of your own cache" {
+  var scene = Scene(:you, time: clock.Time { day: :wednesday, turn: 10 })
+  bring(edit scene.world, :you, :trotter, "G5")
+  for dog in [Dog.mabel, Dog.otto] { _ = walk(edit scene.world, dog, "G5") }
+  _ = scene.act(:you, :bury)
+  _ = scene.act(:mabel, :fake)
+  _ = scene.act(:you, :fake)
+  expect notes(scene.mind)[1..].map(line => line.size) == [widest_note]
+}
+
 // A model of your caches and suspicions. It goes by the game, and not your mind.
 type Notebook {
   caches: Map<Spot, Bone> = Map(),
