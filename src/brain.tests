@@ -371,37 +371,12 @@ test "a dog fakes at most once with a bone before burying it" {
 }
 
 // A player can go back to a week by its number, so this changes only when the dogs are meant to.
-test "in the first twenty weeks, the computer dogs make the moves that are on record" {
+test "in the first sixty weeks, the computer dogs make the moves that are on record" {
+  (first_week, on_record) = each((0, 3_291_041_748), (20, 1_709_758_584), (40, 3_815_672_484))
   var checksum: u32 = 0
-  for seed in 0..20 {
+  for seed in first_week..first_week + 20 {
     _ = each_chosen_move(seed, (_, _, action) => { checksum = crc.crc32(checksum, "{action}\n") })
   }
 
-  expect checksum == 3_291_041_748
-}
-
-// Whether the dog has noticed loose earth, counted a passer-by, or may be free to prowl.
-fn has_met_loose_earth_rules(mind: Mind, dog: Dog) -> Bool {
-  body = mind.view.body
-  may_prowl = dog is not :mabel
-    and body.carrying is none
-    and body.digs_left >= 2
-    and Brain(dog, :rogue, 0).next_errand(mind) is none
-  may_prowl or mind.journal.any(memory => memory is not :deed(_, _))
-}
-
-// This checksum is of the same moves in the game as it was before it had loose earth.
-test "until a rule about loose earth applies, the computer dogs move as they did without it" {
-  var checksum: u32 = 0, moves = 0
-  for seed in 0..60 {
-    var has_applied = false
-    _ = each_chosen_move(seed, (game, dog, action) => {
-      has_applied = has_applied or has_met_loose_earth_rules(game.mind_of(dog), dog)
-      if has_applied { return }
-      checksum = crc.crc32(checksum, "{action}\n")
-      moves += 1
-    })
-  }
-
-  expect moves == 2271 and checksum == 3_113_475_518
+  expect checksum == on_record
 }
