@@ -170,7 +170,6 @@ pub fn fake_passes_for_burial(world: World, dog: Dog, viewer: Dog, time: Time) -
   burial = real.act(dog, :bury).map(deed => Event { time, dog, spot: real.spot_of(dog), deed })
   fake = sham.act(dog, :fake).map(deed => Event { time, dog, spot: sham.spot_of(dog), deed })
   (one, other) = (view_of(real, viewer, time, burial), view_of(sham, viewer, time, fake))
-  prove every each: Dog { real.spot_of(each) == sham.spot_of(each) }
   proof views_keep_secrets(real, sham, viewer, time, burial, fake)
   one == other
 }

@@ -84,7 +84,6 @@ proof fn mind_stays_sane(
 
   // No dog has any belief about a bone that's indoors, so putting one out upsets nothing.
   start = if event is none { after } else { before }
-  prove is_sane(was, dog, start)
   caches_stay_sane(was, now, dog, start, after, event)
   finds_stay_sane(was, now, dog, start, after, event)
 }
