@@ -104,10 +104,16 @@ fn is_hidden(mind: Mind) -> Bool {
 
 // Lists the holes where you believe or suspect that there's a bone.
 pub fn notes(mind: Mind) -> List<Text> {
-  beliefs = mind.beliefs()
-  holes = beliefs.keys().sorted_by(spot => spot.notes_order())
-  lines = holes.filter_map(spot => note(spot, beliefs[spot]))
-  if lines.is_empty() { ["You know of no buried bones."] } else { ["You believe:"] + lines }
+  var noted = List<(Spot, Text)>()
+  for spot, belief in mind.beliefs() {
+    if note(spot, belief) is some(line) { noted.push((spot, line)) }
+  }
+
+  if noted.is_empty() { return ["You know of no buried bones."] }
+  noted.sort_by(((spot, _)) => spot.notes_order())
+  var lines: List<Text> = ["You believe:"]
+  for (_, line) in take noted { lines.push(line) }
+  lines
 }
 
 fn note(spot: Spot, belief: Belief) -> Text? {
