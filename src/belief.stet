@@ -113,8 +113,8 @@ fn forget_bone(edit beliefs: Map<Spot, Belief>, found: Bone) {
   }
 }
 
-// This goes by the last burial, fake or dig there that the dog did or watched, or its last passing
-// by.
+// Whether another dog may expect a bone there. This goes by the last burial, fake or dig there that
+// the other was seen to do or watch, or by its last passing by.
 fn expects_a_bone(journal: [Memory], spot: Spot, dog: Dog) -> Bool {
   claim result == may_expect_a_bone(journal, spot, dog)
 
